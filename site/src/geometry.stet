@@ -1,0 +1,28 @@
+// The rules measure the floor in whole millimeters, so that rounding can't bend them.
+
+// A spot on the floor, with y pointing down the page.
+pub data Point { x: Int, y: Int }
+
+// A rectangle, which includes its edges.
+pub data Area { left: Int, top: Int, right: Int, bottom: Int }
+
+pub fn Point.is_within(self, distance: Int, other: Point) -> Bool {
+  (across, down) = (@x - other.x, @y - other.y)
+  across * across + down * down <= distance * distance
+}
+
+pub fn Area.width(self) -> Int { @right - @left }
+pub fn Area.height(self) -> Int { @bottom - @top }
+
+pub fn Area.has(self, point: Point) -> Bool {
+  @left <= point.x <= @right and @top <= point.y <= @bottom
+}
+
+pub fn Area.touches(self, other: Area) -> Bool {
+  @left <= other.right and other.left <= @right and @top <= other.bottom and other.top <= @bottom
+}
+
+// The smallest area that holds both points, and so the whole line between them.
+pub fn Area.spanning(a: Point, b: Point) -> Area {
+  Area { left: min(a.x, b.x), top: min(a.y, b.y), right: max(a.x, b.x), bottom: max(a.y, b.y) }
+}

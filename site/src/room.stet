@@ -1,0 +1,43 @@
+// The launderette's floor plan, and where in it a dancer may stand and step.
+import ./geometry { Area, Point }
+
+pub const width = 9600
+pub const height = 6400
+
+// The strip above the floor is the back wall.
+pub const floor = Area { left: 0, top: 900, right: width, bottom: height }
+
+pub type Kind = washers | dryers | bench | basket | plant
+pub data Furniture { kind: Kind, area: Area }
+
+pub const furniture: List<Furniture> = [
+  Furniture { kind: :washers, area: Area { left: 0, top: 400, right: 3400, bottom: 1240 } },
+  Furniture { kind: :dryers, area: Area { left: 6880, top: 400, right: 9600, bottom: 1240 } },
+  Furniture { kind: :washers, area: Area { left: 6000, top: 3200, right: 7360, bottom: 4040 } },
+  Furniture { kind: :bench, area: Area { left: 2000, top: 3500, right: 3500, bottom: 3980 } },
+  Furniture { kind: :bench, area: Area { left: 7400, top: 5840, right: 8900, bottom: 6320 } },
+  Furniture { kind: :basket, area: Area { left: 8960, top: 5820, right: 9540, bottom: 6320 } },
+  Furniture { kind: :plant, area: Area { left: 60, top: 5660, right: 620, bottom: 6340 } },
+]
+
+// Whether a point is on the floor, and outside all the furniture.
+pub fn is_free(point: Point) -> Bool {
+  floor.has(point) and furniture.all(piece => not piece.area.has(point))
+}
+
+// This holds of every point on the straight line between two others, and of some beside it.
+pub spec fn is_between(point: Point, from: Point, to: Point) -> Bool {
+  (from.x <= point.x <= to.x or to.x <= point.x <= from.x)
+    and (from.y <= point.y <= to.y or to.y <= point.y <= from.y)
+}
+
+// Testing only where a step lands would let it jump a bench or cut a corner.
+pub fn is_clear(from: Point, to: Point) -> Bool {
+  claim if result { is_free(from) and is_free(to) }
+  claim every point: Point {
+    if result and is_between(point, from, to) { is_free(point) }
+  }
+
+  swept = Area.spanning(from, to)
+  floor.has(from) and floor.has(to) and furniture.all(piece => not piece.area.touches(swept))
+}
