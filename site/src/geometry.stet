@@ -1,7 +1,11 @@
 // The rules measure the floor in whole millimeters, so that rounding can't bend them.
 
+// A kilometer is far beyond the walls, and is still small enough to square.
+pub const furthest = 1_000_000
+pub type Coordinate = Int where -furthest <= it <= furthest
+
 // A spot on the floor, with y pointing down the page.
-pub data Point { x: Int, y: Int }
+pub data Point { x: Coordinate, y: Coordinate }
 
 // A rectangle, which includes its edges.
 pub data Area { left: Int, top: Int, right: Int, bottom: Int }
