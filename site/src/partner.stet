@@ -12,9 +12,12 @@ pub type Partner {
   // Where the leader's pen was at the last step.
   pub readonly leader: Point,
   pub readonly is_holding: Bool,
+  // The steps that are left of a twirl, one for each tick.
+  pub readonly twirl: List<Point> = [],
 }
   claim room.is_free(@at)
   claim @is_holding == in_reach(@at, @leader)
+  claim has_room(@at, @twirl)
 
 pub fn in_reach(a: Point, b: Point) -> Bool {
   claim result == ((a.x - b.x) * (a.x - b.x) + (a.y - b.y) * (a.y - b.y) <= 1000 * 1000)
@@ -36,6 +39,19 @@ pub fn can_step(from: Point, to: Point, leader: Point) -> Bool {
   in_reach(to, leader) and is_stride(from, to)
 }
 
+// Whether all these steps can be taken, one after another.
+pub fn has_room(from: Point, steps: [Point]) -> Bool {
+  claim result == every i in 0..steps.size {
+    is_stride(if i == 0 { from } else { steps[i - 1] }, steps[i])
+  }
+
+  for i, step in steps {
+    if not is_stride(if i == 0 { from } else { steps[i - 1] }, step) { return false }
+  }
+
+  true
+}
+
 // Either the partner stood still, or it went hand in hand with the leader over clear floor.
 pub spec fn is_fair_move(before: Partner, after: Partner) -> Bool {
   after.at == before.at
@@ -47,10 +63,11 @@ pub spec fn is_fair_move(before: Partner, after: Partner) -> Bool {
 pub fn Partner.follow(edit self, leader: Point, suggestions: [Point]) {
   spec is_waiting = not old @is_holding and not in_reach(old @at, leader)
   spec can_follow = suggestions.any(to => can_step(old @at, to, leader))
-  claim @leader == leader and is_fair_move(old self, self)
+  claim @leader == leader and is_fair_move(old self, self) and @twirl.is_empty()
   claim if is_waiting { @at == old @at and not @is_holding }
   claim if can_follow and not is_waiting { @is_holding and suggestions.has(@at) }
 
+  @twirl.clear()
   from = @at
   if @is_holding or in_reach(from, leader) {
     if suggestions.first_where(to => can_step(from, to, leader)) is some(step) { @at = step }
@@ -58,4 +75,36 @@ pub fn Partner.follow(edit self, leader: Point, suggestions: [Point]) {
 
   @leader = leader
   @is_holding = in_reach(@at, leader)
+}
+
+// A twirl is planned to its last step before it begins. Returns false if there's no room for it.
+pub fn Partner.begin_twirl(edit self, steps: [Point]) -> Bool {
+  spec is_within_reach = every step in steps { in_reach(step, old @leader) }
+  claim result == (old @is_holding and has_room(old @at, steps) and is_within_reach)
+  claim identical(self, if result { Partner { ..old self, twirl: steps } } else { old self })
+
+  leader = @leader
+  fits = @is_holding and has_room(@at, steps) and steps.all(step => in_reach(step, leader))
+  if fits { @twirl = steps }
+  fits
+}
+
+// Takes the twirl's next step. The twirl travels with the leader as long as the rest of it still
+// fits, and otherwise keeps to the floor that it has. So furniture never stops it, and this only
+// returns false if the leader has pulled away.
+pub fn Partner.twirl_on(edit self, leader: Point) -> Bool {
+  require not @twirl.is_empty()
+  claim if in_reach((old @twirl)[0], leader) { result }
+  claim if result { @leader == leader and is_fair_move(old self, self) }
+  claim if result { @twirl.size == (old @twirl).size - 1 } else { identical(self, old self) }
+
+  carried = carry(@twirl, @leader, leader)
+  steps = if in_reach(carried[0], leader) and has_room(@at, carried) { carried } else { @twirl }
+  if not in_reach(steps[0], leader) { return false }
+  self = Partner { at: steps[0], leader, is_holding: true, twirl: copy steps[1..] }
+  true
+}
+
+fn carry(steps: [Point], from: Point, to: Point) -> List<Point> {
+  steps.map(step => Point { x: step.x + to.x - from.x, y: step.y + to.y - from.y })
 }

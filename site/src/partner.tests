@@ -27,3 +27,31 @@ test "a partner that can't follow lets go, and waits until the leader is back in
   partner.follow(spot(3700, 3400), [spot(2900, 3400)])
   expect partner.at == spot(2900, 3400) and partner.is_holding
 }
+
+fn small_twirl() -> List<Point> { [spot(2800, 3300), spot(2600, 3300), spot(2700, 3450)] }
+
+test "a twirl is refused if only its last step is blocked, or out of reach" {
+  var partner = by_the_bench()
+  expect not partner.begin_twirl(small_twirl() + [spot(2700, 3500)])
+  expect not partner.begin_twirl([spot(3000, 3400), spot(3350, 3400), spot(3700, 3400)])
+  expect partner.twirl.is_empty()
+  expect partner.begin_twirl(small_twirl())
+}
+
+test "a twirl travels with the leader, but not into the bench" {
+  var partner = by_the_bench()
+  expect partner.begin_twirl(small_twirl())
+  expect partner.twirl_on(spot(2750, 3000)) and partner.at == spot(2850, 3300)
+
+  // The next step would still be clear 100 further down, but the last one wouldn't.
+  expect partner.twirl_on(spot(2750, 3100)) and partner.at == spot(2650, 3300)
+  expect partner.twirl_on(spot(2750, 3200)) and partner.at == spot(2750, 3450)
+  expect partner.twirl.is_empty()
+}
+
+test "a leader who dashes off breaks the twirl" {
+  var partner = by_the_bench()
+  expect partner.begin_twirl(small_twirl())
+  expect not partner.twirl_on(spot(5000, 3000))
+  expect partner.at == spot(2700, 3400)
+}
