@@ -1,0 +1,33 @@
+// One beat of drawing, with the partner on the right.
+fn figure_for(position: fn(F64) -> Vector, side: Side = :right) -> Figure {
+  reading = read_trail(List.filled_by(32, tick => position(F64(tick)).point()), side)
+  choose(reading.pace, reading.curve)
+}
+
+test "a straight line is read by its speed" {
+  expect figure_for(_ => Vector {}) == :twirl
+  expect figure_for(t => Vector { x: 12.0 * t }) == :orbit
+  expect figure_for(t => Vector { y: -50.0 * t }) == :side_step
+  expect figure_for(t => Vector { x: 100.0 * t, y: 100.0 * t }) == :promenade
+}
+
+test "a bend is read by which side the partner is on" {
+  expect figure_for(t => Vector.polar(1200.0, 0.04 * t)) == :under_arm
+  expect figure_for(t => Vector.polar(1200.0, -0.04 * t)) == :swing_out
+  expect figure_for(t => Vector.polar(1200.0, 0.04 * t), side: :left) == :swing_out
+}
+
+test "a wiggle is mirrored, and a small loop is circled" {
+  expect figure_for(t => Vector { x: 30.0 * t, y: 200.0 * (t / 4.0).sin() }) == :mirror
+  expect figure_for(t => Vector.polar(300.0, 0.15 * t)) == :orbit
+}
+
+test "a trembling hand is still" {
+  expect figure_for(t => Vector.polar(25.0, 2.0 * t)) == :twirl
+}
+
+test "a line that's a pixel or two off straight isn't a wiggle" {
+  expect figure_for(t => Vector { x: 80.0 * t, y: 12.0 * (2.0 * t).sin() }) == :side_step
+}
+
+expect read_trail([], :left) == Reading { pace: :still, curve: :straight }
