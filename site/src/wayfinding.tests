@@ -1,0 +1,38 @@
+// Any spot in the room or a little outside it, on furniture or not.
+fn anywhere(across: u8, down: u8) -> Vector {
+  Vector { x: F64(across) * 39.3 - 200.0, y: F64(down) * 26.7 - 200.0 }
+}
+
+test "every spot has open floor near it" {
+  for across in 0..=255 by 3 {
+    for down in 0..=255 by 3 {
+      spot = anywhere(u8(across), u8(down))
+      expect is_open(nearest_open(spot))
+      if is_open(spot) { expect (nearest_open(spot) - spot).length() < 1.0 }
+    }
+  }
+}
+
+test "a line is open until it's an elbow from the bench or the wall" {
+  start = Vector { x: 2700.0, y: 2890.0 }
+  expect open_share(start, Vector { x: 2700.0, y: 3890.0 }) == 0.5
+  expect open_share(start, Vector { x: -2480.0, y: 2890.0 }) == 0.5
+  expect open_share(start, Vector { x: 5000.0, y: 3300.0 }) == 1.0
+}
+
+test "the way round a bench is by its nearer end" {
+  goal = Vector { x: 3200.0, y: 4500.0 }
+  expect waypoint(Vector { x: 3200.0, y: 3000.0 }, goal) == Vector { x: 3670.0, y: 3330.0 }
+}
+
+test "waypoints lead from anywhere to anywhere over clear floor" (a: u8, b: u8, c: u8, d: u8) {
+  var at = nearest_open(anywhere(a, b))
+  goal = anywhere(c, d)
+  for _ in 0..150 {
+    next = at + (waypoint(at, goal) - at).at_most(100.0)
+    expect room.is_clear(at.point(), next.point())
+    at = next
+  }
+
+  expect (at - nearest_open(goal)).length() < 1.0
+}
