@@ -23,6 +23,15 @@ pub fn read_trail(trail: [Point], partner_side: Side) -> Reading {
   Reading { pace: pace_of(speed), curve: curve_of(legs, partner_side) }
 }
 
+// The angle from the middle of the trail's first half to the middle of its second.
+pub fn course(trail: [Point]) -> F64 {
+  half = trail.size / 2
+  var travel = Vector {}
+  for i in 0..half { travel += Vector.between(trail[i], trail[half + i]) }
+
+  travel.angle()
+}
+
 fn legs_of(trail: [Point]) -> List<Vector> {
   var legs = List<Vector>()
   var from = trail.first() else return legs

@@ -1,0 +1,59 @@
+// Joins the count, the footwork and the partner's rules into one tick of the dance.
+import ./choreography
+import ./figures { Count, Figure, ticks_per_beat }
+import ./footwork { Footwork }
+import ./geometry { Point }
+import ./partner { Partner, has_room, in_reach, is_fair_move }
+import ./vector { Vector }
+import ./wayfinding
+
+pub type Dance { pub readonly count: Count, pub readonly partner: Partner, footwork: Footwork }
+
+// The partner starts beside the leader.
+pub fn Dance.new(leader: Point) -> Dance {
+  beside = wayfinding.nearest_open(Vector.at(leader) + Vector { y: choreography.walking_gap })
+  dancer = Partner(beside.point(), leader)
+  Dance { count: Count(), footwork: Footwork(dancer), partner: dancer }
+}
+
+pub fn Dance.tick(edit self, leader: Point, is_drawing: Bool) {
+  spec planned = (old @partner).twirl
+  claim @partner.leader == leader and is_fair_move(old @partner, @partner)
+
+  // A figure gives way exactly when its beats are up, whatever the leader does.
+  claim @count.tick == old @count.tick + 1
+  claim if old @count.turn is some(turn) {
+    (@count.turn != turn) == (@count.tick - turn.began == turn.figure.beats * ticks_per_beat)
+  }
+
+  // A twirl starts with clear floor for every one of its ticks, all in reach of the leader.
+  claim if @count.figure() == :twirl and @count.ticks_danced() == 0 {
+    @partner.twirl.size == Figure.twirl.ticks()
+      and has_room(@partner.at, @partner.twirl)
+      and every step in @partner.twirl { in_reach(step, leader) }
+  }
+
+  // It then goes on, a step at a time, unless the leader pulls out of reach.
+  claim if not planned.is_empty() and in_reach(planned[0], leader) and @count.ticks_danced() > 0 {
+    @partner.twirl.size == planned.size - 1
+  }
+
+  @footwork.watch(@partner, leader, is_drawing)
+  has_twirled = not @partner.twirl.is_empty() and @partner.twirl_on(leader)
+  if not has_twirled {
+    suggestions = @footwork.suggest(@partner.at, @count)
+    @partner.follow(leader, suggestions)
+  }
+
+  @count.advance()
+  if @count.can_begin() and @partner.is_holding { @begin_figure() }
+}
+
+fn Dance.begin_figure(edit self) {
+  proved require @count.can_begin()
+
+  figure = @footwork.choice() else return
+  @footwork.open(figure, @partner)
+  is_cramped = figure == :twirl and not @partner.begin_twirl(@footwork.twirl_steps())
+  @count.begin(if is_cramped { :sway } else { figure })
+}

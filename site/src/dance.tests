@@ -1,0 +1,119 @@
+import ./room
+import ./vector { distance }
+
+const open_spot = Point { x: 4800, y: 2300 }
+
+// Leads for some ticks at a steady velocity, and returns the figures that began.
+fn lead(edit dance: Dance, ticks: Int, x: Int = 0, y: Int = 0) -> List<Figure> {
+  var begun = List<Figure>()
+  for _ in 0..ticks {
+    dance.tick(Point { x: dance.partner.leader.x + x, y: dance.partner.leader.y + y }, true)
+    if dance.count.figure() is some(figure) and dance.count.ticks_danced() == 0 {
+      begun.push(figure)
+    }
+  }
+
+  begun
+}
+
+test "a straight line gets side steps, and a pause in the open gets a twirl" {
+  var dance = Dance(Point { x: 600, y: 2300 })
+  expect lead(edit dance, 110, x: 40) == [:side_step, :side_step]
+  expect lead(edit dance, 60) == [:twirl]
+}
+
+test "a twirl is danced to its end, just as it was planned" {
+  var dance = Dance(open_spot)
+  expect lead(edit dance, 32) == [:twirl]
+  plan = copy dance.partner.twirl
+  expect plan.size == 128
+  for step in plan {
+    dance.tick(open_spot, false)
+    expect dance.partner.at == step
+  }
+
+  expect dance.count.figure() is none
+}
+
+test "beside a bench or a wall, a pause gets a sway" {
+  var dance = Dance(each(Point { x: 2700, y: 3000 }, Point { x: 400, y: 3000 }))
+  expect lead(edit dance, 100) == [:sway, :sway]
+}
+
+test "no figure begins while the pen is up" {
+  var dance = Dance(open_spot)
+  for _ in 0..100 {
+    dance.tick(open_spot, false)
+    expect dance.count.figure() is none
+  }
+}
+
+test "a leader who crosses the washers leaves the partner waiting, until they come back" {
+  var dance = Dance(Point { x: 6680, y: 1800 })
+  _ = lead(edit dance, 30, y: 130)
+  expect not dance.partner.is_holding
+  left_at = dance.partner.at
+  expect lead(edit dance, 100).is_empty() and dance.partner.at == left_at
+  _ = lead(edit dance, 60, y: -50)
+  expect dance.partner.is_holding
+}
+
+// A leader who walks off round a corner in the middle of a twirl can rightly lose the partner, so
+// this one lets each twirl finish.
+fn keeps_up(stops: [(u8, u8)], haste: u8) -> Bool {
+  var dance = Dance(open_spot)
+  for (across, down) in stops {
+    goal = Vector { x: F64(across) * 37.0, y: F64(down) * 25.0 }
+    for _ in 0..90 {
+      at = Vector.at(dance.partner.leader)
+      step = (wayfinding.waypoint(at, goal) - at).at_most(20.0 + F64(haste) / 2.0)
+      dance.tick((at + step).point(), true)
+      while not dance.partner.twirl.is_empty() { dance.tick((at + step).point(), false) }
+      if not dance.partner.is_holding { return false }
+    }
+  }
+
+  true
+}
+
+test "the partner keeps up with a leader who goes round things" (stops: [(u8, u8)], haste: u8) {
+  expect keeps_up(stops[..min(stops.size, 6)], haste)
+}
+
+test "at full stretch by a bench's corner, the partner lunges rather than let go" {
+  dancer = Partner(Point { x: 3538, y: 3475 }, Point { x: 2808, y: 2825 })
+  var dance = Dance { count: Count(), footwork: Footwork(dancer), partner: dancer }
+  dance.tick(Point { x: 2722, y: 2778 }, true)
+  expect dance.partner.is_holding
+}
+
+data Scribble { x: i8, y: i8, ticks: u8, is_dash: Bool, is_drawing: Bool }
+
+// This measures in floats, and shares no code with the rules.
+fn crosses_furniture(from: Point, to: Point) -> Bool {
+  for part in 0..=10 {
+    spot = Vector.at(from).toward(Vector.at(to), F64(part) / 10.0)
+    for piece in room.furniture {
+      is_across = F64(piece.area.left) <= spot.x <= F64(piece.area.right)
+      if is_across and F64(piece.area.top) <= spot.y <= F64(piece.area.bottom) { return true }
+    }
+  }
+
+  false
+}
+
+test "no scribble stretches an arm, or drags the partner through anything" (scribbles: [Scribble]) {
+  var dance = Dance(open_spot), leader = open_spot
+  for scribble in scribbles[..min(scribbles.size, 12)] {
+    haste = if scribble.is_dash { 9 } else { 1 }
+    for _ in 0..scribble.ticks {
+      leader.x = (leader.x + haste * scribble.x).clamp(-500, 10_000)
+      leader.y = (leader.y + haste * scribble.y).clamp(-500, 7000)
+      was_at = dance.partner.at
+      dance.tick(leader, scribble.is_drawing)
+      expect not crosses_furniture(was_at, dance.partner.at)
+      expect dance.partner.is_holding == (distance(dance.partner.at, leader) <= 1000.0)
+      expect dance.partner.is_holding or dance.partner.at == was_at
+    }
+  }
+}

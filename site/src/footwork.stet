@@ -1,0 +1,111 @@
+// Turns a figure's shape into steps to suggest, on a floor that has furniture. Nothing here has to
+// be right for the rules to hold, since the partner refuses any step that would break one.
+import math { tau }
+import ./choreography { Stance }
+import ./figures { Count, Figure, ticks_per_beat }
+import ./geometry { Point }
+import ./partner { Partner, arms_length, longest_stride }
+import ./reading
+import ./vector { Vector }
+import ./wayfinding
+
+// The "last moment" of drawing, in ticks.
+const moment = ticks_per_beat * 5 / 4
+
+// These leave a little in hand for rounding.
+const full_stretch = F64(arms_length - 20)
+const full_speed = F64(longest_stride - 5)
+
+// Before it lets go, the partner tries every direction, with short steps first.
+const lunges: List<Vector> = [0.25, 0.5, 1.0].flat_map(
+  share => List.filled_by(16, i => Vector.polar(share * full_speed, F64(i) * tau / 16.0))
+)
+
+pub type Footwork {
+  // Where the leader has drawn in the last moment. It's empty while the pen is up.
+  trail: List<Point> = [],
+  velocity: Vector = Vector {},
+  now: Stance,
+  opening: Stance,
+  // How fast the partner is swinging about the leader, which gives its movements some weight.
+  swing: Vector = Vector {},
+}
+
+pub fn Footwork.new(dancer: Partner) -> Footwork {
+  offset = Vector.between(dancer.leader, dancer.at)
+  stance = Stance { leader: Vector.at(dancer.leader), offset, heading: 0.0 }
+  Footwork { now: stance, opening: stance }
+}
+
+// Takes in the leader's newest move, before the partner has answered it.
+pub fn Footwork.watch(edit self, dancer: Partner, leader: Point, is_drawing: Bool) {
+  if is_drawing { @trail.push(leader) } else { @trail.clear() }
+  if @trail.size > moment { _ = @trail.remove(0) }
+  @velocity = Vector.between(dancer.leader, leader)
+
+  // The heading turns with the distance traveled, so a resting hand doesn't spin the couple round.
+  turn = Vector.polar(1.0, @now.heading).angle_to(@velocity) * min(@velocity.length() / 300.0, 0.25)
+  offset = Vector.between(dancer.leader, dancer.at)
+  @now = Stance { leader: Vector.at(leader), offset, heading: @now.heading + turn }
+}
+
+// This is none until there's enough of a line to read.
+pub fn Footwork.choice(self) -> Figure? {
+  if @trail.size < ticks_per_beat / 2 { return none }
+  seen = reading.read_trail(@trail, @now.side())
+  reading.choose(seen.pace, seen.curve)
+}
+
+pub fn Footwork.open(edit self, figure: Figure, dancer: Partner) {
+  // A wiggle points every way in turn, so a mirror is lined up with where it's going overall.
+  heading = if figure == :mirror { reading.course(@trail) } else { @now.heading }
+  @opening = Stance { ..@now, offset: Vector.between(dancer.leader, dancer.at), heading }
+}
+
+// Every step of a twirl round the spot where the leader stood as the figure opened.
+pub fn Footwork.twirl_steps(self) -> List<Point> {
+  claim result.size == Figure.twirl.ticks()
+
+  List.filled_by(Figure.twirl.ticks(), tick => (@opening.leader + @offset(:twirl, tick)).point())
+}
+
+fn Footwork.offset(self, figure: Figure, tick: Int) -> Vector {
+  choreography.offset(figure, F64(tick + 1) / F64(figure.ticks()), @opening, @now)
+}
+
+// The figure's own step comes first. The others just try to keep hold of the leader.
+pub fn Footwork.suggest(edit self, from: Point, count: Count) -> List<Point> {
+  ideal = match count.figure() {
+    // A twirl has its steps planned, so it only gets here if the leader has broken it.
+    none | some(:twirl) => choreography.walking_offset(@now)
+    some(figure) => @offset(figure, count.ticks_danced())
+  }
+
+  @swing = @swing * 0.5 + (@tucked_in(ideal) - @now.offset) * 0.16
+  swung_to = @now.leader + (@now.offset + @swing).at_most(full_stretch)
+
+  // Staying in the leader's sight stops the two from going opposite ways round a bench.
+  goal = @now.leader.toward(swung_to, wayfinding.open_share(@now.leader, swung_to))
+  pace = min(@velocity.length() * 1.5 + 110.0, full_speed)
+  var steps: List<Point> = [
+    step_toward(from, goal, pace),
+    step_toward(from, @now.leader, pace),
+    from,
+  ]
+  for lunge in lunges { steps.push((Vector.at(from) + lunge).point()) }
+
+  steps
+}
+
+// The partner draws in close to pass furniture, and looks a little ahead to do so in good time.
+fn Footwork.tucked_in(self, offset: Vector) -> Vector {
+  here = wayfinding.open_share(@now.leader, @now.leader + offset)
+  soon = @now.leader + (@velocity * 6.0).at_most(500.0)
+  ahead = wayfinding.open_share(soon, soon + offset)
+  offset * min(here, max(ahead, 0.3))
+}
+
+fn step_toward(from: Point, goal: Vector, pace: F64) -> Point {
+  start = Vector.at(from)
+  (start + (wayfinding.waypoint(start, goal) - start).at_most(pace)).point()
+}
