@@ -15,9 +15,9 @@ pub const furniture: List<Furniture> = [
   Furniture { kind: :dryers, area: Area { left: 6880, top: 400, right: 9600, bottom: 1240 } },
   Furniture { kind: :washers, area: Area { left: 6000, top: 3200, right: 7360, bottom: 4040 } },
   Furniture { kind: :bench, area: Area { left: 2000, top: 3500, right: 3500, bottom: 3980 } },
-  Furniture { kind: :bench, area: Area { left: 7400, top: 5840, right: 8900, bottom: 6320 } },
-  Furniture { kind: :basket, area: Area { left: 8960, top: 5820, right: 9540, bottom: 6320 } },
-  Furniture { kind: :plant, area: Area { left: 60, top: 5660, right: 620, bottom: 6340 } },
+  Furniture { kind: :bench, area: Area { left: 7519, top: 5920, right: 9019, bottom: 6400 } },
+  Furniture { kind: :basket, area: Area { left: 9020, top: 5900, right: 9600, bottom: 6400 } },
+  Furniture { kind: :plant, area: Area { left: 0, top: 5720, right: 560, bottom: 6400 } },
 ]
 
 // Whether a point is on the floor, and outside all the furniture.

@@ -19,3 +19,21 @@ test "no two pieces of furniture overlap" {
     expect furniture[..i].all(other => not other.area.touches(piece.area))
   }
 }
+
+test "there's no crack that the partner could squeeze into and not find its way out of" {
+  for piece in furniture {
+    area = piece.area
+    var gaps: List<Int> = [
+      area.left - floor.left,
+      area.top - floor.top,
+      floor.right - area.right,
+      floor.bottom - area.bottom,
+    ]
+    for other in furniture {
+      across = max(other.area.left - area.right, area.left - other.area.right)
+      gaps.push(max(across, max(other.area.top - area.bottom, area.top - other.area.bottom)))
+    }
+
+    expect gaps.all(gap => gap <= 1 or gap >= 500)
+  }
+}

@@ -66,6 +66,10 @@ pub fn open_share(from: Vector, to: Vector) -> F64 {
   max(share, 0.0)
 }
 
+pub fn is_in_sight(from: Vector, to: Vector) -> Bool {
+  open_share(nearest_open(from), nearest_open(to)) == 1.0
+}
+
 // The length of a straight walk, which is infinite if something is in the way.
 fn walk_length(from: Vector, to: Vector) -> F64 {
   if open_share(from, to) < 1.0 { F64.infinity() } else { (to - from).length() }
@@ -101,7 +105,7 @@ fn shortest_ways() -> List<List<F64>> {
 // Where to head next on the way to a goal: the goal itself if it's in sight, or else a corner.
 pub fn waypoint(from: Vector, goal: Vector) -> Vector {
   (start, end) = (nearest_open(from), nearest_open(goal))
-  if open_share(start, end) == 1.0 { return end }
+  if is_in_sight(start, end) { return end }
 
   last_walks = corners.map(corner => walk_length(corner, end))
   var best = start, shortest = F64.infinity()
