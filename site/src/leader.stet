@@ -53,8 +53,8 @@ pub fn Leader.tick(edit self, dancer: Partner) {
     none => @walk(@pointer, eagerness, dancer)
     some(:draw(spot)) if @is_down => @draw(spot)
     some(:draw(spot)) => {
-      @walk(spot, 1.0, dancer)
-      @is_down = not @is_fetching and (wayfinding.nearest_open(spot) - @at).length() < 1.0
+      has_arrived = (wayfinding.nearest_open(spot) - @at).length() < 1.0
+      if has_arrived and dancer.is_holding { @is_down = true } else { @walk(spot, 1.0, dancer) }
     }
     some(:lift) => {
       @is_down = false
