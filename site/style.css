@@ -1,5 +1,7 @@
 @import "stet/look";
 @import "./styles/scenery.css";
+@import "./styles/ribbon.css";
+@import "./styles/dancers.css";
 
 @palette { color: #ff9c8a }
 
@@ -17,4 +19,5 @@ body { background: var(--night); color: var(--cream) }
 h1 { font: italic 600 2rem/1.1 var(--font-heading) }
 
 .stage { position: relative; aspect-ratio: 3 / 2; overflow: hidden; border-radius: 14px }
-.stage > svg { position: absolute; inset: 0; width: 100%; height: 100% }
+.stage > svg { position: absolute; inset: 0; width: 100%; height: 100%; will-change: transform }
+#floor { touch-action: none; user-select: none; cursor: crosshair }

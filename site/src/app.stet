@@ -1,5 +1,4 @@
-import ./room
-import ./scenery
+import ./stage
 
 view Page() {
   <main>
@@ -7,11 +6,6 @@ view Page() {
       <h1>"A Pen to Dance With"</h1>
       <p>"You lead, and a second pen follows."</p>
     </header>
-    <div class="stage">
-      <svg viewBox="0 0 {room.width} {room.height}" role="img" aria-label="A launderette">
-        <scenery.Floor/>
-        <scenery.Furnishings/>
-      </svg>
-    </div>
+    <stage.Stage/>
   </main>
 }

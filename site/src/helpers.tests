@@ -1,0 +1,59 @@
+// Steps and questions that the page tests share.
+import test_tabs { BrowserTab, css, wait }
+import ./vector { Vector }
+
+pub fn floor() -> Text { css("#floor") }
+
+// Moves to a spot, gives the pens time to walk there, and presses.
+pub fn start_line(tab: BrowserTab, x: F64, y: F64) {
+  tab.point_at(floor(), x, y)
+  wait(1s)
+  tab.pointer_down()
+}
+
+// Follows a path for some ticks. The path gives the pointer's position at each.
+pub fn trace_path(tab: BrowserTab, ticks: Int, path: fn(F64) -> Vector) {
+  for tick in 3..=ticks by 3 {
+    spot = path(F64(tick))
+    tab.point_at(floor(), spot.x, spot.y)
+    wait(50ms)
+  }
+}
+
+pub fn end_line(tab: BrowserTab) {
+  tab.pointer_up()
+  wait(500ms)
+}
+
+// Draws from x = 1000 to x = 4000, in a second.
+pub fn draw_line(tab: BrowserTab, y: F64) {
+  start_line(tab, 1000.0, y)
+  trace_path(tab, 60, tick => Vector { x: 1000.0 + 50.0 * tick, y })
+  end_line(tab)
+}
+
+// Where the "leader" or the "partner" is drawn.
+pub fn spot_of(tab: BrowserTab, who: Str) -> Vector {
+  shadow = css("#{who}-spot")
+  Vector { x: number(tab.attribute(shadow, "cx")), y: number(tab.attribute(shadow, "cy")) }
+}
+
+fn number(text: Str?) -> F64 { text?.to_float() else panic("that isn't a number") }
+
+// The points of a path that's drawn on the page.
+pub fn points_of(tab: BrowserTab, selector: Str) -> List<Vector> {
+  path = tab.attribute(css(selector), "d") else panic("that isn't a path")
+  spaced = path.replace("M", " ")
+  var points = List<Vector>()
+  for pair in spaced.words() {
+    (x, y) = pair.cut(',')
+    points.push(Vector { x: number(x), y: number(y) })
+  }
+
+  points
+}
+
+// A pointer is only placed to the nearest pixel, which is about 10 mm.
+pub fn is_near(spot: Vector, x: F64, y: F64) -> Bool { (spot - Vector { x, y }).length() < 20.0 }
+
+pub fn ribbon_count(tab: BrowserTab) -> Int { tab.count(css(".stage .ribbon")) }

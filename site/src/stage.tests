@@ -1,0 +1,66 @@
+import test_tabs { css, open_tab, wait }
+import ./helpers {
+  draw_line, end_line, floor, is_near, points_of, ribbon_count, spot_of, start_line, trace_path,
+}
+
+with test_tabs
+
+test "a line is drawn where the pointer went, and is laced to the partner's trail" {
+  tab = open_tab("/")
+  draw_line(tab, 2200.0)
+  expect ribbon_count(tab) == 1
+  expect is_near(points_of(tab, ".ribbon > :first-child .leader-trail")[0], 1000.0, 2200.0)
+
+  led = points_of(tab, ".ribbon > :last-child .leader-trail")
+  followed = points_of(tab, ".ribbon > :last-child .partner-trail")
+  laces = points_of(tab, ".ribbon > :last-child .laces")
+  expect is_near(led[led.size - 1], 4000.0, 2200.0) and laces.size > 20
+  for lace in laces.chunks(2) {
+    expect led.has(lace[0]) and followed.has(lace[1])
+    expect 200.0 < (lace[0] - lace[1]).length() <= 1000.0
+  }
+}
+
+test "moving without pressing walks the couple along, and leaves no ink" {
+  tab = open_tab("/")
+  draw_line(tab, 2200.0)
+  tab.point_at(floor(), 8500.0, 4800.0)
+  wait(2s)
+  expect is_near(spot_of(tab, "leader"), 8500.0, 4800.0)
+  expect (spot_of(tab, "partner") - spot_of(tab, "leader")).length() <= 1000.0
+  expect ribbon_count(tab) == 1
+}
+
+test "a partner that's left behind waits in its circle, and is fetched when the pen lifts" {
+  tab = open_tab("/")
+  start_line(tab, 1000.0, 2200.0)
+  wait(200ms)
+  expect tab.count(css(".reach")) == 0
+  tab.point_at(floor(), 8500.0, 4800.0)
+  wait(200ms)
+  left_at = spot_of(tab, "partner")
+  wait(2s)
+  expect left_at.x < 2000.0 and spot_of(tab, "partner") == left_at
+  expect tab.attribute(css(".reach"), "r") == "1000"
+  expect tab.attribute(css(".reach"), "cx") == tab.attribute(css("#partner-spot"), "cx")
+
+  tab.pointer_up()
+  wait(2s)
+  expect tab.count(css(".reach")) == 0 and spot_of(tab, "partner").x > 7500.0
+}
+
+test "a second finger neither moves the pen nor lifts it, and an interrupted touch ends the line" {
+  tab = open_tab("/")
+  tab.finger_down(floor(), 4800.0, 2200.0)
+  wait(1s)
+  tab.finger_down(floor(), 1000.0, 5000.0, finger: 2)
+  tab.finger_move(floor(), 1500.0, 5000.0, finger: 2)
+  tab.finger_up(finger: 2)
+  wait(1s)
+  expect is_near(spot_of(tab, "leader"), 4800.0, 2200.0)
+  expect tab.count(css(".couple.lifted")) == 0
+
+  tab.cancel_touch()
+  wait(500ms)
+  expect tab.count(css(".couple.lifted")) == 1 and ribbon_count(tab) == 1
+}
