@@ -29,16 +29,20 @@ pub fn nearest_open(spot: Vector) -> Vector {
     y: spot.y.clamp(F64(open_floor.top), F64(open_floor.bottom)),
   }
 
-  obstacle = obstacles.first_where(area => area.has(inside.point())) else return inside
-  edge = grown(obstacle, 2)
-  exits = [
-    Vector { ..inside, x: F64(edge.left) },
-    Vector { ..inside, x: F64(edge.right) },
-    Vector { ..inside, y: F64(edge.top) },
-    Vector { ..inside, y: F64(edge.bottom) },
+  if is_open(inside) { return inside }
+
+  // Where two pieces stand together, the nearest way out may be past the other one's edge.
+  exits = obstacles.flat_map(area => exits_from(inside, grown(area, 2))).filter(is_open)
+  exits.min_by(exit => (exit - inside).length()) else panic("the furniture leaves no way out")
+}
+
+fn exits_from(spot: Vector, area: Area) -> List<Vector> {
+  [
+    Vector { ..spot, x: F64(area.left) },
+    Vector { ..spot, x: F64(area.right) },
+    Vector { ..spot, y: F64(area.top) },
+    Vector { ..spot, y: F64(area.bottom) },
   ]
-  exits.filter(is_open).min_by(exit => (exit - inside).length())
-    else panic("some furniture has no open floor beside it")
 }
 
 // The stretch of a line that's between two limits on one axis, where 0 is its start and 1 its end.

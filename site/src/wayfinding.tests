@@ -8,9 +8,14 @@ test "every spot has open floor near it" {
     for down in 0..=255 by 3 {
       spot = anywhere(u8(across), u8(down))
       expect is_open(nearest_open(spot))
+      if room.is_free(spot.point()) { expect (nearest_open(spot) - spot).length() < 200.0 }
       if is_open(spot) { expect (nearest_open(spot) - spot).length() < 1.0 }
     }
   }
+}
+
+test "the way out of the nook between the bench and the basket is straight up" {
+  expect nearest_open(Vector { x: 8959.0, y: 5846.0 }) == Vector { x: 8959.0, y: 5788.0 }
 }
 
 test "a line is open until it's an elbow from the bench or the wall" {
