@@ -2,6 +2,7 @@
 @import "./styles/scenery.css";
 @import "./styles/ribbon.css";
 @import "./styles/dancers.css";
+@import "./styles/card.css";
 
 @palette { color: #ff9c8a }
 
@@ -14,10 +15,50 @@
   --font-heading: "Iowan Old Style", "Palatino Linotype", Palatino, Georgia, "Liberation Serif", serif;
 }
 
-body { background: var(--night); color: var(--cream) }
+body { background: var(--night) }
 
-h1 { font: italic 600 2rem/1.1 var(--font-heading) }
+/* The floor is as large as it can be while it fits in the window. */
+.launderette {
+  display: grid;
+  grid-template:
+    "header header"
+    "stage card"
+    "caption inks" / minmax(0, max(30rem, (100dvh - 10rem) * 1.5)) 17rem;
+  place-content: center;
+  gap: 0.9rem 1.1rem;
+  min-height: 100dvh;
+  padding: 0.9rem 1.25rem;
+  background: radial-gradient(at 35% 0, #1b4147, var(--night) 70%);
+  color: var(--cream);
+}
 
-.stage { position: relative; aspect-ratio: 3 / 2; overflow: hidden; border-radius: 14px }
+.launderette > header { grid-area: header; display: flex; flex-wrap: wrap; align-items: center; gap: 0.6rem 1rem }
+.launderette > header p { margin: 0; color: var(--dim) }
+h1 { margin: 0; font: italic 600 2rem/1.1 var(--font-heading) }
+
+.stage {
+  grid-area: stage;
+  align-self: start;
+  position: relative;
+  aspect-ratio: 3 / 2;
+  overflow: hidden;
+  border-radius: 14px;
+  box-shadow: 0 0 0 1px #ffffff1c, 0 18px 50px #0007;
+}
 .stage > svg { position: absolute; inset: 0; width: 100%; height: 100%; will-change: transform }
 #floor { touch-action: none; user-select: none; cursor: crosshair }
+
+#caption { grid-area: caption; align-self: center; margin: 0; font: italic 1.3rem/1.25 var(--font-heading); text-align: center }
+
+@media (max-width: 56rem), (orientation: portrait) {
+  .launderette {
+    grid-template: "header" "stage" "caption" "inks" "card" / minmax(0, calc((100svh - 1rem) * 1.5));
+    align-content: start;
+    padding-inline: 0.5rem;
+  }
+
+  h1 { font-size: 1.6rem }
+
+  /* Room for two lines stops the page from jumping as the caption changes. */
+  #caption { display: grid; align-items: center; min-height: 2lh; font-size: 1.1rem }
+}

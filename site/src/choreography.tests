@@ -33,11 +33,11 @@ test "a side step goes straight out once for each beat" {
 
 test "an orbit passes in front, on the far side and behind" {
   path = offsets(:orbit)
-  expect path[24].x > 600.0 and path[48].y < -600.0 and path[72].x < -600.0 and path[96].y > 600.0
+  expect path[60].x > 600.0 and path[72].y < -600.0 and path[84].x < -600.0 and path[96].y > 600.0
 }
 
-test "a twirl comes in under the arm and out again six times" {
-  expect outings(offsets(:twirl), 300.0) == 6
+test "a twirl comes in under the arm and out again five times" {
+  expect outings(offsets(:twirl), 300.0) == 5
 }
 
 test "passing under the arm changes sides" {
@@ -49,6 +49,6 @@ test "a mirror answers each move with the opposite one" {
   for y in [-200.0, 0.0, 150.0] {
     now = Stance { ..opening, leader: Vector { x: 900.0, y } }
     partner = now.leader + offset(:mirror, 0.5, opening, now)
-    expect (partner - Vector { x: 900.0, y: 480.0 - y }).length() < 0.01
+    expect (partner - Vector { x: 900.0, y: 540.0 - y }).length() < 0.01
   }
 }

@@ -26,13 +26,19 @@ test "a twirl is danced to its end, just as it was planned" {
   var dance = Dance(open_spot)
   expect lead(edit dance, 32) == [:twirl]
   plan = copy dance.partner.twirl
-  expect plan.size == 128
+  expect plan.size == 96
   for step in plan {
     dance.tick(open_spot, false)
     expect dance.partner.at == step
   }
 
   expect dance.count.figure() is none
+}
+
+test "the partner takes a beat to find the leader again after a twirl" {
+  var dance = Dance(open_spot)
+  expect lead(edit dance, 32 + 96 + 31) == [:twirl]
+  expect lead(edit dance, 1) == [:twirl]
 }
 
 test "beside a bench or a wall, a pause gets a sway" {

@@ -7,8 +7,8 @@ pub const ticks_per_beat = 32
 pub table Figure | title: Str      | beats: Int | cue: Str {
   side_step      | "Side step"     | 2          | "Draw straight"
   orbit          | "Orbit"         | 3          | "Draw slowly, or in small loops"
-  twirl          | "Twirl"         | 4          | "Hold still in the open"
-  mirror         | "Mirror"        | 3          | "Wiggle from side to side"
+  twirl          | "Twirl"         | 3          | "Hold still in the open"
+  mirror         | "Mirror"        | 2          | "Wiggle from side to side"
   under_arm      | "Under the arm" | 1          | "Curve toward your partner"
   swing_out      | "Swing out"     | 2          | "Curve away from your partner"
   promenade      | "Promenade"     | 1          | "Draw quickly"

@@ -1,5 +1,5 @@
 test "a figure holds the floor for its beats, and the next can begin straight after" {
-  (figure, ticks) = each((Figure.under_arm, 32), (Figure.side_step, 64), (Figure.twirl, 128))
+  (figure, ticks) = each((Figure.under_arm, 32), (Figure.side_step, 64), (Figure.twirl, 96))
   var count = Count()
   count.begin(figure)
   for danced in 0..ticks {

@@ -39,7 +39,8 @@ pub fn Footwork.new(dancer: Partner) -> Footwork {
 
 // Takes in the leader's newest move, before the partner has answered it.
 pub fn Footwork.watch(edit self, dancer: Partner, leader: Point, is_drawing: Bool) {
-  if is_drawing { @trail.push(leader) } else { @trail.clear() }
+  // A twirling partner can't see the leader, so it takes a beat to look again afterward.
+  if is_drawing and dancer.twirl.is_empty() { @trail.push(leader) } else { @trail.clear() }
   if @trail.size > moment { _ = @trail.remove(0) }
   @velocity = Vector.between(dancer.leader, leader)
 
@@ -57,9 +58,13 @@ pub fn Footwork.choice(self) -> Figure? {
 }
 
 pub fn Footwork.open(edit self, figure: Figure, dancer: Partner) {
-  // A wiggle points every way in turn, so a mirror is lined up with where it's going overall.
-  heading = if figure == :mirror { reading.course(@trail) } else { @now.heading }
-  @opening = Stance { ..@now, offset: Vector.between(dancer.leader, dancer.at), heading }
+  @opening = Stance { ..@now, offset: Vector.between(dancer.leader, dancer.at) }
+
+  // A wiggle points every way in turn, so a mirror is lined up with the line through its middle.
+  if figure == :mirror {
+    @opening.leader = reading.middle(@trail)
+    @opening.heading = reading.course(@trail)
+  }
 }
 
 // Every step of a twirl round the spot where the leader stood as the figure opened.
@@ -81,7 +86,7 @@ pub fn Footwork.suggest(edit self, from: Point, count: Count) -> List<Point> {
     some(figure) => @offset(figure, count.ticks_danced())
   }
 
-  @swing = @swing * 0.5 + (@tucked_in(ideal) - @now.offset) * 0.16
+  @swing = @swing * 0.45 + (@tucked_in(ideal) - @now.offset) * 0.14
   swung_to = @now.leader + (@now.offset + @swing).at_most(full_stretch)
 
   // Staying in the leader's sight stops the two from going opposite ways round a bench.

@@ -23,13 +23,17 @@ pub fn read_trail(trail: [Point], partner_side: Side) -> Reading {
   Reading { pace: pace_of(speed), curve: curve_of(legs, partner_side) }
 }
 
-// The angle from the middle of the trail's first half to the middle of its second.
+pub fn middle(trail: [Point]) -> Vector {
+  var total = Vector {}
+  for point in trail { total += Vector.at(point) }
+
+  total / F64(max(trail.size, 1))
+}
+
+// The angle at which the trail is going overall.
 pub fn course(trail: [Point]) -> F64 {
   half = trail.size / 2
-  var travel = Vector {}
-  for i in 0..half { travel += Vector.between(trail[i], trail[half + i]) }
-
-  travel.angle()
+  (middle(trail[half..]) - middle(trail[..half])).angle()
 }
 
 fn legs_of(trail: [Point]) -> List<Vector> {

@@ -17,10 +17,10 @@ pub view Floor() {
   </defs>
   <rect fill="url(#tiles)" width={room.width} height={room.height}/>
   <rect fill="url(#lamplight)" width={room.width} height={room.height}/>
+  <Wall/>
 }
 
 pub view Furnishings() {
-  <Wall/>
   for i, piece in room.furniture key i {
     area = piece.area
     <g class="furniture {piece.kind.name}" transform="translate({area.left} {area.top})">

@@ -12,16 +12,19 @@ const whole_room = "0 0 {room.width} {room.height}"
 // The pointer that's drawing. Any other, such as a second finger, is ignored until it lifts.
 var drawing_pointer: Int? = none
 
+fn on_floor(event: PointerEvent) -> Vector {
+  Vector { x: event.x, y: event.y } * (F64(room.width) / event.width)
+}
+
 fn aim(event: PointerEvent) {
   if @drawing_pointer is some(id) and id != event.id { return }
-  studio.aim(Vector { x: event.x, y: event.y } * (F64(room.width) / event.width))
+  studio.aim(on_floor(event))
 }
 
 fn press(event: PointerEvent) {
   if event.button != 0 or @drawing_pointer is not none { return }
   @drawing_pointer = event.id
-  aim(event)
-  studio.press()
+  studio.press(on_floor(event))
 }
 
 fn release(event: PointerEvent) {
@@ -35,7 +38,7 @@ pub view Stage() {
   <div class="stage" style.--leader={Inks.brights.leader} style.--partner={Inks.brights.partner}>
     <svg viewBox={whole_room} aria-hidden="true">
       <scenery.Floor/>
-      for i, finished in studio.picture key i { <DryRibbon drawn={finished}/> }
+      for i, finished in studio.ribbons key i { <DryRibbon drawn={finished}/> }
       if studio.unfinished is some(unfinished) { <DryRibbon drawn={unfinished}/> }
     </svg>
     <svg viewBox={whole_room} aria-hidden="true">

@@ -1,22 +1,38 @@
 // The page's state: the two pens, and the picture that they've drawn.
 import ./dance { Dance }
+import ./figures { ticks_per_beat }
 import ./leader { Leader }
 import ./ribbon { Ribbon }
+import ./showpiece
 import ./vector { Vector }
+import ./wayfinding
 
 const milliseconds_per_tick = 1000.0 / 60.0
 
 // A hidden tab gets no frames, and the dance shouldn't race to make up for them.
 const longest_frame = 100.0
 
-const starting_spot = Vector { x: 4800.0, y: 2400.0 }
+// The page opens partway through the showpiece, so that there's a ribbon to see at once.
+const head_start = 8 * ticks_per_beat
 
-pub var pen = Leader(starting_spot)
-pub var couple = Dance(starting_spot.point())
+pub var pen = Leader(showpiece.start)
+pub var couple = Dance(showpiece.start.point())
 pub var picture: List<Frozen<Ribbon>> = []
 pub var unfinished: Ribbon? = none
 
+// While the showpiece is on the floor, it's shown in place of the person's own picture.
+data Show { path_left: List<Vector>, ribbons: List<Frozen<Ribbon>> = [] }
+var show: Show? = none
+
+pub live is_showing = @show is not none
+pub live ribbons = if @show is some(show) { show.ribbons } else { @picture }
+pub live figures_danced = @ribbons.flat_map(drawn => drawn.figures) + (@unfinished?.figures else [])
+
 task keep_time {
+  start_show()
+  is_calm = Window.matches_media("(prefers-reduced-motion: reduce)")
+  for _ in 0..if is_calm { showpiece.path().size + ticks_per_beat } else { head_start } { tick() }
+
   var last_frame = await Window.next_frame(), owed = 0.0
   loop {
     now = await Window.next_frame()
@@ -32,6 +48,7 @@ task keep_time {
 }
 
 fn tick() {
+  if @is_showing and @pen.is_pressed { lead_show() }
   @pen.tick(@couple.partner)
   @couple.tick(@pen.at.point(), @pen.is_down)
   if not @pen.is_down { return finish_ribbon() }
@@ -43,9 +60,53 @@ fn finish_ribbon() {
   if @unfinished is none { return }
   var finished = @unfinished.take() else return
   finished.let_dry()
-  if not finished.dry.is_empty() { @picture.push(Frozen.of(finished)) }
+  if finished.dry.is_empty() { return }
+  if edit @show is some(show) { return show.ribbons.push(Frozen.of(finished)) }
+  @picture.push(Frozen.of(finished))
 }
 
-pub fn aim(spot: Vector) { @pen.aim(spot) }
-pub fn press() { @pen.press() }
-pub fn release() { @pen.release() }
+fn put_pen_aside() {
+  @pen.stop()
+  finish_ribbon()
+}
+
+fn begin_dance_at(spot: Vector) {
+  @pen = Leader(wayfinding.nearest_open(spot))
+  @couple = Dance(@pen.at.point())
+}
+
+pub fn start_show() {
+  put_pen_aside()
+  @show = Show { path_left: showpiece.path().reversed() }
+  begin_dance_at(showpiece.start)
+  @pen.press()
+}
+
+fn lead_show() {
+  edit playing = @show else return
+  if playing.path_left.pop() is some(spot) { @pen.aim(spot) } else { @pen.release() }
+}
+
+pub fn end_show() {
+  if not @is_showing { return }
+  put_pen_aside()
+  @show = none
+}
+
+pub fn aim(spot: Vector) {
+  if not @is_showing { @pen.aim(spot) }
+}
+
+pub fn press(spot: Vector) {
+  if @is_showing {
+    end_show()
+    begin_dance_at(spot)
+  }
+
+  @pen.aim(spot)
+  @pen.press()
+}
+
+pub fn release() {
+  if not @is_showing { @pen.release() }
+}

@@ -1,0 +1,19 @@
+import ./dance { Dance }
+import ./figures { Figure }
+import ./leader { Leader }
+import ./ribbon { Ribbon }
+
+test "the showpiece keeps hold of the partner, and shows most of the figures" {
+  var pen = Leader(start), couple = Dance(start.point()), drawn = Ribbon()
+  pen.press()
+  for spot in path() {
+    pen.aim(spot)
+    pen.tick(couple.partner)
+    couple.tick(pen.at.point(), pen.is_down)
+    drawn.record(couple)
+    expect couple.partner.is_holding
+  }
+
+  expect Figure.all.filter(figure => not drawn.figures.has(figure)) == [:promenade, :sway]
+  expect drawn.figures.last() == :twirl and couple.partner.twirl.is_empty()
+}
