@@ -47,6 +47,21 @@ h1 { margin: 0; font: italic 600 2rem/1.1 var(--font-heading) }
 }
 .stage > svg { position: absolute; inset: 0; width: 100%; height: 100%; will-change: transform }
 #floor { touch-action: none; user-select: none; cursor: crosshair }
+#floor { outline: none; border-radius: inherit }
+#floor:focus-visible { outline: 3px solid var(--neon); outline-offset: -3px }
+
+#key-help {
+  position: absolute;
+  inset: auto 0 0.7rem;
+  width: fit-content;
+  margin: auto;
+  padding: 0.3rem 0.9rem;
+  border-radius: 1rem;
+  background: var(--night);
+  opacity: 0;
+  pointer-events: none;
+}
+#floor:focus-visible + #key-help { opacity: 0.9 }
 
 #caption { grid-area: caption; align-self: center; margin: 0; font: italic 1.3rem/1.25 var(--font-heading); text-align: center }
 

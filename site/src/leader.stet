@@ -21,6 +21,9 @@ pub type Leader {
   // What the person has drawn and the pen hasn't yet, as when it's still walking to a touch.
   backlog: List<Cue> = [],
   is_fetching: Bool = false,
+  // The arrow keys set a course, and the pointer's glide eases toward it, which rounds the corners.
+  pub course: Vector = Vector {},
+  glide: Vector = Vector {},
 }
 
 pub fn Leader.new(at: Vector) -> Leader { Leader { at, pointer: at } }
@@ -48,6 +51,8 @@ pub fn Leader.release(edit self) {
 pub fn Leader.stop(edit self) { self = Leader(@at) }
 
 pub fn Leader.tick(edit self, dancer: Partner) {
+  @glide = @glide.toward(@course, 0.1)
+  @aim(@pointer + @glide)
   if @is_pressed { @backlog.push(:draw(@pointer)) }
   match @backlog.first() {
     none => @walk(@pointer, eagerness, dancer)

@@ -1,37 +1,13 @@
-// The dance floor, and the pointer that draws on it.
+// The dance floor, with the ribbons and the dancers on it.
 import ./dancers
 import ./inks { Inks }
 import ./ribbon { Ribbon, Swatch }
 import ./room
 import ./scenery
+import ./steering
 import ./studio
-import ./vector { Vector }
 
 const whole_room = "0 0 {room.width} {room.height}"
-
-// The pointer that's drawing. Any other, such as a second finger, is ignored until it lifts.
-var drawing_pointer: Int? = none
-
-fn on_floor(event: PointerEvent) -> Vector {
-  Vector { x: event.x, y: event.y } * (F64(room.width) / event.width)
-}
-
-fn aim(event: PointerEvent) {
-  if @drawing_pointer is some(id) and id != event.id { return }
-  studio.aim(on_floor(event))
-}
-
-fn press(event: PointerEvent) {
-  if event.button != 0 or @drawing_pointer is not none { return }
-  @drawing_pointer = event.id
-  studio.press(on_floor(event))
-}
-
-fn release(event: PointerEvent) {
-  if @drawing_pointer != event.id { return }
-  @drawing_pointer = none
-  studio.release()
-}
 
 // The floor is a stack of drawings, so that the moving pens don't make the browser repaint the ink.
 pub view Stage() {
@@ -50,13 +26,19 @@ pub view Stage() {
       viewBox={whole_room}
       role="application"
       aria-label="Dance floor"
-      on.pointerdown={press(event)}
-      on.pointermove={aim(event)}
-      on.pointerup={release(event)}
-      on.pointercancel={release(event)}
+      aria-describedby="key-help"
+      tabindex="0"
+      on.keydown={steering.key_down(event)}
+      on.keyup={steering.key_up(event)}
+      on.blur={steering.let_go()}
+      on.pointerdown={steering.pointer_down(event)}
+      on.pointermove={steering.pointer_move(event)}
+      on.pointerup={steering.pointer_up(event)}
+      on.pointercancel={steering.pointer_up(event)}
     >
       <dancers.Couple couple={studio.couple} is_down={studio.pen.is_down}/>
     </svg>
+    <p id="key-help">"Arrow keys lead. Space lowers and lifts your pen. Shift hurries."</p>
   </div>
 }
 

@@ -110,3 +110,9 @@ pub fn press(spot: Vector) {
 pub fn release() {
   if not @is_showing { @pen.release() }
 }
+
+pub fn toggle_pen() {
+  if @pen.is_pressed and not @is_showing { release() } else { press(@pen.at) }
+}
+
+pub fn steer(course: Vector) { @pen.course = course }

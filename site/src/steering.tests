@@ -1,0 +1,54 @@
+import test_tabs { css, open_tab, wait }
+import ./helpers { floor, ribbon_count, spot_of }
+
+with test_tabs
+
+test "the arrow keys lead, Shift hurries, and Space lowers and lifts the pen" {
+  tab = open_tab("/")
+  tab.press_in(floor(), "space")
+  start = spot_of(tab, "leader")
+  tab.key_down("left")
+  wait(1s)
+  expect tab.texts(css(".current strong")) == ["Side step"]
+  tab.key_up("left")
+  wait(1s)
+  stop = spot_of(tab, "leader")
+  expect (start.x - stop.x - 60.0 * 45.0).abs() < 150.0 and stop.y == start.y
+
+  tab.press("space")
+  tab.key_down("shift")
+  tab.key_down("right")
+  wait(500ms)
+  tab.key_up("right")
+  wait(1s)
+  expect (spot_of(tab, "leader").x - stop.x - 30.0 * 140.0).abs() < 300.0
+  expect ribbon_count(tab) == 1 and tab.count(css(".lifted")) == 1
+}
+
+test "holding Space down doesn't make the pen stutter" {
+  tab = open_tab("/")
+  tab.focus(floor())
+  tab.key_down("space")
+  wait(200ms)
+  tab.key_repeat("space")
+  wait(500ms)
+  expect tab.count(css(".lifted")) == 0
+}
+
+test "leaving the floor with a key held stops the pen and lifts it" {
+  tab = open_tab("/")
+  tab.press_in(floor(), "space")
+  tab.key_down("left")
+  wait(200ms)
+  tab.fire_event(floor(), "blur")
+  wait(2s)
+  stop = spot_of(tab, "leader")
+  wait(500ms)
+  expect stop.x > 3000.0 and spot_of(tab, "leader") == stop and tab.count(css(".lifted")) == 1
+}
+
+test "a right click draws nothing" {
+  tab = open_tab("/")
+  tab.right_click(floor())
+  expect tab.is_visible("Press and draw anywhere on the floor to take the lead.")
+}
