@@ -36,6 +36,10 @@ body { background: var(--night) }
 .launderette > header p { margin: 0; color: var(--dim) }
 h1 { margin: 0; font: italic 600 2rem/1.1 var(--font-heading) }
 
+.tools { display: flex; flex-wrap: wrap; gap: 0.25rem; margin-inline-start: auto }
+.tools .ghost { color: var(--cream) }
+.tools .ghost:is(:hover:enabled, [aria-pressed="true"]) { background: #ffffff1f }
+
 .stage {
   grid-area: stage;
   align-self: start;

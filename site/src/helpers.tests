@@ -57,3 +57,13 @@ pub fn points_of(tab: BrowserTab, selector: Str) -> List<Vector> {
 pub fn is_near(spot: Vector, x: F64, y: F64) -> Bool { (spot - Vector { x, y }).length() < 20.0 }
 
 pub fn ribbon_count(tab: BrowserTab) -> Int { tab.count(css(".stage .ribbon")) }
+
+// This needs no layout, so it runs in the quick, simulated browser.
+pub fn draw_by_keys(tab: BrowserTab, arrow: Str) {
+  tab.press_in(floor(), "space")
+  tab.key_down(arrow)
+  wait(1s)
+  tab.key_up(arrow)
+  tab.press("space")
+  wait(2s)
+}

@@ -1,4 +1,5 @@
 // The page's state: the two pens, and the picture that they've drawn.
+import extra/undo
 import ./dance { Dance }
 import ./figures { ticks_per_beat }
 import ./leader { Leader }
@@ -19,6 +20,7 @@ pub var pen = Leader(showpiece.start)
 pub var couple = Dance(showpiece.start.point())
 pub var picture: List<Frozen<Ribbon>> = []
 pub var unfinished: Ribbon? = none
+var history = undo.History<List<Frozen<Ribbon>>>.new(max_steps: 200)
 
 // While the showpiece is on the floor, it's shown in place of the person's own picture.
 data Show { path_left: List<Vector>, ribbons: List<Frozen<Ribbon>> = [] }
@@ -27,6 +29,11 @@ var show: Show? = none
 pub live is_showing = @show is not none
 pub live ribbons = if @show is some(show) { show.ribbons } else { @picture }
 pub live figures_danced = @ribbons.flat_map(drawn => drawn.figures) + (@unfinished?.figures else [])
+
+// The person's picture can't be changed while the showpiece hides it.
+pub live has_picture = not @is_showing and (not @picture.is_empty() or @unfinished is not none)
+pub live can_undo = not @is_showing and (@history.can_undo() or @unfinished is not none)
+pub live can_redo = not @is_showing and @history.can_redo() and @unfinished is none
 
 task keep_time {
   start_show()
@@ -62,6 +69,7 @@ fn finish_ribbon() {
   finished.let_dry()
   if finished.dry.is_empty() { return }
   if edit @show is some(show) { return show.ribbons.push(Frozen.of(finished)) }
+  @history.record(@picture)
   @picture.push(Frozen.of(finished))
 }
 
@@ -116,3 +124,19 @@ pub fn toggle_pen() {
 }
 
 pub fn steer(course: Vector) { @pen.course = course }
+
+// A line that's still being drawn counts as the last one.
+pub fn go_back() {
+  if not @can_undo { return }
+  put_pen_aside()
+  @history.undo(edit @picture)
+}
+
+pub fn go_forward() {
+  if @can_redo { @history.redo(edit @picture) }
+}
+
+pub fn mop() {
+  put_pen_aside()
+  @history.change(edit @picture, it => it.clear())
+}

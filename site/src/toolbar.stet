@@ -1,0 +1,60 @@
+// The buttons above the floor, and their keyboard shortcuts.
+import icons { Icon }
+import widgets/shortcuts
+import ./studio
+
+type Shortcut = undo | redo
+
+const commands = [
+  shortcuts.Command { id: Shortcut.undo, label: "Undo", keys: "mod+z" },
+  shortcuts.Command { id: Shortcut.redo, label: "Redo", keys: "mod+shift+z" },
+]
+
+var listener = shortcuts.Listener()
+
+pub fn key_down(event: KeyEvent) {
+  match @listener.press(event, commands) {
+    some(:undo) => studio.go_back()
+    some(:redo) => studio.go_forward()
+    none => return
+  }
+}
+
+pub view Toolbar() {
+  <div class="tools">
+    <button
+      class="ghost"
+      data-tip="See the page lead"
+      aria-pressed={studio.is_showing}
+      on.click={if studio.is_showing { studio.end_show() } else { studio.start_show() }}
+    >
+      <Icon name={icons.play}/><span>"Show me"</span>
+    </button>
+    <button
+      class="ghost icon"
+      aria-label="Undo"
+      data-tip="Undo"
+      disabled={not studio.can_undo}
+      on.click={studio.go_back()}
+    >
+      <Icon name={icons.undo_2}/>
+    </button>
+    <button
+      class="ghost icon"
+      aria-label="Redo"
+      data-tip="Redo"
+      disabled={not studio.can_redo}
+      on.click={studio.go_forward()}
+    >
+      <Icon name={icons.redo_2}/>
+    </button>
+    <button
+      class="ghost"
+      data-tip="Clear the floor"
+      disabled={not studio.has_picture}
+      on.click={studio.mop()}
+    >
+      <Icon name={icons.brush_cleaning}/><span>"Mop"</span>
+    </button>
+  </div>
+}

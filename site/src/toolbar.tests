@@ -1,0 +1,63 @@
+import test_tabs { BrowserTab, css, open_tab, wait }
+import ./helpers { draw_by_keys, floor, ribbon_count }
+
+with test_tabs
+
+fn first_laces(tab: BrowserTab) -> Text? {
+  tab.attribute(css(".ribbon:first-of-type > :first-child .laces"), "d")
+}
+
+test "lines are undone newest first, and redone until another is drawn" {
+  tab = open_tab("/")
+  expect tab.is_disabled("Undo") and tab.is_disabled("Redo") and tab.is_disabled("Mop")
+  draw_by_keys(tab, "left")
+  (laces, times) = (first_laces(tab), tab.texts(css(".times")))
+  draw_by_keys(tab, "right")
+  expect ribbon_count(tab) == 2 and tab.texts(css(".times")) != times
+
+  tab.click("Undo")
+  expect ribbon_count(tab) == 1 and first_laces(tab) == laces and tab.texts(css(".times")) == times
+  tab.click("Redo")
+  expect ribbon_count(tab) == 2
+  tab.press("ctrl+z")
+  tab.press("ctrl+z")
+  tab.press("ctrl+shift+z")
+  expect ribbon_count(tab) == 1
+  draw_by_keys(tab, "left")
+  expect ribbon_count(tab) == 2 and tab.is_disabled("Redo")
+}
+
+test "undoing in the middle of a line takes back just that line" {
+  tab = open_tab("/")
+  draw_by_keys(tab, "left")
+  tab.press("space")
+  wait(1s)
+  expect ribbon_count(tab) == 2
+  tab.press("ctrl+z")
+  wait(1s)
+  expect ribbon_count(tab) == 1
+}
+
+test "mopping clears the floor and the card, and can be undone" {
+  tab = open_tab("/")
+  draw_by_keys(tab, "left")
+  tab.click("Mop")
+  expect tab.count(css(".swatch")) == 0
+    and tab.is_visible("0 of 8 danced")
+    and tab.is_disabled("Mop")
+  tab.click("Undo")
+  expect ribbon_count(tab) == 1
+}
+
+test "the showpiece never touches the person's picture" {
+  tab = open_tab("/")
+  draw_by_keys(tab, "left")
+  laces = first_laces(tab)
+  tab.click("Show me")
+  tab.set_frame_rate(10)
+  wait(each(3s, 16s))
+  expect first_laces(tab) != laces
+  tab.press("ctrl+z")
+  tab.click("Show me")
+  expect ribbon_count(tab) == 1 and first_laces(tab) == laces
+}
