@@ -8,7 +8,6 @@
 
 :root {
   --night: #10282d;
-  --panel: #18373d;
   --cream: #fbf3e2;
   --dim: #a9c6c2;
   --neon: #ff9c8a;
@@ -68,6 +67,23 @@ h1 { margin: 0; font: italic 600 2rem/1.1 var(--font-heading) }
 #floor:focus-visible + #key-help { opacity: 0.9 }
 
 #caption { grid-area: caption; align-self: center; margin: 0; font: italic 1.3rem/1.25 var(--font-heading); text-align: center }
+
+.inkwell { grid-area: inks; display: flex; flex-flow: row; justify-content: center; gap: 0; margin: 0; padding: 0; border: 0 }
+.inkwell label { display: flex; flex-direction: column; align-items: center; gap: 0.3rem; width: 4.2rem; font-size: 0.78rem; color: var(--dim); cursor: pointer }
+.inkwell label:has(:checked) { color: var(--cream) }
+.inkwell input {
+  appearance: none;
+  width: 1.8rem;
+  height: 1.8rem;
+  margin: 0;
+  border: 5px solid var(--paper);
+  border-radius: 50%;
+  background: conic-gradient(var(--first) 33%, var(--second) 0 67%, var(--third) 0);
+  box-shadow: 0 0 0 1px #ffffff40;
+  cursor: inherit;
+}
+.inkwell input::before { content: none }
+.inkwell input:checked { box-shadow: 0 0 0 2px var(--night), 0 0 0 4px var(--neon) }
 
 @media (max-width: 56rem), (orientation: portrait) {
   .launderette {

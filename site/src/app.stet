@@ -1,5 +1,6 @@
 import widgets/tooltips
 import ./card
+import ./inkwell
 import ./stage
 import ./toolbar
 
@@ -12,6 +13,7 @@ view Page() {
     </header>
     <stage.Stage/>
     <card.Caption/>
+    <inkwell.Picker/>
     <card.DanceCard/>
     <tooltips.Tooltips/>
   </main>

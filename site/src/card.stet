@@ -1,6 +1,6 @@
 // The dance card lists the figures, and the caption says what the partner is doing now.
 import ./figures { Figure, ticks_per_beat }
-import ./inks { Inks }
+import ./inkwell
 import ./studio
 
 pub view DanceCard() {
@@ -29,7 +29,11 @@ view Entry(figure: Figure, times: Int) {
     0
   }
 
-  <li class.current={@is_current} class.danced={times > 0} style.--tint={Inks.brights.tint(figure)}>
+  <li
+    class.current={@is_current}
+    class.danced={times > 0}
+    style.--tint={inkwell.chosen.tint(figure)}
+  >
     <strong>{figure.title}</strong>
     <span class="beats" role="img" aria-label={figure.beats.with_noun("beat", "beats")}>
       for beat in 0..figure.beats { <i class.lit={beat < @beats_begun}></i> }

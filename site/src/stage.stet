@@ -1,6 +1,6 @@
 // The dance floor, with the ribbons and the dancers on it.
 import ./dancers
-import ./inks { Inks }
+import ./inkwell
 import ./ribbon { Ribbon, Swatch }
 import ./room
 import ./scenery
@@ -11,7 +11,12 @@ const whole_room = "0 0 {room.width} {room.height}"
 
 // The floor is a stack of drawings, so that the moving pens don't make the browser repaint the ink.
 pub view Stage() {
-  <div class="stage" style.--leader={Inks.brights.leader} style.--partner={Inks.brights.partner}>
+  <div
+    class="stage {inkwell.chosen.name}"
+    style.--paper={inkwell.chosen.paper}
+    style.--leader={inkwell.chosen.leader}
+    style.--partner={inkwell.chosen.partner}
+  >
     <svg viewBox={whole_room} aria-hidden="true">
       <scenery.Floor/>
       for i, finished in studio.ribbons key i { <DryRibbon drawn={finished}/> }
@@ -49,13 +54,13 @@ view DryRibbon(drawn: Ribbon) {
 }
 
 view Length(swatch: Swatch) {
-  tint = Inks.brights.tint(swatch.figure)
+  tint = inkwell.chosen.tint(swatch.figure)
 
   <g class="swatch">
     <path class="front" fill={tint} d={swatch.front}/>
     <path class="back" fill={tint} d={swatch.back}/>
     <path class="laces" stroke={tint} d={swatch.laces}/>
-    <path class="partner-trail" stroke={Inks.brights.partner} d={swatch.partner_trail}/>
-    <path class="leader-trail" stroke={Inks.brights.leader} d={swatch.leader_trail}/>
+    <path class="partner-trail" stroke={inkwell.chosen.partner} d={swatch.partner_trail}/>
+    <path class="leader-trail" stroke={inkwell.chosen.leader} d={swatch.leader_trail}/>
   </g>
 }

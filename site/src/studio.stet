@@ -73,7 +73,8 @@ fn finish_ribbon() {
   @picture.push(Frozen.of(finished))
 }
 
-fn put_pen_aside() {
+// Ends the line that's being drawn, if there is one.
+pub fn put_pen_aside() {
   @pen.stop()
   finish_ribbon()
 }

@@ -1,6 +1,8 @@
 // The buttons above the floor, and their keyboard shortcuts.
 import icons { Icon }
 import widgets/shortcuts
+import ./inkwell
+import ./poster
 import ./studio
 
 type Shortcut = undo | redo
@@ -18,6 +20,12 @@ pub fn key_down(event: KeyEvent) {
     some(:redo) => studio.go_forward()
     none => return
   }
+}
+
+fn save() {
+  studio.put_pen_aside()
+  svg = poster.draw(studio.picture, inkwell.chosen)
+  Files.download(Files.from_bytes("ribbon.svg", "image/svg+xml", svg))
 }
 
 pub view Toolbar() {
@@ -55,6 +63,14 @@ pub view Toolbar() {
       on.click={studio.mop()}
     >
       <Icon name={icons.brush_cleaning}/><span>"Mop"</span>
+    </button>
+    <button
+      class="primary"
+      data-tip="Download your picture as SVG"
+      disabled={not studio.has_picture}
+      on.click={save()}
+    >
+      <Icon name={icons.download}/><span>"Save"</span>
     </button>
   </div>
 }

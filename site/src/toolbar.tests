@@ -61,3 +61,25 @@ test "the showpiece never touches the person's picture" {
   tab.click("Show me")
   expect ribbon_count(tab) == 1 and first_laces(tab) == laces
 }
+
+test "the saved picture has what's on the floor, in the chosen inks" {
+  tab = open_tab("/")
+  expect tab.is_disabled("Save")
+  draw_by_keys(tab, "left")
+  draw_by_keys(tab, "right")
+  tab.click("Undo")
+  tab.click("Darks")
+  tab.click("Save")
+  [file] = tab.downloads() else panic("there should be one download")
+  svg = file.text()
+  expect file.name == "ribbon.svg"
+    and svg.contains(`fill="#131c33"`)
+    and svg.contains("Side step × 1")
+  expect svg.split_text(`class="swatch"`).list().size - 1 == tab.count(css(".swatch"))
+  for part in ["front", "back", "laces", "partner-trail", "leader-trail"] {
+    paint = if part is "front" | "back" { "fill" } else { "stroke" }
+    shown = css(".ribbon > :last-child .{part}")
+    (color, path) = (tab.attribute(shown, paint) else "?", tab.attribute(shown, "d") else "?")
+    expect svg.contains("class=\"{part}\" {paint}=\"{color}\" d=\"{path}\"")
+  }
+}

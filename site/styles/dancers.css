@@ -8,7 +8,7 @@
 .brass { fill: #f3c256 }
 .finery, .glove { fill: #fffdf7 }
 .arm { fill: none; stroke: var(--body); stroke-width: 32 }
-.face { fill: none; stroke: var(--paper, white); stroke-width: 13 }
+.face { fill: none; stroke: var(--paper); stroke-width: 13 }
 
 .skirt { transform-origin: 0 -330px; transition: scale 250ms }
 .skirt.flared { scale: 1.4 0.75 }

@@ -1,3 +1,4 @@
+/* src/poster.stet gives a saved picture these same widths and opacities. */
 .swatch { stroke-linecap: round; stroke-linejoin: round }
 .front { fill-opacity: 0.24 }
 .back { fill-opacity: 0.42 }

@@ -1,6 +1,6 @@
 /* Lengths in the drawings are millimeters of the launderette. */
-.tile { fill: #fdf8ec }
-.other-tile { fill: #f0f1e2 }
+.tile { fill: var(--paper) }
+.other-tile { fill: #5fa79c; opacity: 0.07 }
 .shadow { fill: #16403f; opacity: 0.16 }
 
 .wall { fill: #1e4b50 }
@@ -40,6 +40,13 @@
 .weave { stroke: #ad7440; stroke-width: 22; stroke-dasharray: 50 56 }
 .leaf { fill: #4f9e6e; stroke: #2f7050; stroke-width: 12 }
 .pot { fill: #d9775a }
+
+/* The lights are turned down for the dark inks. */
+.darks .washers { --cabinet: #3f7f7f; --lid: #5c9c97 }
+.darks .dryers { --cabinet: #8d7a55; --lid: #ad986b }
+.darks .chrome { fill: #a9bec6 }
+.darks .slat { fill: #a07550 }
+.darks .slat-edge { fill: #694832 }
 
 @media (prefers-reduced-motion: no-preference) {
   .drum { animation: tumble var(--spin) linear infinite }
