@@ -8,7 +8,7 @@ import ./showpiece
 import ./vector { Vector }
 import ./wayfinding
 
-const milliseconds_per_tick = 1000.0 / 60.0
+pub const milliseconds_per_tick = 1000.0 / 60.0
 
 // A hidden tab gets no frames, and the dance shouldn't race to make up for them.
 const longest_frame = 100.0

@@ -3,6 +3,7 @@ import icons { Icon }
 import widgets/shortcuts
 import ./inkwell
 import ./poster
+import ./radio
 import ./studio
 
 type Shortcut = undo | redo
@@ -37,6 +38,14 @@ pub view Toolbar() {
       on.click={if studio.is_showing { studio.end_show() } else { studio.start_show() }}
     >
       <Icon name={icons.play}/><span>"Show me"</span>
+    </button>
+    <button
+      class="ghost"
+      data-tip="Hear the beat"
+      aria-pressed={radio.is_on}
+      on.click={radio.toggle()}
+    >
+      <Icon name={icons.music}/><span>"Music"</span>
     </button>
     <button
       class="ghost icon"

@@ -83,3 +83,16 @@ test "the saved picture has what's on the floor, in the chosen inks" {
     expect svg.contains("class=\"{part}\" {paint}=\"{color}\" d=\"{path}\"")
   }
 }
+
+test "the music is off until it's asked for" {
+  tab = open_tab("/")
+  expect tab.attribute("Music", "aria-pressed") == "false"
+
+  // Pointing moves this test to Chromium, so that the notes go to real Web Audio.
+  tab.point_at(floor(), 4800.0, 2200.0)
+  tab.click("Music")
+  wait(2s)
+  expect tab.attribute("Music", "aria-pressed") == "true"
+  tab.click("Music")
+  expect tab.attribute("Music", "aria-pressed") == "false"
+}
