@@ -54,6 +54,13 @@ test "no figure begins while the pen is up" {
   }
 }
 
+test "a couple at rest stand side by side" {
+  var dance = Dance(open_spot)
+  for _ in 0..120 { dance.tick(open_spot, false) }
+
+  expect (dance.partner.at.x - open_spot.x).abs() > 450
+}
+
 test "a leader who crosses the washers leaves the partner waiting, until they come back" {
   var dance = Dance(Point { x: 6680, y: 1800 })
   _ = lead(edit dance, 30, y: 130)

@@ -29,6 +29,19 @@ fn hand_height(count: Count) -> F64 {
   min(2.5 * (pi * progress).sin(), 1.0) * 480.0 - 60.0
 }
 
+// Given the leader's shoulder and the partner's, returns where their hands are.
+fn hands(couple: Dance, leading: Vector, following: Vector) -> (Vector, Vector) {
+  if not couple.partner.is_holding {
+    offered = (following - leading).at_most(260.0)
+    return (leading + offered, following - offered)
+  }
+
+  // When one pen is behind the other, they hold their hands out to the side.
+  aside = max(280.0 - 0.7 * (following.x - leading.x).abs(), 0.0)
+  joined = leading.toward(following, 0.5) + Vector { x: aside, y: -hand_height(couple.count) }
+  (joined, joined)
+}
+
 pub view Couple(couple: Dance, is_down: Bool) {
   (leading, following) = poses(couple)
 
@@ -45,18 +58,9 @@ pub view Couple(couple: Dance, is_down: Bool) {
     ry="36"
   />
   <g class="couple" class.lifted={not is_down}>
-    if couple.partner.is_holding {
-      hands = leading.shoulder().toward(following.shoulder(), 0.5)
-        - Vector { y: hand_height(couple.count) }
-      <g class="leader"><Arm shoulder={leading.shoulder()} hand={hands}/></g>
-      <g class="partner"><Arm shoulder={following.shoulder()} hand={hands}/></g>
-    } else {
-      offered = (following.nib - leading.nib).at_most(260.0)
-      <g class="leader"><Arm shoulder={leading.shoulder()} hand={leading.shoulder() + offered}/></g>
-      <g class="partner">
-        <Arm shoulder={following.shoulder()} hand={following.shoulder() - offered}/>
-      </g>
-    }
+    (leading_hand, following_hand) = hands(couple, leading.shoulder(), following.shoulder())
+    <g class="leader"><Arm shoulder={leading.shoulder()} hand={leading_hand}/></g>
+    <g class="partner"><Arm shoulder={following.shoulder()} hand={following_hand}/></g>
 
     // Whichever is nearer to the viewer is drawn last.
     if leading.nib.y <= following.nib.y { <LeadingPen pose={leading}/> }

@@ -43,11 +43,19 @@ pub fn Footwork.watch(edit self, dancer: Partner, leader: Point, is_drawing: Boo
   if is_drawing and dancer.twirl.is_empty() { @trail.push(leader) } else { @trail.clear() }
   if @trail.size > moment { _ = @trail.remove(0) }
   @velocity = Vector.between(dancer.leader, leader)
-
-  // The heading turns with the distance traveled, so a resting hand doesn't spin the couple round.
-  turn = Vector.polar(1.0, @now.heading).angle_to(@velocity) * min(@velocity.length() / 300.0, 0.25)
   offset = Vector.between(dancer.leader, dancer.at)
-  @now = Stance { leader: Vector.at(leader), offset, heading: @now.heading + turn }
+  @now = Stance { leader: Vector.at(leader), offset, heading: @now.heading + @veer(is_drawing) }
+}
+
+// The heading turns with the distance traveled, so a trembling hand doesn't spin the couple round.
+// At rest they turn to face up or down the page, where neither pen hides the other.
+fn Footwork.veer(self, is_drawing: Bool) -> F64 {
+  facing = Vector.polar(1.0, @now.heading)
+  if not is_drawing and @velocity.length() < 1.0 {
+    return facing.angle_to(Vector { y: if facing.y < 0.0 { -1.0 } else { 1.0 } }) * 0.06
+  }
+
+  facing.angle_to(@velocity) * min(@velocity.length() / 300.0, 0.25)
 }
 
 // This is none until there's enough of a line to read.

@@ -1,4 +1,4 @@
-import test_tabs { css, open_tab, wait }
+import test_tabs { BrowserTab, css, open_tab, wait }
 import ./helpers {
   draw_line, end_line, floor, is_near, points_of, ribbon_count, spot_of, start_line, trace_path,
 }
@@ -31,17 +31,21 @@ test "moving without pressing walks the couple along, and leaves no ink" {
   expect ribbon_count(tab) == 1
 }
 
+fn are_hands_joined(tab: BrowserTab) -> Bool {
+  tab.attribute(css(".leader .glove"), "cx") == tab.attribute(css(".partner .glove"), "cx")
+}
+
 test "a partner that's left behind waits in its circle, and is fetched when the pen lifts" {
   tab = open_tab("/")
   start_line(tab, 1000.0, 2200.0)
   wait(200ms)
-  expect tab.count(css(".reach")) == 0
+  expect tab.count(css(".reach")) == 0 and are_hands_joined(tab)
   tab.point_at(floor(), 8500.0, 4800.0)
   wait(200ms)
   left_at = spot_of(tab, "partner")
   wait(2s)
   expect left_at.x < 2000.0 and spot_of(tab, "partner") == left_at
-  expect tab.attribute(css(".reach"), "r") == "1000"
+  expect tab.attribute(css(".reach"), "r") == "1000" and not are_hands_joined(tab)
   expect tab.attribute(css(".reach"), "cx") == tab.attribute(css("#partner-spot"), "cx")
 
   tab.pointer_up()

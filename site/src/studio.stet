@@ -14,7 +14,7 @@ pub const milliseconds_per_tick = 1000.0 / 60.0
 const longest_frame = 100.0
 
 // The page opens partway through the showpiece, so that there's a ribbon to see at once.
-const head_start = 8 * ticks_per_beat
+const head_start = 13 * ticks_per_beat
 
 pub var pen = Leader(showpiece.start)
 pub var couple = Dance(showpiece.start.point())
@@ -38,7 +38,9 @@ pub live can_redo = not @is_showing and @history.can_redo() and @unfinished is n
 task keep_time {
   start_show()
   is_calm = Window.matches_media("(prefers-reduced-motion: reduce)")
-  for _ in 0..if is_calm { showpiece.path().size + ticks_per_beat } else { head_start } { tick() }
+  for _ in 0..if is_calm { showpiece.path().size + 6 * ticks_per_beat } else { head_start } {
+    tick()
+  }
 
   var last_frame = await Window.next_frame(), owed = 0.0
   loop {
