@@ -36,6 +36,7 @@ body { background: var(--night) }
 h1 { margin: 0; font: italic 600 2rem/1.1 var(--font-heading) }
 
 .tools { display: flex; flex-wrap: wrap; gap: 0.25rem; margin-inline-start: auto }
+.tools .show { min-width: 6.6rem }
 .tools .ghost { color: var(--cream) }
 .tools .ghost:is(:hover:enabled, [aria-pressed="true"]) { background: #ffffff1f }
 
@@ -46,7 +47,7 @@ h1 { margin: 0; font: italic 600 2rem/1.1 var(--font-heading) }
   aspect-ratio: 3 / 2;
   overflow: hidden;
   border-radius: 14px;
-  box-shadow: 0 0 0 1px #ffffff1c, 0 18px 50px #0007;
+  box-shadow: 0 0 0 1px #ffffff1c;
 }
 .stage > svg { position: absolute; inset: 0; width: 100%; height: 100%; will-change: transform }
 #floor { touch-action: none; user-select: none; cursor: crosshair }
@@ -85,15 +86,43 @@ h1 { margin: 0; font: italic 600 2rem/1.1 var(--font-heading) }
 .inkwell input::before { content: none }
 .inkwell input:checked { box-shadow: 0 0 0 2px var(--night), 0 0 0 4px var(--neon) }
 
+.sideways { display: none; grid-area: hint; margin: 0; color: var(--dim); text-align: center }
+
 @media (max-width: 56rem), (orientation: portrait) {
   .launderette {
-    grid-template: "header" "stage" "caption" "inks" "card" / minmax(0, calc((100svh - 1rem) * 1.5));
+    grid-template: "header" "stage" "caption" "inks" "hint" "card" / minmax(0, calc((100svh - 1rem) * 1.5));
     align-content: start;
+    gap: 0.7rem;
     padding-inline: 0.5rem;
   }
 
   h1 { font-size: 1.6rem }
 
   /* Room for two lines stops the page from jumping as the caption changes. */
-  #caption { display: grid; align-items: center; min-height: 2lh; font-size: 1.1rem }
+  #caption { display: grid; align-items: center; min-height: 2lh; font-size: 1.1rem; text-wrap: balance }
+}
+
+/* A phone that's held upright. */
+@media (max-width: 30rem) {
+  .launderette > header { justify-content: center }
+  .launderette > header p { display: none }
+  .tools { flex: 1 0 100%; justify-content: space-between; gap: 0 }
+  .tools button:not(.icon) { padding-inline: 0.4rem }
+  .tools .show { min-width: 6rem }
+  .sideways { display: block }
+}
+
+/* A phone on its side gives the floor the whole height, and scrolls to the card. */
+@media (max-height: 30rem) and (min-width: 36rem) {
+  .launderette {
+    grid-template:
+      "stage header"
+      "stage caption" 1fr
+      "stage inks"
+      "card card" / minmax(0, calc((100svh - 1rem) * 1.5)) 15rem;
+    padding: 0.5rem;
+  }
+
+  .launderette > header, .tools { justify-content: center }
+  h1 { font-size: 1.6rem }
 }

@@ -13,6 +13,7 @@ view Page() {
     </header>
     <stage.Stage/>
     <card.Caption/>
+    <p class="sideways">"Turn your phone sideways for a bigger floor."</p>
     <inkwell.Picker/>
     <card.DanceCard/>
     <tooltips.Tooltips/>

@@ -29,3 +29,18 @@ test "someone who wants less motion gets the opening dance already finished" {
   wait(1s)
   expect tab.count(css(".swatch")) > 10 and spot_of(tab, "leader") == ended_at
 }
+
+test "the whole floor fits the window, on a phone or a laptop" {
+  tab = open_tab("/")
+  for (width, height) in [(360, 740), (844, 390), (820, 1180), (1366, 620), (1920, 1080)] {
+    tab.resize(width, height)
+    box = tab.bounding_box(floor())
+    expect not tab.overflows_horizontally(css("html")) and box.y + box.height <= F64(height)
+    expect (box.width / box.height).is_near(1.5, 0.01)
+  }
+}
+
+test "clicking about at random breaks nothing" {
+  set_time_limit(240s)
+  open_tab("/").run_random_steps(25)
+}

@@ -32,12 +32,14 @@ fn save() {
 pub view Toolbar() {
   <div class="tools">
     <button
-      class="ghost"
-      data-tip="See the page lead"
-      aria-pressed={studio.is_showing}
+      class="ghost show"
       on.click={if studio.is_showing { studio.end_show() } else { studio.start_show() }}
     >
-      <Icon name={icons.play}/><span>"Show me"</span>
+      if studio.is_showing {
+        <Icon name={icons.pen_line}/><span>"My turn"</span>
+      } else {
+        <Icon name={icons.play}/><span>"Show me"</span>
+      }
     </button>
     <button
       class="ghost"

@@ -58,7 +58,7 @@ test "the showpiece never touches the person's picture" {
   wait(each(3s, 16s))
   expect first_laces(tab) != laces
   tab.press("ctrl+z")
-  tab.click("Show me")
+  tab.click("My turn")
   expect ribbon_count(tab) == 1 and first_laces(tab) == laces
 }
 

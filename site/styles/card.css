@@ -6,7 +6,6 @@
   border-radius: 14px;
   background: var(--cream);
   color: #1d3a3f;
-  box-shadow: 0 18px 50px #0007;
 }
 
 .dance-card header {
