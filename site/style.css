@@ -124,5 +124,6 @@ h1 { margin: 0; font: italic 600 2rem/1.1 var(--font-heading) }
   }
 
   .launderette > header, .tools { justify-content: center }
+  .tools > :nth-child(-n + 2) { width: 45% }
   h1 { font-size: 1.6rem }
 }

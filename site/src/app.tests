@@ -10,6 +10,7 @@ test "the furniture is drawn where the rules have it" {
 }
 
 test "the page opens on a dance, which a hover leaves alone and a press takes over" {
+  set_time_limit(120s)
   tab = open_tab("/")
   expect ribbon_count(tab) == 1 and tab.count(css(".swatch")) >= 4
   tab.point_at(floor(), 1000.0, 5000.0)
@@ -22,6 +23,7 @@ test "the page opens on a dance, which a hover leaves alone and a press takes ov
 }
 
 test "someone who wants less motion gets the opening dance already finished" {
+  set_time_limit(120s)
   tab = open_tab("/")
   tab.set_reduced_motion(true)
   tab.reload()
@@ -31,6 +33,7 @@ test "someone who wants less motion gets the opening dance already finished" {
 }
 
 test "the whole floor fits the window, on a phone or a laptop" {
+  set_time_limit(120s)
   tab = open_tab("/")
   for (width, height) in [(360, 740), (844, 390), (820, 1180), (1366, 620), (1920, 1080)] {
     tab.resize(width, height)

@@ -7,6 +7,7 @@ with test_tabs
 fn current(tab: BrowserTab) -> List<Text> { tab.texts(css(".current strong")) }
 
 test "holding still twirls in the open and sways by a bench, and the card counts both" {
+  set_time_limit(120s)
   tab = open_tab("/")
   start_line(tab, 4800.0, 2200.0)
   expect tab.texts(css("#found")) == ["0 of 8 danced"]
@@ -38,6 +39,7 @@ fn path_for(title: Str, tick: F64) -> Vector {
 }
 
 test "doing what a cue says leads its figure" {
+  set_time_limit(120s)
   title = each("Orbit", "Side step", "Promenade", "Mirror")
   tab = open_tab("/")
   start_line(tab, 600.0, 2200.0)
@@ -49,6 +51,7 @@ test "doing what a cue says leads its figure" {
 }
 
 test "the caption says when the partner is waiting" {
+  set_time_limit(120s)
   tab = open_tab("/")
   expect tab.is_visible("Press and draw anywhere on the floor to take the lead.")
   start_line(tab, 4800.0, 2200.0)

@@ -19,12 +19,10 @@ pub view Stage() {
   >
     <svg viewBox={whole_room} aria-hidden="true">
       <scenery.Floor/>
-      for i, finished in studio.ribbons key i { <DryRibbon drawn={finished}/> }
-      if studio.unfinished is some(unfinished) { <DryRibbon drawn={unfinished}/> }
+      <FinishedRibbons/>
+      <UnfinishedRibbon/>
     </svg>
-    <svg viewBox={whole_room} aria-hidden="true">
-      if studio.unfinished?.wet_swatch() is some(wet) { <Length swatch={wet}/> }
-    </svg>
+    <svg viewBox={whole_room} aria-hidden="true"><WetEnd/></svg>
     <svg viewBox={whole_room} aria-hidden="true"><scenery.Furnishings/></svg>
     <svg
       id="floor"
@@ -45,6 +43,19 @@ pub view Stage() {
     </svg>
     <p id="key-help">"Arrow keys lead. Space lowers and lifts your pen. Shift hurries."</p>
   </div>
+}
+
+// These three are separate views, so that a frame's work doesn't grow with the picture.
+view FinishedRibbons() {
+  for i, finished in studio.ribbons key i { <DryRibbon drawn={finished}/> }
+}
+
+view UnfinishedRibbon() {
+  if studio.unfinished is some(unfinished) { <DryRibbon drawn={unfinished}/> }
+}
+
+view WetEnd() {
+  if studio.unfinished?.wet_swatch() is some(wet) { <Length swatch={wet}/> }
 }
 
 view DryRibbon(drawn: Ribbon) {

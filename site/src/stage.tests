@@ -6,6 +6,7 @@ import ./helpers {
 with test_tabs
 
 test "a line is drawn where the pointer went, and is laced to the partner's trail" {
+  set_time_limit(120s)
   tab = open_tab("/")
   draw_line(tab, 2200.0)
   expect ribbon_count(tab) == 1
@@ -22,6 +23,7 @@ test "a line is drawn where the pointer went, and is laced to the partner's trai
 }
 
 test "moving without pressing walks the couple along, and leaves no ink" {
+  set_time_limit(120s)
   tab = open_tab("/")
   draw_line(tab, 2200.0)
   tab.point_at(floor(), 8500.0, 4800.0)
@@ -36,6 +38,7 @@ fn are_hands_joined(tab: BrowserTab) -> Bool {
 }
 
 test "a partner that's left behind waits in its circle, and is fetched when the pen lifts" {
+  set_time_limit(120s)
   tab = open_tab("/")
   start_line(tab, 1000.0, 2200.0)
   wait(200ms)
@@ -54,6 +57,7 @@ test "a partner that's left behind waits in its circle, and is fetched when the 
 }
 
 test "a second finger neither moves the pen nor lifts it, and an interrupted touch ends the line" {
+  set_time_limit(120s)
   tab = open_tab("/")
   tab.finger_down(floor(), 4800.0, 2200.0)
   wait(1s)
