@@ -38,6 +38,13 @@ pub fn Dance.tick(edit self, leader: Point, is_drawing: Bool) {
     @partner.twirl.size == planned.size - 1
   }
 
+  // For a leader who stands still, each step is the one that was planned.
+  claim if not planned.is_empty()
+      and in_reach(planned[0], leader)
+      and leader == old @partner.leader {
+    @partner.at == planned[0]
+  }
+
   @footwork.watch(@partner, leader, is_drawing)
   has_twirled = not @partner.twirl.is_empty() and @partner.twirl_on(leader)
   if not has_twirled {

@@ -97,6 +97,7 @@ pub fn Partner.twirl_on(edit self, leader: Point) -> Bool {
   claim if in_reach((old @twirl)[0], leader) { result }
   claim if result { @leader == leader and is_fair_move(old self, self) }
   claim if result { @twirl.size == (old @twirl).size - 1 } else { identical(self, old self) }
+  claim if result and leader == old @leader { [@at] + @twirl == old @twirl }
 
   carried = carry(@twirl, @leader, leader)
   steps = if in_reach(carried[0], leader) and has_room(@at, carried) { carried } else { @twirl }
