@@ -62,3 +62,16 @@ test "the caption says when the partner is waiting" {
   end_line(tab)
   expect tab.is_visible("Press and draw to lead. Hold still for a twirl.")
 }
+
+test "a twirl that the leader pulls out of still counts out its beats" {
+  set_time_limit(120s)
+  tab = open_tab("/")
+  start_line(tab, 4800.0, 2200.0)
+  expect becomes_true(1s, () => current(tab) == ["Twirl"])
+  tab.point_at(floor(), 900.0, 2200.0)
+  wait(200ms)
+  tab.point_at(floor(), 4800.0, 2200.0)
+  wait(1100ms)
+  expect tab.is_visible("You pulled out of the twirl.")
+  expect current(tab) == ["Twirl"] and tab.count(css(".lit")) == 3
+}

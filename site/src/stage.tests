@@ -49,7 +49,7 @@ test "a partner that's left behind waits in its circle, and is fetched when the 
   wait(2s)
   expect left_at.x < 2000.0 and spot_of(tab, "partner") == left_at
   expect tab.attribute(css(".reach"), "r") == "1000" and not are_hands_joined(tab)
-  expect tab.attribute(css(".reach"), "cx") == tab.attribute(css("#partner-spot"), "cx")
+  expect tab.count(css(".reach[cx='{left_at.x}'][cy='{left_at.y}']")) == 1
 
   tab.pointer_up()
   wait(2s)
@@ -71,4 +71,25 @@ test "a second finger neither moves the pen nor lifts it, and an interrupted tou
   tab.cancel_touch()
   wait(500ms)
   expect tab.count(css(".couple.lifted")) == 1 and ribbon_count(tab) == 1
+}
+
+test "each pen stands at the wet end of its own trail" {
+  tab = open_tab("/")
+  wait(300ms)
+  for who in ["leader", "partner"] {
+    spot = spot_of(tab, who)
+    expect points_of(tab, "svg > .swatch .{who}-trail").last() == spot
+    expect tab.count(css(".{who} > [transform^='translate({spot.x} {spot.y})']")) == 1
+  }
+}
+
+test "the dance waits while the tab is hidden" {
+  tab = open_tab("/")
+  wait(100ms)
+  left_at = spot_of(tab, "leader")
+  tab.hide()
+  wait(1m)
+  tab.show()
+  wait(50ms)
+  expect 0.0 < (spot_of(tab, "leader") - left_at).length() < 500.0
 }
