@@ -20,6 +20,11 @@ pub fn Dance.tick(edit self, leader: Point, is_drawing: Bool) {
   spec planned = (old @partner).twirl
   claim @partner.leader == leader and is_fair_move(old @partner, @partner)
 
+  // A partner that has let go waits until the leader comes back.
+  claim if not old @partner.is_holding and not in_reach(old @partner.at, leader) {
+    @partner.at == old @partner.at
+  }
+
   // A figure gives way exactly when its beats are up, whatever the leader does.
   claim @count.tick == old @count.tick + 1
   claim if old @count.turn is some(turn) {

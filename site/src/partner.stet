@@ -18,6 +18,7 @@ pub type Partner {
   claim room.is_free(@at)
   claim @is_holding == in_reach(@at, @leader)
   claim has_room(@at, @twirl)
+  claim @is_holding or @twirl.is_empty()
 
 pub fn in_reach(a: Point, b: Point) -> Bool {
   claim result == ((a.x - b.x) * (a.x - b.x) + (a.y - b.y) * (a.y - b.y) <= 1000 * 1000)

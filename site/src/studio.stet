@@ -66,6 +66,7 @@ fn tick() {
 }
 
 fn finish_ribbon() {
+  // Taking counts as a write, which would wake the var's readers at every idle tick.
   if @unfinished is none { return }
   var finished = @unfinished.take() else return
   finished.let_dry()
