@@ -8,6 +8,12 @@ import ./vector { Vector }
 import ./wayfinding
 
 pub type Dance { pub readonly count: Count, pub readonly partner: Partner, footwork: Footwork }
+  // Steps are only left while the figure is a twirl, and there's one for each tick that it has
+  // left.
+  claim if not @partner.twirl.is_empty() {
+    @count.figure() == :twirl
+      and @partner.twirl.size == Figure.twirl.ticks() - @count.ticks_danced()
+  }
 
 // The partner starts beside the leader.
 pub fn Dance.new(leader: Point) -> Dance {
@@ -39,16 +45,19 @@ pub fn Dance.tick(edit self, leader: Point, is_drawing: Bool) {
   }
 
   // It then goes on, a step at a time, unless the leader pulls out of reach.
-  claim if not planned.is_empty() and in_reach(planned[0], leader) and @count.ticks_danced() > 0 {
-    @partner.twirl.size == planned.size - 1
+  claim if not planned.is_empty() and in_reach(planned[0], leader) {
+    @partner.is_holding and @partner.twirl.size == planned.size - 1
   }
 
   // For a leader who stands still, each step is the one that was planned.
   claim if not planned.is_empty()
       and in_reach(planned[0], leader)
       and leader == old @partner.leader {
-    @partner.at == planned[0]
+    [@partner.at] + @partner.twirl == planned
   }
+
+  // A twirl that has been broken isn't taken up again partway through.
+  claim if planned.is_empty() and @count.ticks_danced() > 0 { @partner.twirl.is_empty() }
 
   @footwork.watch(@partner, leader, is_drawing)
   has_twirled = not @partner.twirl.is_empty() and @partner.twirl_on(leader)
