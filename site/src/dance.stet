@@ -3,7 +3,7 @@ import ./choreography
 import ./figures { Count, Figure, ticks_per_beat }
 import ./footwork { Footwork }
 import ./geometry { Point }
-import ./partner { Partner, has_room, in_reach, is_fair_move }
+import ./partner { Partner, in_reach, is_fair_move, twirl_fits }
 import ./vector { Vector }
 import ./wayfinding
 
@@ -37,11 +37,20 @@ pub fn Dance.tick(edit self, leader: Point, is_drawing: Bool) {
     (@count.turn != turn) == (@count.tick - turn.began == turn.figure.beats * ticks_per_beat)
   }
 
+  // On a free beat, a couple who are hand in hand begin the figure that was chosen for them. The
+  // one exception is that a sway stands in for a twirl that doesn't fit.
+  claim if @count.is_on_beat() and @count.ticks_danced() == 0 {
+    @count.figure() == if @partner.is_holding { @figure_due() } else { none }
+  }
+
+  // So a sway never takes the place of a twirl that there was room for, or of any other figure.
+  claim if @count.figure() == :sway and @count.ticks_danced() == 0 {
+    @footwork.choice() == :twirl and not twirl_fits(@partner, @footwork.twirl_steps())
+  }
+
   // A twirl starts with clear floor for every one of its ticks, all in reach of the leader.
   claim if @count.figure() == :twirl and @count.ticks_danced() == 0 {
-    @partner.twirl.size == Figure.twirl.ticks()
-      and has_room(@partner.at, @partner.twirl)
-      and every step in @partner.twirl { in_reach(step, leader) }
+    @partner.twirl.size == Figure.twirl.ticks() and twirl_fits(@partner, @partner.twirl)
   }
 
   // It then goes on, a step at a time, unless the leader pulls out of reach.
@@ -68,6 +77,15 @@ pub fn Dance.tick(edit self, leader: Point, is_drawing: Bool) {
 
   @count.advance()
   if @count.can_begin() and @partner.is_holding { @begin_figure() }
+}
+
+spec fn Dance.figure_due(self) -> Figure? {
+  chosen = @footwork.choice()
+  if chosen == :twirl and not twirl_fits(@partner, @footwork.twirl_steps()) {
+    :sway
+  } else {
+    chosen
+  }
 }
 
 fn Dance.begin_figure(edit self) {

@@ -46,6 +46,34 @@ test "beside a bench or a wall, a pause gets a sway" {
   expect lead(edit dance, 100) == [:sway, :sway]
 }
 
+// How far it is to the nearest wall or piece of furniture.
+fn clearance(spot: Point) -> F64 {
+  floor = room.floor
+  to_side_wall = min(spot.x - floor.left, floor.right - spot.x)
+  var least = F64(min(to_side_wall, min(spot.y - floor.top, floor.bottom - spot.y)))
+  for piece in room.furniture {
+    area = piece.area
+    edge = Point { x: spot.x.clamp(area.left, area.right), y: spot.y.clamp(area.top, area.bottom) }
+    least = min(least, distance(spot, edge))
+  }
+
+  least
+}
+
+// The claims would still hold of a plan that never fitted. Between these two distances, it depends
+// on which way the petals point.
+test "a pause gets a twirl wherever there's 77 cm of room, and a sway where there's under 15" {
+  for x in 100..room.width by 300 {
+    for y in 1000..room.height by 300 {
+      spot = Point { x, y }
+      var dance = Dance(spot)
+      begun = lead(edit dance, 32)
+      if clearance(spot) >= 770.0 { expect begun == [:twirl] }
+      if clearance(spot) < 150.0 { expect begun == [:sway] }
+    }
+  }
+}
+
 test "no figure begins while the pen is up" {
   var dance = Dance(open_spot)
   for _ in 0..100 {

@@ -78,10 +78,14 @@ pub fn Partner.follow(edit self, leader: Point, suggestions: [Point]) {
   @is_holding = in_reach(@at, leader)
 }
 
+// Whether every step of a twirl is over clear floor, and in reach of where the leader stands.
+pub spec fn twirl_fits(dancer: Partner, steps: [Point]) -> Bool {
+  has_room(dancer.at, steps) and every step in steps { in_reach(step, dancer.leader) }
+}
+
 // A twirl is planned to its last step before it begins. Returns false if there's no room for it.
 pub fn Partner.begin_twirl(edit self, steps: [Point]) -> Bool {
-  spec is_within_reach = every step in steps { in_reach(step, old @leader) }
-  claim result == (old @is_holding and has_room(old @at, steps) and is_within_reach)
+  claim result == (old @is_holding and twirl_fits(old self, steps))
   claim identical(self, if result { Partner { ..old self, twirl: steps } } else { old self })
 
   leader = @leader
