@@ -17,6 +17,10 @@ pub type Dance { pub readonly count: Count, pub readonly partner: Partner, footw
 
 // The partner starts beside the leader.
 pub fn Dance.new(leader: Point) -> Dance {
+  claim never panics
+  claim terminates
+  claim result.partner.leader == leader and result.count.tick == 0 and result.count.turn is none
+
   beside = wayfinding.nearest_open(Vector.at(leader) + Vector { y: choreography.walking_gap })
   dancer = Partner(beside.point(), leader)
   Dance { count: Count(), footwork: Footwork(dancer), partner: dancer }

@@ -16,6 +16,16 @@ fn lead(edit dance: Dance, ticks: Int, x: Int = 0, y: Int = 0) -> List<Figure> {
   begun
 }
 
+// The page moves the leader to open floor first. One who began right against the washers could have
+// the partner put on their far side, waiting.
+test "a dance begins hand in hand, wherever in the room it's asked for" {
+  for x in 0..=room.width by 50 {
+    for y in 0..=room.height by 50 {
+      expect Dance(wayfinding.nearest_open(Vector.at(Point { x, y })).point()).partner.is_holding
+    }
+  }
+}
+
 test "a straight line gets side steps, and a pause in the open gets a twirl" {
   var dance = Dance(Point { x: 600, y: 2300 })
   expect lead(edit dance, 110, x: 40) == [:side_step, :side_step]

@@ -23,7 +23,13 @@ pub fn is_open(spot: Vector) -> Bool {
   open_floor.has(point) and not obstacles.any(area => area.has(point))
 }
 
+// Where to go from a spot that has no way out, such as one that isn't a number.
+const middle_of_room = Vector { x: F64(room.width / 2), y: F64(room.height / 2) }
+
 pub fn nearest_open(spot: Vector) -> Vector {
+  claim never panics
+  claim room.is_free(result.point())
+
   inside = Vector {
     x: spot.x.clamp(F64(open_floor.left), F64(open_floor.right)),
     y: spot.y.clamp(F64(open_floor.top), F64(open_floor.bottom)),
@@ -33,7 +39,7 @@ pub fn nearest_open(spot: Vector) -> Vector {
 
   // Where two pieces stand together, the nearest way out may be past the other one's edge.
   exits = obstacles.flat_map(area => exits_from(inside, grown(area, 2))).filter(is_open)
-  exits.min_by(exit => (exit - inside).length()) else panic("the furniture leaves no way out")
+  exits.min_by(exit => (exit - inside).length()) else middle_of_room
 }
 
 fn exits_from(spot: Vector, area: Area) -> List<Vector> {

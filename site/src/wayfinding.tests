@@ -14,6 +14,23 @@ test "every spot has open floor near it" {
   }
 }
 
+// So no real spot is sent to the middle of the room for want of anywhere better.
+test "every spot on the furniture has a short way out" {
+  for piece in room.furniture {
+    for x in piece.area.left..=piece.area.right by 20 {
+      for y in max(piece.area.top, room.floor.top)..=piece.area.bottom by 20 {
+        spot = Vector { x: F64(x), y: F64(y) }
+        expect (nearest_open(spot) - spot).length() < 700.0
+      }
+    }
+  }
+}
+
+test "a spot that isn't a number gets the middle of the room" {
+  nowhere = Vector {} * F64.infinity()
+  expect nearest_open(nowhere) == Vector { x: 4800.0, y: 3200.0 } and is_open(middle_of_room)
+}
+
 test "the way out of the nook between the bench and the basket is straight up" {
   expect nearest_open(Vector { x: 8959.0, y: 5846.0 }) == Vector { x: 8959.0, y: 5788.0 }
 }
