@@ -7,6 +7,9 @@ import ./partner { Partner, in_reach, is_fair_move, twirl_fits }
 import ./vector { Vector }
 import ./wayfinding
 
+// The count would overflow in the end. At 60 ticks a second, this is half a million years.
+const most_ticks = 1_000_000_000_000_000
+
 pub type Dance { pub readonly count: Count, pub readonly partner: Partner, footwork: Footwork }
   // Steps are only left while the figure is a twirl, and there's one for each tick that it has
   // left.
@@ -27,7 +30,10 @@ pub fn Dance.new(leader: Point) -> Dance {
 }
 
 pub fn Dance.tick(edit self, leader: Point, is_drawing: Bool) {
+  require @count.tick < most_ticks
   spec planned = (old @partner).twirl
+  claim never panics
+  claim terminates
   claim @partner.leader == leader and is_fair_move(old @partner, @partner)
 
   // A partner that has let go waits until the leader comes back.

@@ -1,3 +1,4 @@
+import ./geometry { furthest }
 import ./room
 import ./vector { distance }
 
@@ -49,6 +50,14 @@ test "the partner takes a beat to find the leader again after a twirl" {
   var dance = Dance(open_spot)
   expect lead(edit dance, 32 + 96 + 31) == [:twirl]
   expect lead(edit dance, 1) == [:twirl]
+}
+
+test "a leader who leaps as far as can be in the middle of a twirl leaves the partner waiting" {
+  var dance = Dance(open_spot)
+  expect lead(edit dance, 33) == [:twirl]
+  left_at = dance.partner.at
+  dance.tick(Point { x: each(-furthest, furthest), y: each(-furthest, furthest) }, true)
+  expect dance.partner.at == left_at and not dance.partner.is_holding
 }
 
 test "beside a bench or a wall, a pause gets a sway" {

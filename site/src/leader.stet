@@ -51,6 +51,9 @@ pub fn Leader.release(edit self) {
 pub fn Leader.stop(edit self) { self = Leader(@at) }
 
 pub fn Leader.tick(edit self, dancer: Partner) {
+  claim never panics
+  claim terminates
+
   @glide = @glide.toward(@course, 0.1)
   @aim(@pointer + @glide)
   if @is_pressed { @backlog.push(:draw(@pointer)) }

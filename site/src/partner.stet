@@ -1,5 +1,5 @@
 // The rules that the partner keeps. Other modules suggest steps, but only this one can move it.
-import ./geometry { Point }
+import ./geometry { Coordinate, Point }
 import ./room
 
 pub const arms_length = 1000
@@ -104,13 +104,21 @@ pub fn Partner.twirl_on(edit self, leader: Point) -> Bool {
   claim if result { @twirl.size == (old @twirl).size - 1 } else { identical(self, old self) }
   claim if result and leader == old @leader { [@at] + @twirl == old @twirl }
 
-  carried = carry(@twirl, @leader, leader)
+  carried = carry(@twirl, @leader, leader) else @twirl
   steps = if in_reach(carried[0], leader) and has_room(@at, carried) { carried } else { @twirl }
   if not in_reach(steps[0], leader) { return false }
   self = Partner { at: steps[0], leader, is_holding: true, twirl: copy steps[1..] }
   true
 }
 
-fn carry(steps: [Point], from: Point, to: Point) -> List<Point> {
-  steps.map(step => Point { x: step.x + to.x - from.x, y: step.y + to.y - from.y })
+// This is none if a step would be carried further than a Point can go.
+fn carry(steps: [Point], from: Point, to: Point) -> List<Point>? {
+  var carried = List<Point>()
+  for step in steps {
+    x = try Coordinate.of(step.x + to.x - from.x)
+    y = try Coordinate.of(step.y + to.y - from.y)
+    carried.push(Point { x, y })
+  }
+
+  carried
 }

@@ -12,6 +12,9 @@ const width = room.floor.width() + 2 * margin
 const height = room.floor.height() + 2 * margin + caption_height
 
 pub fn draw(picture: [Frozen<Ribbon>], colors: Inks) -> Text {
+  claim never panics
+  claim terminates
+
   swatches = picture.flat_map(drawn => drawn.dry.map(swatch => draw_swatch(swatch, colors)))
   outlines = room.furniture.map(draw_furniture)
   danced = picture.flat_map(drawn => drawn.figures)

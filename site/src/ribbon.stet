@@ -35,6 +35,9 @@ pub type Ribbon {
 pub fn Ribbon.new() -> Ribbon { Ribbon {} }
 
 pub fn Ribbon.record(edit self, now: Dance) {
+  claim never panics
+  claim terminates
+
   rung = Rung {
     leader: now.partner.leader,
     partner: now.partner.at,
