@@ -3,7 +3,7 @@ import ./choreography
 import ./figures { Count, Figure, ticks_per_beat }
 import ./footwork { Footwork }
 import ./geometry { Point }
-import ./partner { Partner, in_reach, is_fair_move, twirl_fits }
+import ./partner { Partner, in_reach, is_fair_move, is_stranded, twirl_fits }
 import ./vector { Vector }
 import ./wayfinding
 
@@ -35,6 +35,14 @@ pub fn Dance.tick(edit self, leader: Point, is_drawing: Bool) {
   claim never panics
   claim terminates
   claim @partner.leader == leader and is_fair_move(old @partner, @partner)
+
+  // The partner lets go exactly when no step could keep hold, whether it was suggested or not.
+  claim if old @partner.is_holding {
+    @partner.is_holding == not is_stranded(old @partner.at, leader)
+  }
+
+  // It takes hold again as soon as the leader is in reach.
+  claim if in_reach(old @partner.at, leader) { @partner.is_holding }
 
   // A partner that has let go waits until the leader comes back.
   claim if not old @partner.is_holding and not in_reach(old @partner.at, leader) {

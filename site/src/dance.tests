@@ -147,6 +147,13 @@ test "at full stretch by a bench's corner, the partner lunges rather than let go
   expect dance.partner.is_holding
 }
 
+test "across the washers, the partner finds a step that lies between its lunges" {
+  dancer = Partner(Point { x: 6940, y: 4103 }, Point { x: 6875, y: 3126 })
+  var dance = Dance { count: Count(), footwork: Footwork(dancer), partner: dancer }
+  dance.tick(Point { x: 6922, y: 3061 }, true)
+  expect dance.partner.is_holding and dance.partner.at == Point { x: 6940, y: 4060 }
+}
+
 data Scribble { x: i8, y: i8, ticks: u8, is_dash: Bool, is_drawing: Bool }
 
 // This measures in floats, and shares no code with the rules.

@@ -10,9 +10,13 @@ pub data Point { x: Coordinate, y: Coordinate }
 // A rectangle, which includes its edges.
 pub data Area { left: Int, top: Int, right: Int, bottom: Int }
 
-pub fn Point.is_within(self, distance: Int, other: Point) -> Bool {
+pub fn Point.squared_distance(self, other: Point) -> Int {
   (across, down) = (@x - other.x, @y - other.y)
-  across * across + down * down <= distance * distance
+  across * across + down * down
+}
+
+pub fn Point.is_within(self, distance: Int, other: Point) -> Bool {
+  @squared_distance(other) <= distance * distance
 }
 
 pub fn Area.width(self) -> Int { @right - @left }

@@ -40,6 +40,59 @@ pub fn can_step(from: Point, to: Point, leader: Point) -> Bool {
   in_reach(to, leader) and is_stride(from, to)
 }
 
+// No point on the whole floor is one that the partner could step to and keep hold.
+pub spec fn is_stranded(from: Point, leader: Point) -> Bool {
+  every to: Point { not can_step(from, to, leader) }
+}
+
+// Over half a million points are within a stride, but only one in each column needs trying.
+fn shortest_step(from: Point, leader: Point) -> Point? {
+  claim if result is some(step) { can_step(from, step, leader) } else { is_stranded(from, leader) }
+
+  var steps = List<Point>()
+  left = max(from.x - longest_stride, room.floor.left)
+  right = min(from.x + longest_stride, room.floor.right)
+  for x in left..right + 1 {
+    invariant every step in steps { can_step(from, step, leader) }
+    invariant if steps.is_empty() {
+      every to: Point { to.x >= x or not can_step(from, to, leader) }
+    }
+
+    if step_in_column(x, from, leader) is some(step) { steps.push(step) }
+  }
+
+  steps.min_by(step => step.squared_distance(from))
+}
+
+// Tries the point of a column that's nearest to the partner, of those in the leader's reach. A step
+// to any other would be longer, and would sweep all the same floor.
+fn step_in_column(x: Coordinate, from: Point, leader: Point) -> Point? {
+  claim if result is some(step) { can_step(from, step, leader) }
+  claim if result is none {
+    every to: Point { to.x != x or not can_step(from, to, leader) }
+  }
+
+  spare = arms_length * arms_length - (x - leader.x) * (x - leader.x)
+  if spare < 0 { return none }
+  reach = spare.isqrt()
+  step = Point { x, y: from.y.clamp(leader.y - reach, leader.y + reach) }
+  prove every to: Point {
+    if to.x == x and can_step(from, to, leader) { can_step(from, step, leader) }
+  } by {
+    squares_keep_order(reach + 1, to.y - leader.y)
+    squares_keep_order(step.y - leader.y, reach)
+    squares_keep_order(from.y - step.y, from.y - to.y)
+    prove room.is_between(step, from, to)
+    room.part_is_clear(from, step, to)
+  }
+
+  if can_step(from, step, leader) { step } else { none }
+}
+
+proof fn squares_keep_order(a: Int, b: Int) {
+  claim if a.abs() <= b.abs() { a * a <= b * b }
+}
+
 // Whether all these steps can be taken, one after another.
 pub fn has_room(from: Point, steps: [Point]) -> Bool {
   claim result == every i in 0..steps.size {
@@ -59,19 +112,25 @@ pub spec fn is_fair_move(before: Partner, after: Partner) -> Bool {
     or (after.is_holding and in_reach(after.at, after.leader) and is_stride(before.at, after.at))
 }
 
-// Takes the first of the suggested steps that the rules allow. If there's none, the partner stands
-// still, and lets go if the leader is out of reach. It then waits until the leader comes back.
+// Takes the first of the suggested steps that the rules allow, or else the shortest step that they
+// do. If there's none at all, the partner lets go, and waits until the leader comes back.
 pub fn Partner.follow(edit self, leader: Point, suggestions: [Point]) {
   spec is_waiting = not old @is_holding and not in_reach(old @at, leader)
   spec can_follow = suggestions.any(to => can_step(old @at, to, leader))
   claim @leader == leader and is_fair_move(old self, self) and @twirl.is_empty()
   claim if is_waiting { @at == old @at and not @is_holding }
   claim if can_follow and not is_waiting { @is_holding and suggestions.has(@at) }
+  claim if can_follow and not is_waiting {
+    suggestions.first_where(to => can_step(old @at, to, leader)) == @at
+  }
+
+  claim if not is_waiting { @is_holding == not is_stranded(old @at, leader) }
 
   @twirl.clear()
   from = @at
   if @is_holding or in_reach(from, leader) {
-    if suggestions.first_where(to => can_step(from, to, leader)) is some(step) { @at = step }
+    suggested = suggestions.first_where(to => can_step(from, to, leader))
+    @at = suggested else shortest_step(from, leader) else from
   }
 
   @leader = leader

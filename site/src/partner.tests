@@ -1,3 +1,7 @@
+import math { tau }
+import random
+import ./vector { Vector }
+
 fn spot(x: Int, y: Int) -> Point { Point { x, y } }
 
 // The partner is just above the bench in the middle of the floor.
@@ -26,6 +30,56 @@ test "a partner that can't follow lets go, and waits until the leader is back in
 
   partner.follow(spot(3700, 3400), [spot(2900, 3400)])
   expect partner.at == spot(2900, 3400) and partner.is_holding
+}
+
+// Tries every point, and shares only the floor plan with the rules. The result is a squared length.
+fn shortest_by_trying_all(from: Point, leader: Point) -> Int? {
+  var shortest: Int? = none
+  for x in max(from.x - 420, 0)..=min(from.x + 420, 9600) {
+    for y in max(from.y - 420, 900)..=min(from.y + 420, 6400) {
+      stride = (x - from.x) * (x - from.x) + (y - from.y) * (y - from.y)
+      arm = (x - leader.x) * (x - leader.x) + (y - leader.y) * (y - leader.y)
+      if stride > (shortest else (420 * 420)) or arm > 1000 * 1000 { continue }
+      is_clear = room.furniture.all(
+        piece => max(x, from.x) < piece.area.left
+          or min(x, from.x) > piece.area.right
+          or max(y, from.y) < piece.area.top
+          or min(y, from.y) > piece.area.bottom
+      )
+      if is_clear { shortest = stride }
+    }
+  }
+
+  shortest
+}
+
+test "with nothing suggested, the partner takes the shortest step that there is" (seed: u32) {
+  // The partner is by a corner of the furniture, and the leader has pulled a little out of reach.
+  var dice = random.new(seed), from = spot(0, 0)
+  while not room.is_free(from) {
+    area = room.furniture[dice.below(room.furniture.size)].area
+    corner = spot([area.left, area.right][dice.below(2)], [area.top, area.bottom][dice.below(2)])
+    from = spot(corner.x + dice.below(301) - 150, corner.y + dice.below(301) - 150)
+  }
+
+  pull = Vector.polar(1000.0 + 450.0 * dice.float(), tau * dice.float())
+  leader = (Vector.at(from) + pull).point()
+  var partner = Partner(from, from)
+  partner.follow(leader, [])
+  shortest = shortest_by_trying_all(from, leader)
+  expect partner.is_holding == (shortest is not none)
+  expect partner.at.squared_distance(from) == (shortest else 0)
+}
+
+test "a full stride keeps hold, and a millimeter more is too far" {
+  (x, y) = each((1, 0), (-1, 0), (0, 1), (0, -1))
+  from = spot(4800, 3000)
+  for (pull, stride) in [(1420, 420), (1421, 0)] {
+    var partner = Partner(from, from)
+    partner.follow(spot(4800 + pull * x, 3000 + pull * y), [])
+    expect partner.at == spot(4800 + stride * x, 3000 + stride * y)
+    expect partner.is_holding == (stride > 0)
+  }
 }
 
 fn small_twirl() -> List<Point> { [spot(2800, 3300), spot(2600, 3300), spot(2700, 3450)] }

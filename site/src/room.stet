@@ -41,3 +41,7 @@ pub fn is_clear(from: Point, to: Point) -> Bool {
   swept = Area.spanning(from, to)
   floor.has(from) and floor.has(to) and furniture.all(piece => not piece.area.touches(swept))
 }
+
+pub proof fn part_is_clear(from: Point, partway: Point, to: Point) {
+  claim if is_clear(from, to) and is_between(partway, from, to) { is_clear(from, partway) }
+}
