@@ -4,6 +4,7 @@ import ./figures { Count, Figure, ticks_per_beat }
 import ./footwork { Footwork }
 import ./geometry { Point }
 import ./partner { Partner, in_reach, is_fair_move, is_stranded, twirl_fits }
+import ./room
 import ./vector { Vector }
 import ./wayfinding
 
@@ -35,6 +36,17 @@ pub fn Dance.tick(edit self, leader: Point, is_drawing: Bool) {
   claim never panics
   claim terminates
   claim @partner.leader == leader and is_fair_move(old @partner, @partner)
+
+  // Whatever counts as a fair move, the partner touches no furniture and its arm isn't stretched.
+  claim every point: Point {
+    if room.is_between(point, old @partner.at, @partner.at) { room.is_free(point) }
+  }
+
+  claim if @partner.is_holding {
+    in_reach(@partner.at, leader)
+  } else {
+    @partner.at == old @partner.at
+  }
 
   // The partner lets go exactly when no step could keep hold, whether it was suggested or not.
   claim if old @partner.is_holding {

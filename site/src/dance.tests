@@ -1,5 +1,4 @@
 import ./geometry { furthest }
-import ./room
 import ./vector { distance }
 
 const open_spot = Point { x: 4800, y: 2300 }

@@ -16,7 +16,8 @@ const moment = ticks_per_beat * 5 / 4
 const full_stretch = F64(arms_length - 20)
 const full_speed = F64(longest_stride - 5)
 
-// If it can't head for its goal or the leader, the partner tries all round it, with short steps first.
+// If it can't head for its goal or the leader, the partner tries all round it, with short steps
+// first.
 const lunges: List<Vector> = [0.25, 0.5, 1.0].flat_map(
   share => List.filled_by(16, i => Vector.polar(share * full_speed, F64(i) * tau / 16.0))
 )

@@ -37,6 +37,10 @@ fn is_stride(from: Point, to: Point) -> Bool {
 }
 
 pub fn can_step(from: Point, to: Point, leader: Point) -> Bool {
+  // A stricter rule would have the partner let go for nothing, and every other claim would hold.
+  spec is_short = (to.x - from.x) * (to.x - from.x) + (to.y - from.y) * (to.y - from.y) <= 420 * 420
+  claim result == (is_short and room.is_clear(from, to) and in_reach(to, leader))
+
   in_reach(to, leader) and is_stride(from, to)
 }
 

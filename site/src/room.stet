@@ -1,5 +1,5 @@
 // The launderette's floor plan, and where in it a dancer may stand and step.
-import ./geometry { Area, Point }
+import ./geometry { Area, Point, furthest }
 
 pub const width = 9600
 pub const height = 6400
@@ -22,6 +22,17 @@ pub const furniture: List<Furniture> = [
 
 // Whether a point is on the floor, and outside all the furniture.
 pub fn is_free(point: Point) -> Bool {
+  // The other claims rest on this function, so here it's said again without its helpers.
+  spec is_on_floor = 0 <= point.x <= width and floor.top <= point.y <= height
+  spec is_off_furniture = every piece in furniture {
+    point.x < piece.area.left
+      or point.x > piece.area.right
+      or point.y < piece.area.top
+      or point.y > piece.area.bottom
+  }
+
+  claim result == (is_on_floor and is_off_furniture)
+
   floor.has(point) and furniture.all(piece => not piece.area.has(point))
 }
 
@@ -38,8 +49,25 @@ pub fn is_clear(from: Point, to: Point) -> Bool {
     if result and is_between(point, from, to) { is_free(point) }
   }
 
+  // A step is never refused unless something is in the way.
+  claim result or any point: Point { is_between(point, from, to) and not is_free(point) }
+
   swept = Area.spanning(from, to)
+  prove every piece in furniture {
+    if piece.area.touches(swept) {
+      is_between(nearest_in(piece.area, from), from, to)
+        and not is_free(nearest_in(piece.area, from))
+    }
+  }
+
   floor.has(from) and floor.has(to) and furniture.all(piece => not piece.area.touches(swept))
+}
+
+spec fn nearest_in(area: Area, point: Point) -> Point {
+  Point {
+    x: max(area.left, min(point.x, area.right)).clamp(-furthest, furthest),
+    y: max(area.top, min(point.y, area.bottom)).clamp(-furthest, furthest),
+  }
 }
 
 pub proof fn part_is_clear(from: Point, partway: Point, to: Point) {
