@@ -2,6 +2,8 @@
 import ./dance { Dance }
 import ./figures { Figure, Turn }
 import ./geometry { Point }
+import ./partner { can_step, in_reach }
+import ./room
 import ./vector { Vector, distance }
 
 // A lace is threaded whenever either pen has gone this far since the last.
@@ -12,6 +14,24 @@ const longest_swatch = 130
 
 // Where the two pens were at one tick.
 pub data Rung { leader: Point, partner: Point, is_joined: Bool }
+
+fn Rung.leads_to(self, next: Rung) -> Bool {
+  next.partner == @partner or can_step(@partner, next.partner, next.leader)
+}
+
+// The partner's rules, as they show in a picture.
+spec fn keeps_rules(rungs: [Rung]) -> Bool {
+  stands_well = every rung in rungs {
+    room.is_free(rung.partner) and rung.is_joined == in_reach(rung.partner, rung.leader)
+  }
+
+  steps_well = every i in 1..rungs.size {
+    (from, to) = (rungs[i - 1].partner, rungs[i].partner)
+    from == to or (rungs[i].is_joined and room.is_clear(from, to))
+  }
+
+  stands_well and steps_well
+}
 
 // A length of ribbon in one color. Where the ribbon twists, it shows its darker back.
 pub data Swatch {
@@ -31,17 +51,27 @@ pub type Ribbon {
   wet: List<Rung> = [],
   turn: Turn? = none,
 }
+  claim keeps_rules(@wet)
 
 pub fn Ribbon.new() -> Ribbon { Ribbon {} }
 
 pub fn Ribbon.record(edit self, now: Dance) {
   claim never panics
   claim terminates
+  claim @wet.last() is some(last)
+    and last.leader == now.partner.leader
+    and last.partner == now.partner.at
 
   rung = Rung {
     leader: now.partner.leader,
     partner: now.partner.at,
     is_joined: now.partner.is_holding,
+  }
+
+  // If ticks were missed or a new dance has begun, joining up would draw a step that wasn't taken.
+  if @wet.last() is some(last) and not last.leads_to(rung) {
+    @let_dry()
+    @wet.clear()
   }
 
   if @wet.last() != rung { @wet.push(rung) }
@@ -63,13 +93,15 @@ pub fn Ribbon.wet_swatch(self) -> Swatch? {
   if @wet.size < 2 { none } else { weave(@wet, @turn?.figure) }
 }
 
-pub fn weave(rungs: [Rung], figure: Figure?) -> Swatch {
+fn weave(rungs: [Rung], figure: Figure?) -> Swatch {
+  proved require keeps_rules(rungs)
+
   (front, back) = faces(rungs)
   Swatch {
     figure,
     leader_trail: line(rungs.map(rung => rung.leader)),
     partner_trail: line(rungs.map(rung => rung.partner)),
-    laces: laces(rungs),
+    laces: laced(rungs).map(rung => line([rung.leader, rung.partner])).join(""),
     front,
     back,
   }
@@ -91,15 +123,19 @@ fn faces(rungs: [Rung]) -> (Text, Text) {
   (front, back)
 }
 
-fn laces(rungs: [Rung]) -> Text {
-  var path = ""
-  var last = rungs.first() else return path
+// The rungs that get a lace.
+fn laced(rungs: [Rung]) -> List<Rung> {
+  proved require keeps_rules(rungs)
+  claim every rung in result { rungs.has(rung) and in_reach(rung.partner, rung.leader) }
+
+  var chosen = List<Rung>()
+  var last = rungs.first() else return chosen
   for rung in rungs {
     moved = max(distance(last.leader, rung.leader), distance(last.partner, rung.partner))
     if not rung.is_joined or moved < lace_spacing { continue }
-    path.add(line([rung.leader, rung.partner]))
+    chosen.push(rung)
     last = rung
   }
 
-  path
+  chosen
 }

@@ -35,3 +35,14 @@ test "each figure gets a swatch, which starts where the last one ended" {
   expect ribbon.dry[1].leader_trail.starts_with("M2280,2200 ")
   expect ribbon.dry[1].leader_trail.ends_with(" 4840,2200")
 }
+
+test "a ribbon isn't joined up across the bench when a new dance begins on its far side" {
+  var ribbon = Ribbon()
+  for (x, y) in [(2700, 2700), (2750, 2700), (2700, 4200), (2750, 4200)] {
+    ribbon.record(Dance(Point { x, y }))
+  }
+
+  ribbon.let_dry()
+  trails = ribbon.dry.map(swatch => swatch.partner_trail)
+  expect trails == ["M2700,3180 2750,3180", "M2700,4680 2750,4680"]
+}
