@@ -64,6 +64,14 @@ test "beside a bench or a wall, a pause gets a sway" {
   expect lead(edit dance, 100) == [:sway, :sway]
 }
 
+test "a partner who's tucked into a corner turns to the open floor to sway" {
+  corner = each(Point { x: 9490, y: 5789 }, Point { x: 110, y: 5600 }, Point { x: 7472, y: 3800 })
+  var dance = Dance(corner)
+  for _ in 0..128 { dance.tick(corner, false) }
+
+  expect lead(edit dance, 64) == [:sway] and distance(dance.partner.at, corner) > 300.0
+}
+
 // How far it is to the nearest wall or piece of furniture.
 fn clearance(spot: Point) -> F64 {
   floor = room.floor

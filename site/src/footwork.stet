@@ -74,6 +74,16 @@ pub fn Footwork.open(edit self, figure: Figure, dancer: Partner) {
     @opening.leader = reading.middle(@trail)
     @opening.heading = reading.course(@trail)
   }
+
+  // A partner who's tucked right in may be facing a wall, where it couldn't even sway.
+  if figure == :twirl and @opening.offset.length() < 30.0 {
+    @opening.offset = roomiest_way(@now.leader).at_most(30.0)
+  }
+}
+
+fn roomiest_way(from: Vector) -> Vector {
+  ways = List.filled_by(8, i => Vector.polar(full_stretch, (F64(i) + 0.5) * tau / 8.0))
+  ways.max_by(way => wayfinding.open_share(from, from + way)) else never
 }
 
 // Every step of a twirl round the spot where the leader stood as the figure opened.
