@@ -1,0 +1,192 @@
+// Mixes drawing with the toolbar, and compares the page with a plain model after each step.
+import random
+import test_tabs { BrowserTab, becomes_true, css, open_tab, wait }
+import ./helpers { floor, ribbon_count }
+import ./pictures { Paths, read_poster, spots_of }
+
+with test_tabs
+
+type Line = List<Paths>
+type Picture = List<Line>
+
+fn paths_at(tab: BrowserTab, swatch: Str) -> Paths {
+  parts = ["leader-trail", "partner-trail", "laces", "front", "back"]
+  paths = parts.map(part => tab.attribute(css("{swatch} > .{part}"), "d") else panic("no {part}"))
+  Paths { leader: paths[0], partner: paths[1], laces: paths[2], faces: paths[3] + paths[4] }
+}
+
+// All the ink on the floor, including the wet end of a line that's still being drawn.
+fn on_floor(tab: BrowserTab) -> Picture {
+  var lines = List.filled_by(ribbon_count(tab), i => {
+    line = ".ribbon:nth-of-type({i + 1})"
+    size = tab.count(css("{line} > .swatch"))
+    List.filled_by(size, j => paths_at(tab, "{line} > :nth-child({j + 1})"))
+  })
+
+  if tab.count(css("svg > .swatch")) == 1 {
+    lines[lines.size - 1].push(paths_at(tab, "svg > .swatch"))
+  }
+
+  lines.filter(line => not line.is_empty())
+}
+
+fn is_pen_down(tab: BrowserTab) -> Bool { tab.count(css(".couple.lifted")) == 0 }
+
+data Move { arrow: Text, time: Duration, is_hurried: Bool = false }
+type Step = draw(List<Move>) | lift | undo | redo | mop | save | show_or_my_turn
+
+type Model {
+  picture: Picture = [],
+  unfinished: Line? = none,
+  past: List<Picture> = [],
+  future: List<Picture> = [],
+  is_showing: Bool = true,
+}
+
+fn Model.is_drawing(self) -> Bool { @unfinished is not none }
+fn Model.has_picture(self) -> Bool { not @is_showing and (@is_drawing() or @picture.size > 0) }
+fn Model.can_undo(self) -> Bool { not @is_showing and (@is_drawing() or @past.size > 0) }
+fn Model.can_redo(self) -> Bool { not @is_showing and not @is_drawing() and @future.size > 0 }
+
+// A line only counts once it has left some ink.
+fn Model.ink(self) -> Picture {
+  if @unfinished is some(line) and line.size > 0 { @picture + [line] } else { @picture }
+}
+
+fn Model.change_to(edit self, take changed: Picture) {
+  if changed == @picture { return }
+  @past.push(replace(edit @picture, changed))
+  @future.clear()
+}
+
+fn Model.finish_line(edit self) {
+  @change_to(@ink())
+  @unfinished = none
+}
+
+// Starts a line, or goes on with one. The model takes that line from the page, but nothing else.
+fn Model.draw(edit self, tab: BrowserTab, moves: [Move]) {
+  if not @is_drawing() {
+    tab.press_in(floor(), "space")
+    expect becomes_true(5s, () => is_pen_down(tab))
+  }
+
+  for move in moves {
+    if move.is_hurried { tab.key_down("shift") }
+    tab.key_down(move.arrow)
+    wait(move.time)
+    tab.key_up(move.arrow)
+    if move.is_hurried { tab.key_up("shift") }
+  }
+
+  @is_showing = false
+  @unfinished = on_floor(tab).get(@picture.size) else Line()
+}
+
+// Undo and Redo go by their keys, which can be pressed even while their buttons are disabled.
+fn Model.step(edit self, tab: BrowserTab, step: Step) {
+  match step {
+    :draw(moves) => @draw(tab, moves)
+    :lift => if @is_drawing() {
+      tab.press_in(floor(), "space")
+      expect becomes_true(5s, () => not is_pen_down(tab))
+      @draw(tab, [])
+      @finish_line()
+    }
+    :undo => {
+      tab.press_in(floor(), "ctrl+z")
+      @finish_line()
+      if @can_undo() and @past.pop() is some(before) {
+        @future.push(replace(edit @picture, before))
+      }
+    }
+    :redo => {
+      tab.press_in(floor(), "ctrl+shift+z")
+      if @can_redo() and @future.pop() is some(after) { @past.push(replace(edit @picture, after)) }
+    }
+    :mop => if @has_picture() {
+      tab.click("Mop")
+      @finish_line()
+      @change_to([])
+    }
+    :save => if @has_picture() {
+      tab.click("Save")
+      @finish_line()
+      file = tab.downloads().last() else panic("nothing was saved")
+      expect read_poster(file.text()) == @picture.flat_map(line => line)
+    }
+    :show_or_my_turn => {
+      tab.click(if @is_showing { "My turn" } else { "Show me" })
+      @finish_line()
+      @is_showing = not @is_showing
+    }
+  }
+
+  // No more ink may come once a line has ended.
+  if not @is_drawing() { wait(300ms) }
+}
+
+// Returns whether the partner was ever left waiting.
+fn play(steps: [Step]) -> Bool {
+  tab = open_tab("/")
+  tab.set_frame_rate(10)
+  var model = Model {}, has_waited = false
+  for step in steps {
+    model.step(tab, step)
+    seen = on_floor(tab)
+    if model.is_showing {
+      // The showpiece is one line, which begins with a pause and so may have no ink yet.
+      expect ribbon_count(tab) == 1 and seen.all(line => line[0].leader.starts_with("M1050,2400 "))
+    } else {
+      expect seen == model.ink() and is_pen_down(tab) == model.is_drawing()
+    }
+
+    expect tab.is_enabled("Undo") == model.can_undo() and tab.is_enabled("Redo") == model.can_redo()
+    expect ["Mop", "Save"].all(button => tab.is_enabled(button) == model.has_picture())
+    for line in seen {
+      for i, swatch in line {
+        expect swatch.fault() == none
+        if i > 0 {
+          expect spots_of(line[i - 1].partner).last() == spots_of(swatch.partner)[0]
+        }
+      }
+    }
+
+    has_waited = has_waited or tab.count(css(".reach")) == 1
+  }
+
+  has_waited
+}
+
+test "a line that leaves the partner behind the washers survives every button" {
+  set_time_limit(120s)
+  over_washers = Step.draw([
+    Move { arrow: "left", time: 600ms },
+    Move { arrow: "up", time: 500ms, is_hurried: true },
+  ])
+  along = Step.draw([Move { arrow: "right", time: 500ms }])
+  editing: List<Step> = [over_washers, :save, along, :undo, :redo, :save, along, :mop, :undo, :save]
+  showing: List<Step> = [along, :show_or_my_turn, :undo, along, :lift, :undo, :show_or_my_turn]
+  expect play(editing + showing + [:redo, :show_or_my_turn, :redo, :save])
+}
+
+fn random_move(edit dice: random.Rng) -> Move {
+  Move {
+    arrow: ["left", "right", "up", "down"][dice.below(4)],
+    time: 100ms * (1 + dice.below(10)),
+    is_hurried: dice.below(2) == 0,
+  }
+}
+
+// Steps are drawn from a seed, since a generated list would seldom have a line in it to undo.
+test "any mix of drawing and buttons gives the picture that a plain model does" (seed: u32) {
+  set_time_limit(240s)
+  others = [Step.lift, :undo, :undo, :redo, :redo, :mop, :save, :show_or_my_turn]
+  var dice = random.new(seed), steps = List<Step>()
+  for _ in 0..6 {
+    steps.push(:draw(List.filled_by(dice.below(4), _ => random_move(edit dice))))
+    for _ in 0..dice.below(5) { steps.push(others[dice.below(others.size)]) }
+  }
+
+  _ = play(steps + [Step.save])
+}
