@@ -19,13 +19,15 @@ pub type Dance { pub readonly count: Count, pub readonly partner: Partner, footw
       and @partner.twirl.size == Figure.twirl.ticks() - @count.ticks_danced()
   }
 
-// The partner starts beside the leader.
+// The partner starts beside the leader, and not across a bench from them.
 pub fn Dance.new(leader: Point) -> Dance {
   claim never panics
   claim terminates
   claim result.partner.leader == leader and result.count.tick == 0 and result.count.turn is none
 
-  beside = wayfinding.nearest_open(Vector.at(leader) + Vector { y: choreography.walking_gap })
+  (at, gap) = (Vector.at(leader), Vector { y: choreography.walking_gap })
+  beside =
+    wayfinding.nearest_open(if wayfinding.is_in_sight(at, at + gap) { at + gap } else { at - gap })
   dancer = Partner(beside.point(), leader)
   Dance { count: Count(), footwork: Footwork(dancer), partner: dancer }
 }

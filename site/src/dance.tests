@@ -16,14 +16,18 @@ fn lead(edit dance: Dance, ticks: Int, x: Int = 0, y: Int = 0) -> List<Figure> {
   begun
 }
 
-// The page moves the leader to open floor first. One who began right against the washers could have
-// the partner put on their far side, waiting.
 test "a dance begins hand in hand, wherever in the room it's asked for" {
   for x in 0..=room.width by 50 {
     for y in 0..=room.height by 50 {
-      expect Dance(wayfinding.nearest_open(Vector.at(Point { x, y })).point()).partner.is_holding
+      spot = Point { x, y }
+      expect Dance(wayfinding.nearest_open(Vector.at(spot)).point()).partner.is_holding
+      if room.floor.has(spot) { expect Dance(spot).partner.is_holding }
     }
   }
+}
+
+test "a dance that begins just above a bench has the partner above it too" {
+  expect Dance(Point { x: 2800, y: 3300 }).partner.at == Point { x: 2800, y: 2820 }
 }
 
 test "a straight line gets side steps, and a pause in the open gets a twirl" {
