@@ -80,14 +80,13 @@ fn step_in_column(x: Coordinate, from: Point, leader: Point) -> Point? {
   if spare < 0 { return none }
   reach = spare.isqrt()
   step = Point { x, y: from.y.clamp(leader.y - reach, leader.y + reach) }
+
+  // The leader reaches exactly `reach` up and down this column.
   prove every to: Point {
     if to.x == x and can_step(from, to, leader) { can_step(from, step, leader) }
   } by {
     squares_keep_order(reach + 1, to.y - leader.y)
     squares_keep_order(step.y - leader.y, reach)
-    squares_keep_order(from.y - step.y, from.y - to.y)
-    prove room.is_between(step, from, to)
-    room.part_is_clear(from, step, to)
   }
 
   if can_step(from, step, leader) { step } else { none }

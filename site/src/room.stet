@@ -53,6 +53,8 @@ pub fn is_clear(from: Point, to: Point) -> Bool {
   claim result or any point: Point { is_between(point, from, to) and not is_free(point) }
 
   swept = Area.spanning(from, to)
+
+  // What's in the way is the point of that piece that's nearest to the start.
   prove every piece in furniture {
     if piece.area.touches(swept) {
       is_between(nearest_in(piece.area, from), from, to)
@@ -68,8 +70,4 @@ spec fn nearest_in(area: Area, point: Point) -> Point {
     x: max(area.left, min(point.x, area.right)).clamp(-furthest, furthest),
     y: max(area.top, min(point.y, area.bottom)).clamp(-furthest, furthest),
   }
-}
-
-pub proof fn part_is_clear(from: Point, partway: Point, to: Point) {
-  claim if is_clear(from, to) and is_between(partway, from, to) { is_clear(from, partway) }
 }
