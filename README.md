@@ -19,35 +19,49 @@ It's a page of HTML and SVG, written in Stet. Stet's pages are experimental, and
 
 ## The rules
 
-The dance moves in ticks, 32 to a beat, on a floor that's measured in whole millimeters. These are **proved** for every tick that returns, wherever the leader goes.
+The dance moves in ticks, 32 to a beat, on a floor that's measured in whole millimeters. A step is *allowed* if it's at most 420 mm long, ends within a meter of the leader, and has clear floor in the whole rectangle between its two ends.
+
+These are **proved** for every tick, wherever the leader goes.
 
 1. **The partner never goes beyond arm's length.** Every step that it takes ends within a meter of the leader. Their hands are joined exactly when they're that close.
 2. **It never goes through the furniture** or off the floor, at any point along a step.
-3. **It waits, with the hands released, if it can't follow.** It only lets go if none of the steps suggested to it is allowed. It then doesn't move until the leader is back in reach.
-4. **Each figure lasts a whole number of beats.** It starts on a beat, and ends exactly when its beats are up.
-5. **A twirl starts only where there's room to finish it.** All its steps are planned first, over clear floor and in reach of the leader. The rest of the plan stays clear, even as the twirl travels with the leader, and only the leader pulling out of reach can break it.
+3. **It waits, with the hands released, if it can't follow.** It lets go exactly when there's no allowed step to any point at all. It then doesn't move until the leader is back in reach, and takes hold again as soon as they are.
+4. **Each figure lasts a whole number of beats.** It starts on a beat, and ends exactly when its beats are up. If the hands are joined on a free beat, the figure that was chosen does begin, except that a sway stands in for a twirl whose planned steps don't fit. There's no other way to get a sway.
+5. **A twirl starts only where there's room to finish it.** All its steps are planned first, over clear floor and in reach of the leader. Until it's broken, exactly one step is left for each tick that it has left, and no other figure has any. The rest of the plan stays clear, even as the twirl travels with the leader. Only a leader who's out of reach of its next step can break it, so one who stands still from the start gets the whole twirl, as planned.
 
-Rules 1 to 3 and 5 hold because the footwork only suggests steps, and a small proved module checks each one before the partner takes it.
+It's also proved that:
 
-These are **only tested**:
+- **The dance can't crash or hang.** It can begin at any spot, and every tick returns, for the first half a million years. That limit is checked at run time. Moving the leader's pen, adding to a ribbon and making the SVG always return too.
+- **A ribbon is only woven from steps that keep rules 1 and 2,** in which a released partner stands still, and a lace only joins hands that are in reach.
 
-- that the suggestions are good ones, so that the partner keeps up, finds its way round things, and does twirl in the open;
-- which figure a line gets, and each figure's shape;
-- the test of whether a point is in a piece of furniture, which the claims share with the code;
-- all that the page draws and saves, and its controls.
+The rules hold because the footwork only suggests steps. A small proved module checks each one, and searches for itself if none will do.
 
-The music's notes are tested, but how they sound isn't.
+The proofs stop here, and these are **only tested**:
+
+| What | How |
+|-|-|
+| The suggestions are good ones, so that the partner finds its way round things, and isn't led to where no step is allowed | Generated walks round the furniture |
+| A step that the partner finds for itself is the shortest | Against trying every point |
+| A twirl's plan fits wherever there's 77 cm of room, and a dance begins hand in hand | On a grid over the floor |
+| Which figure a line gets, and each figure's shape | Examples |
+| The SVG paths, on the page and in the saved file, show the steps that were danced and keep rules 1 to 3 | Generated doodles, read back by code that shares only the floor plan |
+| Undo, Redo, Mop, Save and Show me | Generated sessions, drawn by keyboard, against a plain model |
+| The furniture is drawn where the rules have it, and the rest of the page, with its pointer and touch controls | Examples |
+
+The views, the page's state and the music still have indexes and sums that are checked at run time. The music's notes are tested, but how they sound isn't.
 
 ## Where the brief was silent
 
 - A figure that's interrupted, by lifting the pen or by pulling away, still counts out its beats before another can start.
 - Where there's no room to twirl, the couple sway.
+- The partner doesn't shave past a corner on a slant. So it can let go where only such a step would have kept hold, which was 13 of 535 releases in random doodles.
+- A line that has left no ink isn't part of the picture, so Undo takes back what came before it.
 - Joined hands may pass over furniture. It's the partner's nib that has to go round.
 - Starting the opening dance, or pressing on the floor during it, begins a new dance with both pens in a new place.
 
 ## The code
 
-It's all in site/src, with each file's tests beside it.
+It's all in site/src, with each file's tests beside it. pictures.tests reads a picture back and judges it, for the tests of poster and studio.
 
 | Job | Files |
 |-|-|
