@@ -38,6 +38,25 @@ test "undoing in the middle of a line takes back just that line" {
   expect ribbon_count(tab) == 1
 }
 
+test "a press that doesn't move leaves a dot, and Undo takes back just that" {
+  tab = open_tab("/")
+  tab.set_frame_rate(10)
+  draw_by_keys(tab, "left")
+  laces = first_laces(tab)
+  wait(4s)  // The partner comes to rest.
+  tab.press("space")
+  wait(200ms)
+  is_lifted = each(false, true)
+  if is_lifted {
+    tab.press("space")
+    wait(1s)
+  }
+
+  expect ribbon_count(tab) == 2
+  tab.press("ctrl+z")
+  expect ribbon_count(tab) == 1 and first_laces(tab) == laces
+}
+
 test "mopping clears the floor and the card, and can be undone" {
   tab = open_tab("/")
   draw_by_keys(tab, "left")
