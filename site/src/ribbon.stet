@@ -62,6 +62,9 @@ pub fn Ribbon.record(edit self, now: Dance) {
     and last.leader == now.partner.leader
     and last.partner == now.partner.at
 
+  // However little the pens move, a line that has begun has ink to show.
+  claim not @dry.is_empty() or @wet_swatch() is not none
+
   rung = Rung {
     leader: now.partner.leader,
     partner: now.partner.at,
