@@ -63,7 +63,7 @@ pub fn Ribbon.record(edit self, now: Dance) {
     and last.partner == now.partner.at
 
   // However little the pens move, a line that has begun has ink to show.
-  claim not @dry.is_empty() or @wet_swatch() is not none
+  claim if @wet_swatch() returns wet_end { wet_end is not none or not @dry.is_empty() }
 
   rung = Rung {
     leader: now.partner.leader,
@@ -80,7 +80,7 @@ pub fn Ribbon.record(edit self, now: Dance) {
   if @wet.last() != rung { @wet.push(rung) }
   if now.count.figure() is some(figure) and now.count.ticks_danced() == 0 { @figures.push(figure) }
   if now.count.turn != @turn or @wet.size >= longest_swatch {
-    @let_dry()
+    if @wet.size > 1 { @let_dry() }  // A dot stays wet, since it may yet grow into a line.
     @turn = now.count.turn
   }
 }
@@ -93,7 +93,11 @@ pub fn Ribbon.let_dry(edit self) {
 }
 
 pub fn Ribbon.wet_swatch(self) -> Swatch? {
-  if @wet.size < 2 { none } else { weave(@wet, @turn?.figure) }
+  match @wet {
+    [only] if @dry.is_empty() => weave([only, only], @turn?.figure)  // Each pen leaves a dot.
+    [] | [_] => none
+    else => weave(@wet, @turn?.figure)
+  }
 }
 
 fn weave(rungs: [Rung], figure: Figure?) -> Swatch {

@@ -21,6 +21,14 @@ test "released hands leave no laces and no ribbon" {
   expect (swatch.laces, swatch.front, swatch.back) == ("", "", "")
 }
 
+test "pens that don't move leave a dot each" {
+  var ribbon = Ribbon()
+  ribbon.record(Dance(Point { x: 1000, y: 2200 }))
+  ribbon.let_dry()
+  trails = ribbon.dry.map(swatch => "{swatch.leader_trail} and {swatch.partner_trail}")
+  expect trails == ["M1000,2200 1000,2200 and M1000,2680 1000,2680"]
+}
+
 test "each figure gets a swatch, which starts where the last one ended" {
   var ribbon = Ribbon(), now = Dance(Point { x: 1000, y: 2200 })
   for tick in 1..=110 {

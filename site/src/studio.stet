@@ -70,7 +70,6 @@ fn finish_ribbon() {
   if @unfinished is none { return }
   var finished = @unfinished.take() else return
   finished.let_dry()
-  if finished.dry.is_empty() { return }
   if edit @show is some(show) { return show.ribbons.push(Frozen.of(finished)) }
   @history.record(@picture)
   @picture.push(Frozen.of(finished))

@@ -27,7 +27,7 @@ fn on_floor(tab: BrowserTab) -> Picture {
     lines[lines.size - 1].push(paths_at(tab, "svg > .swatch"))
   }
 
-  lines.filter(line => not line.is_empty())
+  lines
 }
 
 fn is_pen_down(tab: BrowserTab) -> Bool { tab.count(css(".couple.lifted")) == 0 }
@@ -48,9 +48,8 @@ fn Model.has_picture(self) -> Bool { not @is_showing and (@is_drawing() or @pict
 fn Model.can_undo(self) -> Bool { not @is_showing and (@is_drawing() or @past.size > 0) }
 fn Model.can_redo(self) -> Bool { not @is_showing and not @is_drawing() and @future.size > 0 }
 
-// A line only counts once it has left some ink.
 fn Model.ink(self) -> Picture {
-  if @unfinished is some(line) and line.size > 0 { @picture + [line] } else { @picture }
+  if @unfinished is some(line) { @picture + [line] } else { @picture }
 }
 
 fn Model.change_to(edit self, take changed: Picture) {
@@ -80,7 +79,7 @@ fn Model.draw(edit self, tab: BrowserTab, moves: [Move]) {
   }
 
   @is_showing = false
-  @unfinished = on_floor(tab).get(@picture.size) else Line()
+  @unfinished = on_floor(tab).get(@picture.size) else panic("the line has no ink")
 }
 
 // Undo and Redo go by their keys, which can be pressed even while their buttons are disabled.
@@ -135,8 +134,7 @@ fn play(steps: [Step]) -> Bool {
     model.step(tab, step)
     seen = on_floor(tab)
     if model.is_showing {
-      // The showpiece is one line, which begins with a pause and so may have no ink yet.
-      expect ribbon_count(tab) == 1 and seen.all(line => line[0].leader.starts_with("M1050,2400 "))
+      expect seen.size == 1 and seen[0][0].leader.starts_with("M1050,2400 ")
     } else {
       expect seen == model.ink() and is_pen_down(tab) == model.is_drawing()
     }
