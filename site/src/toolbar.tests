@@ -1,5 +1,6 @@
 import test_tabs { BrowserTab, css, open_tab, wait }
 import ./helpers { draw_by_keys, floor, ribbon_count }
+import ./pictures { read_poster }
 
 with test_tabs
 
@@ -101,6 +102,22 @@ test "the saved picture has what's on the floor, in the chosen inks" {
     (color, path) = (tab.attribute(shown, paint) else "?", tab.attribute(shown, "d") else "?")
     expect svg.contains("class=\"{part}\" {paint}=\"{color}\" d=\"{path}\"")
   }
+}
+
+test "saving at once keeps the quick strokes that the pens haven't got to yet" {
+  set_time_limit(120s)
+  tab = open_tab("/")
+  for y in [2000.0, 2500.0, 3000.0, 4500.0] {
+    tab.finger_down(floor(), 1000.0, y)
+    tab.finger_move(floor(), 5000.0, y)
+    wait(100ms)
+    tab.finger_up()
+  }
+
+  tab.click("Save")
+  wait(2s)
+  expect ribbon_count(tab) == 4
+  expect read_poster(tab.downloads()[0].text()).size == tab.count(css(".swatch"))
 }
 
 test "the music is off until it's asked for" {
