@@ -1,8 +1,13 @@
 import widgets/tooltips
 import ./card
 import ./inkwell
+import ./leader { Leader }
 import ./stage
+import ./studio
 import ./toolbar
+
+// The showpiece's line is the only one that may be thrown away before it has been drawn.
+claim never uses Leader.stop except [studio.end_show]
 
 view Page() {
   <main class="launderette dark" on.keydown={toolbar.key_down(event)}>

@@ -188,3 +188,39 @@ test "any mix of drawing and buttons gives the picture that a plain model does" 
 
   _ = play(steps + [Step.save])
 }
+
+// Leaves the pen down, and doesn't wait for it between lines.
+fn draw_dashes(tabs: [BrowserTab], moves: [Move]) {
+  for i, move in moves {
+    for tab in tabs {
+      if i > 0 { tab.press("space") }
+      tab.press_in(floor(), "space")
+      tab.key_down(move.arrow)
+    }
+
+    wait(move.time / 3)
+    for tab in tabs { tab.key_up(move.arrow) }
+  }
+}
+
+test "pressing a button at once gives the same picture as waiting for the pens first" {
+  set_time_limit(120s)
+  buttons = each("Save", "Undo, Redo, Save", "Mop, Undo, Save", "Show me, My turn, Save")
+  dashes = each(1..=6)
+  var dice = random.new(u32(dashes))
+
+  // Tabs of one browser would share their downloads.
+  (hasty, patient) = (open_tab("/", browser: "hasty"), open_tab("/", browser: "patient"))
+  for tab in [hasty, patient] { tab.set_frame_rate(10) }
+
+  draw_dashes([hasty, patient], List.filled_by(dashes, _ => random_move(edit dice)))
+  patient.press("space")
+  for tab in [hasty, patient] {
+    for button in buttons.split_text(", ") { tab.click(button) }
+
+    wait(3s)
+    expect ribbon_count(tab) == dashes
+  }
+
+  expect hasty.downloads() == patient.downloads()
+}
