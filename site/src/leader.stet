@@ -11,6 +11,9 @@ const walking_speed = 300.0
 // The share of the way to the pointer that the pen covers in a tick, which steadies the line.
 const eagerness = 0.3
 
+// This is in ticks, and is about three times the longest that it takes to walk to a line.
+const longest_walk = 120
+
 type Cue = draw(Vector) | lift
 
 pub type Leader {
@@ -46,6 +49,11 @@ pub fn Leader.release(edit self) {
   @backlog.push(:draw(@pointer))
   @backlog.push(:lift)
 }
+
+// Whether the pen is drawing a line, or has one still to draw.
+pub fn Leader.is_busy(self) -> Bool { @is_down or not @backlog.is_empty() }
+
+pub fn Leader.most_ticks_to_finish(self) -> Int { @backlog.size * longest_walk }
 
 // Lifts the pen at once, and forgets what it had left to draw.
 pub fn Leader.stop(edit self) { self = Leader(@at) }

@@ -55,7 +55,7 @@ test "wherever a line ends, the next one starts hand in hand" (spots: [(u8, u8)]
     }
 
     couple.pen.press()
-    for _ in 0..120 {
+    for _ in 0..longest_walk {
       if not couple.pen.is_down { couple.run(1) }
     }
 

@@ -31,9 +31,9 @@ pub live ribbons = if @show is some(show) { show.ribbons } else { @picture }
 pub live figures_danced = @ribbons.flat_map(drawn => drawn.figures) + (@unfinished?.figures else [])
 
 // The person's picture can't be changed while the showpiece hides it.
-pub live has_picture = not @is_showing and (not @picture.is_empty() or @unfinished is not none)
-pub live can_undo = not @is_showing and (@history.can_undo() or @unfinished is not none)
-pub live can_redo = not @is_showing and @history.can_redo() and @unfinished is none
+pub live has_picture = not @is_showing and (not @picture.is_empty() or @pen.is_busy())
+pub live can_undo = not @is_showing and (@history.can_undo() or @pen.is_busy())
+pub live can_redo = not @is_showing and @history.can_redo() and not @pen.is_busy()
 
 task keep_time {
   start_show()
@@ -75,10 +75,15 @@ fn finish_ribbon() {
   @picture.push(Frozen.of(finished))
 }
 
-// Ends the line that's being drawn, if there is one.
+// Lifts the pen, and dances at once through whatever it has left to draw.
 pub fn put_pen_aside() {
-  @pen.stop()
-  finish_ribbon()
+  @pen.release()
+
+  // It's only tested that the pen always arrives, and a hang here would cost the whole picture.
+  for _ in 0..@pen.most_ticks_to_finish() {
+    if not @pen.is_busy() { return }
+    tick()
+  }
 }
 
 fn begin_dance_at(spot: Vector) {
@@ -100,7 +105,8 @@ fn lead_show() {
 
 pub fn end_show() {
   if not @is_showing { return }
-  put_pen_aside()
+  @pen.stop()
+  @unfinished = none
   @show = none
 }
 

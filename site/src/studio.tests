@@ -35,11 +35,15 @@ fn is_pen_down(tab: BrowserTab) -> Bool { tab.count(css(".couple.lifted")) == 0 
 data Move { arrow: Text, time: Duration, is_hurried: Bool = false }
 type Step = draw(List<Move>) | lift | undo | redo | mop | save | show_or_my_turn
 
+// The model's pictures hold positions in `lines`.
 type Model {
-  picture: Picture = [],
+  lines: List<Line> = [],
+  // A button finishes the line in hand, and may hide it before its end has been seen.
+  unseen_ends: Set<Int> = Set(),
+  picture: List<Int> = [],
   unfinished: Line? = none,
-  past: List<Picture> = [],
-  future: List<Picture> = [],
+  past: List<List<Int>> = [],
+  future: List<List<Int>> = [],
   is_showing: Bool = true,
 }
 
@@ -49,18 +53,43 @@ fn Model.can_undo(self) -> Bool { not @is_showing and (@is_drawing() or @past.si
 fn Model.can_redo(self) -> Bool { not @is_showing and not @is_drawing() and @future.size > 0 }
 
 fn Model.ink(self) -> Picture {
-  if @unfinished is some(line) { @picture + [line] } else { @picture }
+  finished = @picture.map(number => @lines[number])
+  if @unfinished is some(line) { finished + [line] } else { finished }
 }
 
-fn Model.change_to(edit self, take changed: Picture) {
+fn Model.change_to(edit self, take changed: List<Int>) {
   if changed == @picture { return }
   @past.push(replace(edit @picture, changed))
   @future.clear()
 }
 
 fn Model.finish_line(edit self) {
-  @change_to(@ink())
-  @unfinished = none
+  line = @unfinished.take() else return
+  number = @lines.size
+  @lines.push(line)
+  @unseen_ends.add(number)
+  @change_to(@picture + [number])
+}
+
+// A dot is its one spot written twice.
+fn goes_on(begun: Str, whole: Str) -> Bool {
+  spots = spots_of(begun)
+  whole.starts_with(begun) or (spots == [spots[0], spots[0]] and spots_of(whole)[0] == spots[0])
+}
+
+// When a finished line is first seen, it has to go on from the ink that it had.
+fn Model.read_ends(edit self, tab: BrowserTab) {
+  for place, number in @picture {
+    if not @unseen_ends.has(number) { continue }
+    (begun, whole) = (@lines[number], on_floor(tab)[place])
+    wet = begun.size - 1
+    expect whole[..wet] == begun[..wet]
+    expect goes_on(begun[wet].leader, whole[wet].leader)
+    expect goes_on(begun[wet].partner, whole[wet].partner)
+    expect whole[wet].laces.starts_with(begun[wet].laces)
+    @lines[number] = whole
+    @unseen_ends.swap_remove(number)
+  }
 }
 
 // Starts a line, or goes on with one. The model takes that line from the page, but nothing else.
@@ -111,8 +140,9 @@ fn Model.step(edit self, tab: BrowserTab, step: Step) {
     :save => if @has_picture() {
       tab.click("Save")
       @finish_line()
+      @read_ends(tab)
       file = tab.downloads().last() else panic("nothing was saved")
-      expect read_poster(file.text()) == @picture.flat_map(line => line)
+      expect read_poster(file.text()) == @ink().flat_map(line => line)
     }
     :show_or_my_turn => {
       tab.click(if @is_showing { "My turn" } else { "Show me" })
@@ -122,6 +152,7 @@ fn Model.step(edit self, tab: BrowserTab, step: Step) {
   }
 
   // No more ink may come once a line has ended.
+  if not @is_showing { @read_ends(tab) }
   if not @is_drawing() { wait(300ms) }
 }
 
