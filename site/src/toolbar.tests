@@ -120,6 +120,49 @@ test "saving at once keeps the quick strokes that the pens haven't got to yet" {
   expect read_poster(tab.downloads()[0].text()).size == tab.count(css(".swatch"))
 }
 
+fn asks_before_reload(steps: Str) -> Bool {
+  tab = open_tab("/")
+  tab.set_frame_rate(10)
+  for step in steps.split_text(", ") {
+    match step {
+      "draw" => draw_by_keys(tab, "left")
+      "press" => tab.press_in(floor(), "space")
+      else => tab.click(step)
+    }
+  }
+
+  tab.reload()
+  tab.browser_messages() == ["Leave site?"]
+}
+
+test "the browser asks before a picture that isn't saved is lost" {
+  set_time_limit(120s)
+  expect asks_before_reload(
+    each(
+      "draw",
+      "press",
+      "draw, Show me",
+      "draw, Mop, Undo",
+      "draw, Save, press",
+      "draw, draw, Undo, Save, Redo",
+    )
+  )
+}
+
+test "it doesn't ask when there's nothing to lose" {
+  set_time_limit(120s)
+  expect not asks_before_reload(
+    each(
+      "Darks",
+      "My turn",
+      "draw, Mop",
+      "press, Save",
+      "draw, Save, Show me",
+      "draw, Save, draw, Undo",
+    )
+  )
+}
+
 test "the music is off until it's asked for" {
   tab = open_tab("/")
   expect tab.attribute("Music", "aria-pressed") == "false"
