@@ -14,7 +14,7 @@ It's a page of HTML and SVG, written in Stet. Stet's pages are experimental, and
 - **Press and draw** with a mouse, a finger or a stylus. Or Tab to the floor, where the arrow keys lead, Space lowers and lifts your pen, and Shift hurries.
 - **The dance card** says how to lead each figure, and counts those in your picture. Hold still in the open for a twirl, which makes a flower.
 - **Your pen may cross the furniture, but your partner won't.** If you leave it behind, it waits in a dotted circle. Draw back into the circle, or lift your pen, which then goes to fetch it.
-- **Save** downloads the picture as SVG. The page keeps nothing after a reload. **Mop** clears the floor, and Undo (Ctrl+Z or ⌘Z) takes back a line or a mopping.
+- **Save** downloads the picture as SVG. The page keeps nothing after a reload, so the browser asks before you leave a picture that isn't saved. **Mop** clears the floor, and Undo (Ctrl+Z or ⌘Z) takes back a line or a mopping.
 - **Show me** plays the opening dance again, without touching your picture. **Music** plays the beat, and the inks recolor the whole picture.
 
 ## The rules

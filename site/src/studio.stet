@@ -27,13 +27,14 @@ data Show { path_left: List<Vector>, ribbons: List<Frozen<Ribbon>> = [] }
 var show: Show? = none
 
 pub live is_showing = @show is not none
+pub live is_drawing = not @is_showing and @pen.is_busy()
 pub live ribbons = if @show is some(show) { show.ribbons } else { @picture }
 pub live figures_danced = @ribbons.flat_map(drawn => drawn.figures) + (@unfinished?.figures else [])
 
 // The person's picture can't be changed while the showpiece hides it.
-pub live has_picture = not @is_showing and (not @picture.is_empty() or @pen.is_busy())
-pub live can_undo = not @is_showing and (@history.can_undo() or @pen.is_busy())
-pub live can_redo = not @is_showing and @history.can_redo() and not @pen.is_busy()
+pub live has_picture = not @is_showing and (not @picture.is_empty() or @is_drawing)
+pub live can_undo = not @is_showing and (@history.can_undo() or @is_drawing)
+pub live can_redo = not @is_showing and @history.can_redo() and not @is_drawing
 
 task keep_time {
   start_show()

@@ -1,9 +1,11 @@
 // The buttons above the floor, and their keyboard shortcuts.
 import icons { Icon }
+import router
 import widgets/shortcuts
 import ./inkwell
 import ./poster
 import ./radio
+import ./ribbon { Ribbon }
 import ./studio
 
 type Shortcut = undo | redo
@@ -23,10 +25,20 @@ pub fn key_down(event: KeyEvent) {
   }
 }
 
+var last_saved: List<Frozen<Ribbon>> = []
+live is_unsaved = not studio.picture.is_empty() and studio.picture != @last_saved
+
+task guard_picture {
+  run while @is_unsaved or studio.is_drawing
+
+  await router.ask_before_leaving("Leave without saving your picture?")
+}
+
 fn save() {
   studio.put_pen_aside()
   svg = poster.draw(studio.picture, inkwell.chosen)
   Files.download(Files.from_bytes("ribbon.svg", "image/svg+xml", svg))
+  @last_saved = studio.picture
 }
 
 pub view Toolbar() {
