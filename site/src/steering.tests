@@ -52,3 +52,13 @@ test "a right click draws nothing" {
   tab.right_click(floor())
   expect tab.is_visible("Press and draw anywhere on the floor to take the lead.")
 }
+
+test "a mouse that's nudged doesn't move a line that the keys are drawing" {
+  set_time_limit(120s)
+  tab = open_tab("/")
+  tab.press_in(floor(), "space")
+  start = spot_of(tab, "leader")
+  tab.point_at(floor(), 1000.0, 5000.0)
+  wait(300ms)
+  expect spot_of(tab, "leader") == start and tab.count(css(".lifted")) == 0
+}
