@@ -1,5 +1,5 @@
-import test_tabs { css, open_tab, wait }
-import ./helpers { floor, ribbon_count, spot_of }
+import test_tabs { BrowserTab, css, open_tab, wait }
+import ./helpers { floor, points_of, ribbon_count, spot_of }
 
 with test_tabs
 
@@ -61,4 +61,36 @@ test "a mouse that's nudged doesn't move a line that the keys are drawing" {
   tab.point_at(floor(), 1000.0, 5000.0)
   wait(300ms)
   expect spot_of(tab, "leader") == start and tab.count(css(".lifted")) == 0
+}
+
+type Input = space | hover | mouse | finger | other_finger
+
+fn use_input(tab: BrowserTab, input: Input) {
+  match input {
+    :space => tab.press_in(floor(), "space")
+    :hover | :mouse => tab.point_at(floor(), 1000.0, 5000.0)
+    :finger => tab.finger_down(floor(), 4800.0, 2200.0)
+    :other_finger => tab.finger_down(floor(), 1000.0, 2200.0, finger: 2)
+  }
+
+  if input == :mouse { tab.pointer_down() }
+}
+
+test "no pointer adds to a line that it didn't begin" {
+  set_time_limit(120s)
+  first = each(Input.space, :mouse, :finger)
+  second = Input.all[each(0..Input.all.size)]
+  if first == second { return }
+  tab = open_tab("/")
+  use_input(tab, first)
+  wait(100ms)
+  start = spot_of(tab, "leader")
+  use_input(tab, second)
+  wait(100ms)
+
+  // Undo and Redo end the line, which puts all its ink in one place.
+  tab.press("ctrl+z")
+  tab.press("ctrl+shift+z")
+  expect points_of(tab, ".ribbon:first-of-type > :last-child .leader-trail")
+    .all(spot => spot == start)
 }
