@@ -55,6 +55,7 @@ The views, the page's state and the music still have indexes and sums that are c
 - A figure that's interrupted, by lifting the pen or by pulling away, still counts out its beats before another can start.
 - Where there's no room to twirl, the couple sway.
 - The partner doesn't shave past a corner on a slant. So it can let go where only such a step would have kept hold, which was 13 of 535 releases in random doodles.
+- A pointer only moves a line that it began. So while the keys are drawing, a hover does nothing, and a press starts a new line.
 - Every press is a line, and one that doesn't move leaves a dot.
 - Joined hands may pass over furniture. It's the partner's nib that has to go round.
 - Starting the opening dance, or pressing on the floor during it, begins a new dance with both pens in a new place.

@@ -24,7 +24,8 @@ pub fn pointer_down(event: PointerEvent) {
 }
 
 pub fn pointer_move(event: PointerEvent) {
-  if not is_intruder(event) { studio.aim(on_floor(event)) }
+  are_keys_drawing = studio.pen.is_pressed and @drawing_pointer is none
+  if not is_intruder(event) and not are_keys_drawing { studio.aim(on_floor(event)) }
 }
 
 pub fn pointer_up(event: PointerEvent) {

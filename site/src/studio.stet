@@ -121,6 +121,7 @@ pub fn press(spot: Vector) {
     begin_dance_at(spot)
   }
 
+  @pen.release()  // The keys may have left a line in hand.
   @pen.aim(spot)
   @pen.press()
 }
