@@ -22,6 +22,11 @@ test "a wiggle is mirrored, and a small loop is circled" {
   expect figure_for(t => Vector.polar(300.0, 0.15 * t)) == :orbit
 }
 
+test "a wiggle on the spot is mirrored too" {
+  expect figure_for(t => Vector { x: 300.0 * (t / 2.5).sin() }) == :mirror
+  expect figure_for(t => Vector.polar(400.0 * (t / 2.5).sin(), 0.6)) == :mirror
+}
+
 test "a trembling hand is still" {
   expect figure_for(t => Vector.polar(25.0, 2.0 * t)) == :twirl
 }
