@@ -1,3 +1,6 @@
+import math { tau }
+import random
+
 // One beat of drawing, with the partner on the right.
 fn figure_for(position: fn(F64) -> Vector, side: Side = :right) -> Figure {
   reading = read_trail(List.filled_by(32, tick => position(F64(tick)).point()), side)
@@ -25,6 +28,27 @@ test "a wiggle is mirrored, and a small loop is circled" {
 test "a wiggle on the spot is mirrored too" {
   expect figure_for(t => Vector { x: 300.0 * (t / 2.5).sin() }) == :mirror
   expect figure_for(t => Vector.polar(400.0 * (t / 2.5).sin(), 0.6)) == :mirror
+}
+
+// Both are quick enough to turn back twice within the beat.
+test "any wiggle is mirrored, and any small loop is circled" (seed: u32, drift: u8) {
+  var dice = random.new(seed)
+  (size, period) = (200.0 + 700.0 * dice.float(), 10.0 + 12.0 * dice.float())
+  (facing, phase) = (tau * dice.float(), tau * dice.float())
+  (across, along) = (Vector.polar(1.0, facing), Vector.polar(1.0, facing + tau / 4.0))
+  wiggle = figure_for(
+    t => across * (size * (phase + tau * t / period).sin()) + along * (F64(drift) / 8.0 * t)
+  )
+  expect wiggle == :mirror
+
+  // A loop may go either way round, and be half as wide as it's long.
+  width = each(-size, size) * (0.5 + 0.5 * dice.float())
+  small_loop = figure_for(t => {
+    angle = phase + tau * t / period
+    across * (size * angle.sin()) + along * (width * angle.cos())
+  })
+
+  expect small_loop == :orbit
 }
 
 test "a trembling hand is still" {
