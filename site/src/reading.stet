@@ -61,14 +61,19 @@ fn curve_of(legs: [Vector], partner_side: Side) -> Curve {
   // adding up every turn would make one out of a shaky line.
   var bend = 0.0, least = 0.0, most = 0.0, swing_toward = 0.0, swing_away = 0.0
   for i in 1..legs.size {
-    bend += legs[i - 1].angle_to(legs[i]) * partner_side.sign
+    turn = legs[i - 1].angle_to(legs[i])
+
+    // A line that doubles straight back has turned neither left nor right, and isn't a loop.
+    if turn.abs() > 2.8 { return :wavy }
+    bend += turn * partner_side.sign
     least = min(least, bend)
     most = max(most, bend)
     swing_toward = max(swing_toward, bend - least)
     swing_away = max(swing_away, most - bend)
   }
 
-  if bend.abs() > 3.0 { return :looping }
+  // A wiggle can end up facing as much as half a turn from how it began.
+  if bend.abs() > 3.2 { return :looping }
   if min(swing_toward, swing_away) > 0.9 { return :wavy }
   if bend.abs() < 0.5 { return :straight }
   if bend > 0.0 { :toward_partner } else { :away_from_partner }

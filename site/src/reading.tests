@@ -31,7 +31,7 @@ test "a wiggle on the spot is mirrored too" {
 }
 
 // Both are quick enough to turn back twice within the beat.
-test "any wiggle is mirrored, and any small loop is circled" (seed: u32, drift: u8) {
+fn check_wiggle_and_loop(seed: u32, drift: u8) {
   var dice = random.new(seed)
   (size, period) = (200.0 + 700.0 * dice.float(), 10.0 + 12.0 * dice.float())
   (facing, phase) = (tau * dice.float(), tau * dice.float())
@@ -50,6 +50,12 @@ test "any wiggle is mirrored, and any small loop is circled" (seed: u32, drift: 
 
   expect small_loop == :orbit
 }
+
+test "any wiggle is mirrored, and any small loop is circled" (seed: u32, drift: u8) {
+  check_wiggle_and_loop(seed, drift)
+}
+
+test "a wiggle that bends by nearly half a turn isn't a loop" { check_wiggle_and_loop(0, 89) }
 
 test "a trembling hand is still" {
   expect figure_for(t => Vector.polar(25.0, 2.0 * t)) == :twirl
