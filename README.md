@@ -14,25 +14,26 @@ It's a page of HTML and SVG, written in Stet. Stet's pages are experimental, and
 - **Press and draw** with a mouse, a finger or a stylus. Or Tab to the floor, where the arrow keys lead, Space lowers and lifts your pen, and Shift hurries.
 - **The dance card** says how to lead each figure, and counts those in your picture. Hold still in the open for a twirl, which makes a flower.
 - **Your pen may cross the furniture, but your partner won't.** If you leave it behind, it waits in a dotted circle. Draw back into the circle, or lift your pen, which then goes to fetch it.
-- **Save** downloads the picture as SVG. The page keeps nothing after a reload, so the browser asks before you leave a picture that isn't saved. **Mop** clears the floor, and Undo (Ctrl+Z or ⌘Z) takes back a line or a mopping.
+- **Save** downloads the picture as SVG. The page keeps nothing after a reload, so the browser asks before you leave a picture that isn't saved. **Mop** clears the floor, and Undo (Ctrl+Z or ⌘Z) takes back a line or a mopping, up to 200 of them.
+- **If you draw faster than the pens can dance,** they work through your lines in order. Save, Undo, Mop and Show me finish those lines first.
 - **Show me** plays the opening dance again, without touching your picture. **Music** plays the beat, and the inks recolor the whole picture.
 
 ## The rules
 
 The dance moves in ticks, 32 to a beat, on a floor that's measured in whole millimeters. A step is *allowed* if it's at most 420 mm long, ends within a meter of the leader, and has clear floor in the whole rectangle between its two ends.
 
-These are **proved** for every tick, wherever the leader goes.
+These are **proved** for every tick of a dance, wherever the leader goes. They're about the two nibs, so a pen's body and the joined hands may pass over furniture. Starting the opening dance, or drawing during it, begins a new dance: both pens jump to a new place, and any figure is dropped.
 
 1. **The partner never goes beyond arm's length.** Every step that it takes ends within a meter of the leader. Their hands are joined exactly when they're that close.
 2. **It never goes through the furniture** or off the floor, at any point along a step.
 3. **It waits, with the hands released, if it can't follow.** It lets go exactly when there's no allowed step to any point at all. It then doesn't move until the leader is back in reach, and takes hold again as soon as they are.
-4. **Each figure lasts a whole number of beats.** It starts on a beat, and ends exactly when its beats are up. If the hands are joined on a free beat, the figure that was chosen does begin, except that a sway stands in for a twirl whose planned steps don't fit. There's no other way to get a sway.
+4. **Each figure lasts a whole number of beats.** It starts on a beat, and ends exactly when its beats are up, though a partner who has let go stands out the rest of them. If the hands are joined on a free beat, the figure that was chosen does begin, except that a sway stands in for a twirl whose planned steps don't fit. There's no other way to get a sway.
 5. **A twirl starts only where there's room to finish it.** All its steps are planned first, over clear floor and in reach of the leader. Until it's broken, exactly one step is left for each tick that it has left, and no other figure has any. The rest of the plan stays clear, even as the twirl travels with the leader. Only a leader who's out of reach of its next step can break it, so one who stands still from the start gets the whole twirl, as planned.
 
 It's also proved that:
 
-- **The dance can't crash or hang.** It can begin at any spot, and every tick returns, for the first half a million years. That limit is checked at run time. Moving the leader's pen, adding to a ribbon and making the SVG always return too.
-- **A ribbon is only woven from steps that keep rules 1 and 2,** in which a released partner stands still, and a lace only joins hands that are in reach.
+- **No tick of the dance can crash or hang.** A dance can begin at any spot, and every tick returns, for the first half a million years. That limit is checked at run time. Moving the leader's pen, adding to a ribbon and making the SVG always return too.
+- **A ribbon is only woven from steps that keep rules 1 and 2,** in which a released partner stands still, and a lace only joins hands that are in reach. A ribbon has ink from its first tick.
 
 The rules hold because the footwork only suggests steps. A small proved module checks each one, and searches for itself if none will do.
 
@@ -43,9 +44,11 @@ The proofs stop here, and these are **only tested**:
 | The suggestions are good ones, so that the partner finds its way round things, and isn't led to where no step is allowed | Generated walks round the furniture |
 | A step that the partner finds for itself is the shortest | Against trying every point |
 | A twirl's plan fits wherever there's 77 cm of room, and a dance begins hand in hand | On a grid over the floor |
-| Which figure a line gets, and each figure's shape | Examples |
+| Which figure a line gets | Examples, and generated wiggles and loops |
+| Each figure's shape, and that a twirl keeps its shape as it travels | Examples |
+| Your pen gets to the start of each line, with its partner | Generated lines |
 | The SVG paths, on the page and in the saved file, show the steps that were danced and keep rules 1 to 3 | Generated doodles, read back by code that shares only the floor plan |
-| Undo, Redo, Mop, Save and Show me | Generated sessions, drawn by keyboard, against a plain model |
+| Undo, Redo, Mop, Save and Show me | Generated sessions, drawn by keyboard, against a plain model, and against a second tab that waits for the pens |
 | The furniture is drawn where the rules have it, and the rest of the page, with its pointer and touch controls | Examples |
 
 The views, the page's state and the music still have indexes and sums that are checked at run time. The music's notes are tested, but how they sound isn't.
@@ -57,8 +60,16 @@ The views, the page's state and the music still have indexes and sums that are c
 - The partner doesn't shave past a corner on a slant. So it can let go where only such a step would have kept hold, which was 13 of 535 releases in random doodles.
 - A pointer only moves a line that it began. So while the keys are drawing, a hover does nothing, and a press starts a new line.
 - Every press is a line, and one that doesn't move leaves a dot.
-- Joined hands may pass over furniture. It's the partner's nib that has to go round.
-- Starting the opening dance, or pressing on the floor during it, begins a new dance with both pens in a new place.
+- A line that's begun on furniture, or within 11 cm of it or of a wall, is inked from the nearest open floor.
+
+## Questions for the owner
+
+- **Should the picture outlast a reload?** A phone that closes the tab may not ask first. Keeping it would mean storing drawings on the device.
+- **Should the pens hurry when they're behind?** Thirty quick strokes can leave them 4 to 11 seconds behind. Catching up faster would rush the beat.
+- **Should a twirl hold the leader back?** One who moves off can break it, as happened to 64 of 123 twirls in random doodles. The other way is to slow their pen until it ends.
+- **Should the joined hands keep clear of furniture too?** The partner would then let go more often.
+- **Should the partner shave corners to keep hold?** It would let go about 3% less often, and rules 2 and 3 would need new proofs.
+- **Should a line that's begun on furniture start right there?** It can now start 68 cm away, and leave a stub of ink. Starting on the spot could begin with the hands released.
 
 ## The code
 
