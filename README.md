@@ -14,8 +14,9 @@ It's a page of HTML and SVG, written in Stet. Stet's pages are experimental, and
 - **Press and draw** with a mouse, a finger or a stylus. Or Tab to the floor, where the arrow keys lead, Space lowers and lifts your pen, and Shift hurries.
 - **The dance card** says how to lead each figure, and counts those in your picture. Hold still in the open for a twirl, which makes a flower.
 - **Your pen may cross the furniture, but your partner won't.** If you leave it behind, it waits in a dotted circle. Draw back into the circle, or lift your pen, which then goes to fetch it.
-- **Save** downloads the picture as SVG. The page keeps nothing after a reload, so the browser asks before you leave a picture that isn't saved. **Mop** clears the floor, and Undo (Ctrl+Z or ⌘Z) takes back a line or a mopping, up to 200 of them.
-- **If you draw faster than the pens can dance,** they work through your lines in order. Save, Undo, Mop and Show me finish those lines first.
+- **Your picture is kept on the device,** and is there when you come back. It's sent nowhere.
+- **Save** downloads the picture as SVG. **Mop** clears the floor, and Undo (Ctrl+Z or ⌘Z) takes back a line or a mopping, up to 200 of them.
+- **If you draw faster than the pens can dance,** they hurry through your lines in order. Save, Undo, Mop and Show me finish those lines first.
 - **Show me** plays the opening dance again, without touching your picture. **Music** plays the beat, and the inks recolor the whole picture.
 
 ## The rules
@@ -53,23 +54,33 @@ The proofs stop here, and these are **only tested**:
 
 The views, the page's state and the music still have indexes and sums that are checked at run time. The music's notes are tested, but how they sound isn't.
 
-## Where the brief was silent
+## Keeping the picture
 
+- Each finished line, Undo, Redo, Mop and choice of inks is kept within a second. A line that's still being drawn may be lost, and the opening dance is never kept.
+- The picture that comes back is exactly the one that you left, with its inks and its counts, and opening the page never harms it. The opening dance plays by itself only if that picture is empty.
+- No finished line is dropped. One that's drawn while the kept picture is still opening goes on top of it.
+- After reopening, Undo takes back up to 200 kept lines, newest first. Redo starts empty, and an earlier mopping can't be undone.
+- Each tab shows its own picture. What's kept is the whole picture of the tab that changed its lines last. Opening or closing a tab changes nothing.
+- If the device won't keep the picture, the page says so and suggests Save. If what was kept can't be read, it says so, and opens as on a first visit.
+- The browser asks before you leave only while a line is being drawn, or the picture is neither kept nor saved.
+
+## Keeping up
+
+- Pens that are behind run the whole dance faster, beat and all, until they've caught up. Otherwise it has 60 ticks a second.
+- Each stroke is fully inked within a second of its lift. Every line is danced in full and in order, and no step is skipped or lengthened.
+- The music leaves out notes in a hurry, so that they don't pile up.
+
+## Other rules
+
+- A twirl never holds the leader back, so one who moves off can break it.
+- The joined hands may pass over furniture.
+- Pressing or releasing Command lets go of every arrow, and a mouse press with Ctrl held starts no line.
 - A figure that's interrupted, by lifting the pen or by pulling away, still counts out its beats before another can start.
 - Where there's no room to twirl, the couple sway.
 - The partner doesn't shave past a corner on a slant. So it can let go where only such a step would have kept hold, which was 13 of 535 releases in random doodles.
 - A pointer only moves a line that it began. So while the keys are drawing, a hover does nothing, and a press starts a new line.
 - Every press is a line, and one that doesn't move leaves a dot.
 - A line that's begun on furniture, or within 11 cm of it or of a wall, is inked from the nearest open floor.
-
-## Questions for the owner
-
-- **Should the picture outlast a reload?** A phone that closes the tab may not ask first. Keeping it would mean storing drawings on the device.
-- **Should the pens hurry when they're behind?** Thirty quick strokes can leave them 4 to 11 seconds behind. Catching up faster would rush the beat.
-- **Should a twirl hold the leader back?** One who moves off can break it, as happened to 64 of 123 twirls in random doodles. The other way is to slow their pen until it ends.
-- **Should the joined hands keep clear of furniture too?** The partner would then let go more often.
-- **Should the partner shave corners to keep hold?** It would let go about 3% less often, and rules 2 and 3 would need new proofs.
-- **Should a line that's begun on furniture start right there?** It can now start 68 cm away, and leave a stub of ink. Starting on the spot could begin with the hands released.
 
 ## The code
 
