@@ -18,7 +18,9 @@ fn on_floor(event: PointerEvent) -> Vector {
 }
 
 pub fn pointer_down(event: PointerEvent) {
-  if event.button != 0 or is_intruder(event) { return }
+  // On a Mac this opens a menu, and the release may never be reported.
+  is_ctrl_click = event.ctrl and not event.touch and not event.pen
+  if event.button != 0 or is_ctrl_click or is_intruder(event) { return }
   @drawing_pointer = event.id
   studio.press(on_floor(event))
 }
@@ -42,7 +44,11 @@ table direction_of(key: Str) -> Vector? {
   else         => none
 }
 
+// A Mac may not report an arrow that's let go while this is down.
+const command_key = "Meta"
+
 pub fn key_down(event: KeyEvent) {
+  if event.key == command_key { return let_go_of_arrows() }
   if event.ctrl or event.alt or event.meta { return }
   if event.key == " " {
     event.prevent_default()
@@ -58,6 +64,7 @@ pub fn key_down(event: KeyEvent) {
 }
 
 pub fn key_up(event: KeyEvent) {
+  if event.key == command_key { return let_go_of_arrows() }
   @held_arrows.swap_remove(event.key)
   steer(event)
 }
@@ -69,10 +76,14 @@ fn steer(event: KeyEvent) {
   studio.steer(direction.at_most(1.0) * (if event.shift { shifted_speed } else { arrow_speed }))
 }
 
+fn let_go_of_arrows() {
+  @held_arrows = Set<Text>()
+  studio.steer(Vector {})
+}
+
 // Once the floor has lost the focus, it may never hear that a key or a button was let go.
 pub fn let_go() {
   @drawing_pointer = none
-  @held_arrows = Set<Text>()
-  studio.steer(Vector {})
+  let_go_of_arrows()
   studio.release()
 }

@@ -1,5 +1,5 @@
 import test_tabs { BrowserTab, css, open_tab, wait }
-import ./helpers { floor, points_of, ribbon_count, spot_of }
+import ./helpers { draw_by_keys, floor, points_of, ribbon_count, spot_of }
 
 with test_tabs
 
@@ -45,6 +45,38 @@ test "leaving the floor with a key held stops the pen and lifts it" {
   stop = spot_of(tab, "leader")
   wait(500ms)
   expect stop.x > 3000.0 and spot_of(tab, "leader") == stop and tab.count(css(".lifted")) == 1
+}
+
+test "Command lets go of every arrow, and leaves the pen down" {
+  tab = open_tab("/")
+  tab.press_in(floor(), "space")
+  tab.key_down("left")
+  if each(false, true) { tab.key_down("up") }
+  wait(300ms)
+  from = spot_of(tab, "leader")
+  tab.key_down("meta")
+  if each(false, true) { tab.key_up("meta") }
+  wait(2s)
+  stop = spot_of(tab, "leader")
+  wait(500ms)
+  expect 0.0 < (stop - from).length() < 1000.0 and spot_of(tab, "leader") == stop
+  expect tab.count(css(".lifted")) == 0
+}
+
+test "with Ctrl held, a mouse starts no line, but a finger does" {
+  set_time_limit(120s)
+  tab = open_tab("/")
+  draw_by_keys(tab, "left")
+  tab.key_down("ctrl")
+  tab.point_at(floor(), 4800.0, 2200.0)
+  tab.pointer_down()
+  tab.pointer_up()
+  wait(1s)
+  expect ribbon_count(tab) == 1
+  tab.finger_down(floor(), 4800.0, 2200.0)
+  tab.finger_up()
+  wait(1s)
+  expect ribbon_count(tab) == 2
 }
 
 test "a right click draws nothing" {
