@@ -1,5 +1,6 @@
 // The person's own pen. While it's down it goes wherever they draw, even across the furniture.
 // While it's up it walks the partner over to the pointer, so that a line can start anywhere.
+import ./figures { ticks_per_beat }
 import ./partner { Partner }
 import ./room
 import ./vector { Vector }
@@ -14,7 +15,19 @@ const eagerness = 0.3
 // This is in ticks, and is about three times the longest that it takes to walk to a line.
 const longest_walk = 120
 
-type Cue = draw(Vector) | lift
+// These say how far the pen is behind the hand, in pulses. Walking to a touch and easing into a
+// line's end take a while even at leisure, so a hurry only begins after a whole beat.
+const lag_when_caught_up = 2.0
+const lag_when_behind = F64(ticks_per_beat)
+
+// This leaves a quarter of a second in which to show a stroke and keep it.
+const longest_lag = 45.0
+
+// A hurry has this many ticks in a pulse, unless it needs more to keep within the longest lag.
+const hurried_tempo = 4
+
+type Move = draw(Vector) | lift
+data Cue { move: Move, given_at: F64 }
 
 pub type Leader {
   pub readonly at: Vector,
@@ -23,6 +36,9 @@ pub type Leader {
   pub readonly is_pressed: Bool = false,
   // What the person has drawn and the pen hasn't yet, as when it's still walking to a touch.
   backlog: List<Cue> = [],
+  // The hand's time, in pulses. A pulse is as long as a tick that isn't hurried.
+  clock: F64 = 0.0,
+  is_hurrying: Bool = false,
   is_fetching: Bool = false,
   // The arrow keys set a course, and the pointer's glide eases toward it, which rounds the corners.
   pub course: Vector = Vector {},
@@ -38,16 +54,18 @@ pub fn Leader.aim(edit self, spot: Vector) {
   }
 }
 
+fn Leader.cue(edit self, move: Move) { @backlog.push(Cue { move, given_at: @clock }) }
+
 pub fn Leader.press(edit self) {
   @is_pressed = true
-  @backlog.push(:draw(@pointer))
+  @cue(:draw(@pointer))
 }
 
 pub fn Leader.release(edit self) {
   if not @is_pressed { return }
   @is_pressed = false
-  @backlog.push(:draw(@pointer))
-  @backlog.push(:lift)
+  @cue(:draw(@pointer))
+  @cue(:lift)
 }
 
 // Whether the pen is drawing a line, or has one still to draw.
@@ -58,14 +76,31 @@ pub fn Leader.most_ticks_to_finish(self) -> Int { @backlog.size * longest_walk }
 // Lifts the pen at once, and forgets what it had left to draw.
 pub fn Leader.stop(edit self) { self = Leader(@at) }
 
+// Takes in one pulse of the hand's movement.
+pub fn Leader.follow_hand(edit self) {
+  claim never panics
+  claim terminates
+
+  @pass_time(1.0)
+  @glide = @glide.toward(@course, 0.1)
+  @aim(@pointer + @glide)
+  if @is_pressed { @cue(:draw(@pointer)) }
+}
+
+pub fn Leader.pass_time(edit self, pulses: F64) { @clock += pulses }
+
+fn Leader.lag(self) -> F64 { @clock - (@backlog.first()?.given_at else @clock) }
+
+// Whether this pulse needs another tick, after those that it has had.
+pub fn Leader.needs_tick(self, ticks_so_far: Int) -> Bool {
+  @is_hurrying and (ticks_so_far < hurried_tempo or @lag() >= longest_lag)
+}
+
 pub fn Leader.tick(edit self, dancer: Partner) {
   claim never panics
   claim terminates
 
-  @glide = @glide.toward(@course, 0.1)
-  @aim(@pointer + @glide)
-  if @is_pressed { @backlog.push(:draw(@pointer)) }
-  match @backlog.first() {
+  match @backlog.first()?.move {
     none => @walk(@pointer, eagerness, dancer)
     some(:draw(spot)) if @is_down => @draw(spot)
     some(:draw(spot)) => {
@@ -77,12 +112,15 @@ pub fn Leader.tick(edit self, dancer: Partner) {
       _ = @backlog.remove(0)
     }
   }
+
+  @is_hurrying = @lag() > if @is_hurrying { lag_when_caught_up } else { lag_when_behind }
 }
 
 fn Leader.draw(edit self, spot: Vector) {
   @at = @at.toward(spot, eagerness)
   gap = (spot - @at).length()
-  cues_done = match @backlog {
+  next_moves = @backlog[..min(@backlog.size, 3)].map(cue => cue.move)
+  cues_done = match next_moves {
     [_, :lift, ..] if gap > 5.0 => 0                 // The pen finishes its line before it lifts.
     [_, :draw(_), :draw(_), ..] if gap < 250.0 => 2  // It catches up where the line is slow.
     else => 1

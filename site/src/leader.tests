@@ -1,16 +1,43 @@
+import random
 import ./dance { Dance }
 
-type Couple { pen: Leader, dancing: Dance, drawn: List<Vector> = [] }
+type Couple {
+  pen: Leader,
+  dancing: Dance,
+  drawn: List<Vector> = [],
+  followed: List<Vector> = [],
+  line_ends: List<Vector> = [],
+}
 
 fn Couple.new(x: F64, y: F64) -> Couple {
   Couple { pen: Leader(Vector { x, y }), dancing: Dance(Vector { x, y }.point()) }
 }
 
+fn Couple.tick(edit self) {
+  was_down = @pen.is_down
+  @pen.tick(@dancing.partner)
+  @dancing.tick(@pen.at.point(), @pen.is_down)
+  if @pen.is_down {
+    @drawn.push(@pen.at)
+    @followed.push(Vector.at(@dancing.partner.at))
+  } else if was_down {
+    @line_ends.push(@pen.at)
+  }
+}
+
+// This never hurries.
 fn Couple.run(edit self, ticks: Int) {
   for _ in 0..ticks {
-    @pen.tick(@dancing.partner)
-    @dancing.tick(@pen.at.point(), @pen.is_down)
-    if @pen.is_down { @drawn.push(@pen.at) }
+    @pen.follow_hand()
+    @tick()
+  }
+}
+
+fn Couple.keep_up(edit self, pulses: Int) {
+  for _ in 0..pulses {
+    began = @dancing.count.tick
+    @run(1)
+    while @pen.needs_tick(@dancing.count.tick - began) { @tick() }
   }
 }
 
@@ -62,4 +89,71 @@ test "wherever a line ends, the next one starts hand in hand" (spots: [(u8, u8)]
     expect couple.pen.is_down and couple.dancing.partner.is_holding
     couple.run(pause)
   }
+}
+
+fn anywhere(edit dice: random.Rng) -> Vector {
+  Vector { x: 9600.0 * dice.float(), y: 900.0 + 5500.0 * dice.float() }
+}
+
+test "however wild the strokes, each is inked to its end, in order, within a second" (seed: u32) {
+  var dice = random.new(seed), couple = Couple(5000.0, 2000.0), lifts = List<(Int, Vector)>()
+  odds_of_change = 1 + dice.below(20)
+  for pulse in 0..300 {
+    is_drawing = pulse < 240
+    if is_drawing and dice.below(4) == 0 { couple.pen.aim(anywhere(edit dice)) }
+    if dice.below(odds_of_change) == 0 or not is_drawing {
+      if couple.pen.is_pressed {
+        lifts.push((pulse, couple.pen.pointer))
+        couple.pen.release()
+      } else if is_drawing {
+        couple.pen.press()
+      }
+    }
+
+    couple.keep_up(1)
+    expect couple.line_ends.size >= lifts.count(((lifted_at, _)) => lifted_at <= pulse - 45)
+  }
+
+  expect couple.line_ends.size == lifts.size and not couple.pen.is_hurrying
+  for i, (_, spot) in lifts { expect (couple.line_ends[i] - spot).length() <= 5.0 }
+}
+
+test "a hurried dance has the very same steps as a slow one" (seed: u32) {
+  var dice = random.new(seed), slow = Couple(5000.0, 2000.0)
+  for _ in 0..6 {
+    slow.pen.aim(anywhere(edit dice))
+    slow.pen.press()
+    stride = Vector.polar(300.0 * dice.float(), 6.3 * dice.float())
+    for _ in 0..6 + dice.below(30) {
+      slow.pen.aim(slow.pen.pointer + stride)
+      slow.pen.follow_hand()
+    }
+
+    slow.pen.release()
+  }
+
+  var hurried = copy slow
+  hurried.keep_up(45)
+  while slow.pen.is_busy() { slow.run(1) }
+
+  expect slow.dancing.count.tick > 45
+  expect hurried.drawn == slow.drawn and hurried.followed == slow.followed
+}
+
+test "strokes that the pens can keep up with aren't hurried" {
+  var couple = Couple(5000.0, 2000.0)
+  pulses = each(12, 60, 240)
+  for stroke in 0..5 {
+    couple.pen.aim(Vector { x: 1000.0, y: 1500.0 + 50.0 * F64(stroke) })
+    couple.pen.press()
+    for _ in 0..pulses {
+      couple.pen.aim(couple.pen.pointer + Vector { x: 4000.0 / F64(pulses) })
+      couple.keep_up(1)
+    }
+
+    couple.pen.release()
+    couple.keep_up(40)
+  }
+
+  expect couple.line_ends.size == 5 and couple.dancing.count.tick == 5 * (pulses + 40)
 }

@@ -93,3 +93,62 @@ test "the dance waits while the tab is hidden" {
   wait(50ms)
   expect 0.0 < (spot_of(tab, "leader") - left_at).length() < 500.0
 }
+
+fn row_of(stroke: Int) -> F64 { 1500.0 + 50.0 * F64(stroke) }
+
+// Each stroke takes 0.2 seconds, with 0.1 between them.
+fn hatch(tab: BrowserTab, strokes: Int) {
+  for stroke in 0..strokes {
+    if stroke > 0 { wait(100ms) }
+    tab.finger_down(floor(), 1000.0, row_of(stroke))
+    for x in [3000.0, 5000.0] {
+      wait(100ms)
+      tab.finger_move(floor(), x, row_of(stroke))
+    }
+
+    tab.finger_up()
+  }
+}
+
+test "a second after hatching, every stroke is inked in order, even if frames are slow" {
+  set_time_limit(240s)
+  (strokes, frame_rate) = each((30, 60), (8, 4))
+  tab = open_tab("/")
+  tab.set_frame_rate(frame_rate)
+  hatch(tab, strokes)
+  wait(1s)
+  expect ribbon_count(tab) == strokes and tab.count(css(".lifted")) == 1
+  for stroke in 0..strokes {
+    line = ".ribbon:nth-of-type({stroke + 1})"
+    start = points_of(tab, "{line} > :first-child .leader-trail")
+    end = points_of(tab, "{line} > :last-child .leader-trail")
+    expect is_near(start[0], 1000.0, row_of(stroke))
+    expect is_near(end[end.size - 1], 5000.0, row_of(stroke))
+  }
+}
+
+test "a finger held still after hatching gets a whole twirl, and the usual tempo again" {
+  set_time_limit(240s)
+  tab = open_tab("/")
+  hatch(tab, 30)
+  tab.finger_down(floor(), 4800.0, 2400.0)
+  wait(3s)
+
+  // While twirls follow each other, the card's lights change at every beat.
+  var lit = tab.count(css(".lit")), changes = List<Duration>()
+  for sample in 1..=60 {
+    wait(50ms)
+    if replace(edit lit, tab.count(css(".lit"))) != lit { changes.push(50ms * sample) }
+  }
+
+  expect changes.size is 5 | 6
+  for i in 1..changes.size { expect 500ms <= changes[i] - changes[i - 1] <= 550ms }
+
+  // A twirl has 96 steps, and this tint.
+  line = ".ribbon:nth-of-type(31)"
+  swatches = List.filled_by(tab.count(css("{line} > *")), i => "{line} > :nth-child({i + 1})")
+  twirl = swatches.last_where(it => tab.attribute(css("{it} .laces"), "stroke") == "#e8438b")
+    else panic("there's no twirl")
+  expect points_of(tab, "{twirl} .partner-trail").size == 1 + 96
+  expect points_of(tab, "{twirl} .leader-trail").all(spot => is_near(spot, 4800.0, 2400.0))
+}

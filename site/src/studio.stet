@@ -10,7 +10,8 @@ import ./wayfinding
 
 pub const milliseconds_per_tick = 1000.0 / 60.0
 
-// A hidden tab gets no frames, and the dance shouldn't race to make up for them.
+// A hidden tab gets no frames, and the dance shouldn't race to make up for them. The rest of a
+// longer frame only counts toward how long the person's lines have been waiting.
 const longest_frame = 100.0
 
 // The page opens partway through the showpiece, so that there's a ribbon to see at once.
@@ -40,25 +41,36 @@ task keep_time {
   start_show()
   is_calm = Window.matches_media("(prefers-reduced-motion: reduce)")
   for _ in 0..if is_calm { showpiece.path().size + 6 * ticks_per_beat } else { head_start } {
-    tick()
+    pulse()
   }
 
   var last_frame = await Window.next_frame(), owed = 0.0
   loop {
     now = await Window.next_frame()
     owed += min(now - last_frame, longest_frame) / milliseconds_per_tick
+    @pen.pass_time(max(now - last_frame - longest_frame, 0.0) / milliseconds_per_tick)
     last_frame = now
 
-    // Rounding gives a 60 Hz screen one tick in every frame, even though its timing wobbles.
+    // Rounding gives a 60 Hz screen one pulse in every frame, even though its timing wobbles.
     while owed >= 0.5 {
-      tick()
+      pulse()
       owed -= 1.0
     }
   }
 }
 
-fn tick() {
+// A sixtieth of a second, which has one tick of the dance, or several if the pens are behind.
+fn pulse() {
   if @is_showing and @pen.is_pressed { lead_show() }
+  @pen.follow_hand()
+  tick()
+  for ticks_so_far in 1..=@pen.most_ticks_to_finish() {
+    if not @pen.needs_tick(ticks_so_far) { return }
+    tick()
+  }
+}
+
+fn tick() {
   @pen.tick(@couple.partner)
   @couple.tick(@pen.at.point(), @pen.is_down)
   if not @pen.is_down { return finish_ribbon() }
