@@ -11,7 +11,7 @@ pub var is_on = false
 // A browser only allows sound after a press, so this is made when the radio is first turned on.
 var audio: AudioContext? = none
 
-live beat = studio.couple.count.beat()
+live beat = studio.metronome.beat
 
 pub fn toggle() {
   @is_on = not @is_on

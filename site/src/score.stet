@@ -1,5 +1,5 @@
 // A music-box waltz. The left hand keeps the beat, and each figure has a phrase for the right.
-import ./figures { Figure }
+import ./figures { Count, Figure, ticks_per_beat }
 
 // The pitch is a MIDI number. The delay and the length are in beats.
 pub data Note { pitch: Int, delay: F64 = 0.0, length: F64, loudness: F64 }
@@ -49,3 +49,16 @@ fn melody(chord: [Int], place: Int, figure: Figure) -> List<Note> {
 }
 
 pub fn Note.frequency(self) -> F64 { 440.0 * (F64(@pitch - 69) / 12.0).exp2() }
+
+// Chooses which beats to play, so that a hurry can't crowd them closer than at the usual tempo.
+pub type Metronome { pub readonly beat: Int = 0, pulses_to_wait: Int = ticks_per_beat }
+
+pub fn Metronome.new() -> Metronome { Metronome {} }
+
+pub fn Metronome.pulse(edit self) {
+  if @pulses_to_wait > 0 { @pulses_to_wait -= 1 }
+}
+
+pub fn Metronome.follow(edit self, count: Count) {
+  if count.is_on_beat() and @pulses_to_wait == 0 { self = Metronome { beat: count.beat() } }
+}

@@ -4,6 +4,7 @@ import ./dance { Dance }
 import ./figures { ticks_per_beat }
 import ./leader { Leader }
 import ./ribbon { Ribbon }
+import ./score { Metronome }
 import ./showpiece
 import ./vector { Vector }
 import ./wayfinding
@@ -19,6 +20,7 @@ const head_start = 13 * ticks_per_beat
 
 pub var pen = Leader(showpiece.start)
 pub var couple = Dance(showpiece.start.point())
+pub var metronome = Metronome()
 pub var picture: List<Frozen<Ribbon>> = []
 pub var unfinished: Ribbon? = none
 var history = undo.History<List<Frozen<Ribbon>>>.new(max_steps: 200)
@@ -63,6 +65,7 @@ task keep_time {
 fn pulse() {
   if @is_showing and @pen.is_pressed { lead_show() }
   @pen.follow_hand()
+  @metronome.pulse()
   tick()
   for ticks_so_far in 1..=@pen.most_ticks_to_finish() {
     if not @pen.needs_tick(ticks_so_far) { return }
@@ -73,6 +76,7 @@ fn pulse() {
 fn tick() {
   @pen.tick(@couple.partner)
   @couple.tick(@pen.at.point(), @pen.is_down)
+  @metronome.follow(@couple.count)
   if not @pen.is_down { return finish_ribbon() }
   if @unfinished is none { @unfinished = Ribbon() }
   if edit @unfinished is some(unfinished) { unfinished.record(@couple) }
@@ -102,6 +106,7 @@ pub fn put_pen_aside() {
 fn begin_dance_at(spot: Vector) {
   @pen = Leader(wayfinding.nearest_open(spot))
   @couple = Dance(@pen.at.point())
+  @metronome = Metronome()
 }
 
 pub fn start_show() {
