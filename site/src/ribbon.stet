@@ -1,7 +1,7 @@
 // Turns the two pens' trails into a ribbon, as SVG paths.
 import ./dance { Dance }
 import ./figures { Figure, Turn }
-import ./geometry { Point }
+import ./geometry { Coordinate, Point }
 import ./partner { can_step, in_reach }
 import ./room
 import ./vector { Vector, distance }
@@ -43,9 +43,49 @@ pub data Swatch {
   back: Text,
 }
 
+// The rungs that a swatch was woven from, which take a tenth of the room to keep.
+pub data Pattern {
+  figure: Figure?,
+  leader_x: List<Coordinate>,
+  leader_y: List<Coordinate>,
+  partner_x: List<Coordinate>,
+  partner_y: List<Coordinate>,
+}
+
+fn Pattern.new(rungs: [Rung], figure: Figure?) -> Pattern {
+  Pattern {
+    figure,
+    leader_x: rungs.map(rung => rung.leader.x),
+    leader_y: rungs.map(rung => rung.leader.y),
+    partner_x: rungs.map(rung => rung.partner.x),
+    partner_y: rungs.map(rung => rung.partner.y),
+  }
+}
+
+// A pattern comes back from the device, so this is none unless its steps keep the rules.
+fn Pattern.rungs(self) -> List<Rung>? {
+  claim if result is some(rungs) { keeps_rules(rungs) }
+
+  size = @leader_x.size
+  if @leader_y.size != size or @partner_x.size != size or @partner_y.size != size { return none }
+  rungs = List.filled_by(size, i => {
+    leader = Point { x: @leader_x[i], y: @leader_y[i] }
+    dancer = Point { x: @partner_x[i], y: @partner_y[i] }
+    Rung { leader, partner: dancer, is_joined: in_reach(dancer, leader) }
+  })
+
+  for i, rung in rungs {
+    is_fair = if i == 0 { room.is_free(rung.partner) } else { rungs[i - 1].leads_to(rung) }
+    if not is_fair { return none }
+  }
+
+  rungs
+}
+
 // All that's drawn between putting the pen down and lifting it.
 pub type Ribbon {
   pub readonly dry: List<Frozen<Swatch>> = [],
+  pub readonly patterns: List<Frozen<Pattern>> = [],
   // The figures that began while it was being drawn.
   pub readonly figures: List<Figure> = [],
   wet: List<Rung> = [],
@@ -54,6 +94,16 @@ pub type Ribbon {
   claim keeps_rules(@wet)
 
 pub fn Ribbon.new() -> Ribbon { Ribbon {} }
+
+// Weaves a finished ribbon again.
+pub fn Ribbon.from_patterns(patterns: [Frozen<Pattern>], danced: [Figure]) -> Ribbon? {
+  var dry = List<Frozen<Swatch>>()
+  for pattern in patterns {
+    dry.push(Frozen.of(weave(try pattern.rungs(), pattern.figure)))
+  }
+
+  Ribbon { dry, patterns, figures: danced }
+}
 
 pub fn Ribbon.record(edit self, now: Dance) {
   claim never panics
@@ -87,16 +137,19 @@ pub fn Ribbon.record(edit self, now: Dance) {
 
 // The last rung is kept to start the next swatch, so that there's no gap between the two.
 pub fn Ribbon.let_dry(edit self) {
-  swatch = @wet_swatch() else return
-  @dry.push(Frozen.of(swatch))
+  rungs = @rungs_to_weave() else return
+  @dry.push(Frozen.of(weave(rungs, @turn?.figure)))
+  @patterns.push(Frozen.of(Pattern(rungs, @turn?.figure)))
   @wet.remove_range(0, @wet.size - 1)
 }
 
-pub fn Ribbon.wet_swatch(self) -> Swatch? {
+pub fn Ribbon.wet_swatch(self) -> Swatch? { weave(try @rungs_to_weave(), @turn?.figure) }
+
+fn Ribbon.rungs_to_weave(self) -> List<Rung>? {
   match @wet {
-    [only] if @dry.is_empty() => weave([only, only], @turn?.figure)  // Each pen leaves a dot.
+    [only] if @dry.is_empty() => [only, only]  // Each pen leaves a dot.
     [] | [_] => none
-    else => weave(@wet, @turn?.figure)
+    else => @wet
   }
 }
 

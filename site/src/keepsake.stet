@@ -1,0 +1,57 @@
+// A picture as the device keeps it.
+import bytes { Bytes }
+import crc
+import ./figures { Figure }
+import ./inks { Inks }
+import ./ribbon { Pattern, Ribbon }
+
+data Line is Bytes { patterns: List<Frozen<Pattern>>, figures: List<Figure> }
+pub data PackedLine { contents: List<u8>, checksum: u32 }
+
+fn pack_line(drawn: Ribbon) -> PackedLine {
+  contents = bytes.encode(Line { patterns: drawn.patterns, figures: drawn.figures })
+  PackedLine { checksum: crc.crc32(0, contents), contents }
+}
+
+fn PackedLine.is_intact(self) -> Bool { crc.crc32(0, @contents) == @checksum }
+
+fn PackedLine.unpack(self) -> Ribbon? {
+  line = try bytes.try_decode<Line>(@contents)
+  Ribbon.from_patterns(line.patterns, line.figures)
+}
+
+// The edition is different each time that a picture is kept.
+pub data Keepsake is Bytes { edition: Text, inks: Inks, lines: List<Frozen<PackedLine>> }
+
+pub fn Keepsake.read(file: [u8]) -> Keepsake? {
+  found = try bytes.try_decode<Keepsake>(file)
+  if found.lines.all(line => line.is_intact()) { found } else { none }
+}
+
+// A picture with each line packed once, so that keeping a long one doesn't hold up the pens.
+pub type Bundle {
+  pub readonly picture: List<Frozen<Ribbon>> = [],
+  pub readonly lines: List<Frozen<PackedLine>> = [],
+}
+  claim @picture.size == @lines.size
+
+pub fn Bundle.new() -> Bundle { Bundle {} }
+
+pub fn Bundle.unpack(lines: [Frozen<PackedLine>]) -> Bundle? {
+  var picture = List<Frozen<Ribbon>>()
+  for line in lines { picture.push(Frozen.of(try line.unpack())) }
+
+  Bundle { picture, lines }
+}
+
+pub fn Bundle.pack(edit self, picture: [Frozen<Ribbon>]) {
+  var shared = 0
+  while shared < min(picture.size, @picture.size) and picture[shared] == @picture[shared] {
+    shared += 1
+  }
+
+  @lines.truncate(shared)
+  for drawn in picture[shared..] { @lines.push(Frozen.of(pack_line(drawn))) }
+
+  @picture = picture
+}

@@ -1,0 +1,74 @@
+import random
+import ./dance { Dance }
+import ./geometry { Coordinate }
+import ./poster
+import ./vector { Vector }
+
+// A dot, a dash or a long curve, which may cross the furniture and leave the partner behind.
+fn random_line(edit dice: random.Rng) -> Frozen<Ribbon> {
+  var at = Vector { x: 9600.0 * dice.float(), y: 900.0 + 5500.0 * dice.float() }
+  var couple = Dance(at.point()), drawn = Ribbon()
+  speed = [0.0, 40.0, 600.0][dice.below(3)]
+  for tick in 0..[1, 10, 150][dice.below(3)] {
+    at += Vector.polar(speed, F64(tick) / 9.0)
+    couple.tick(at.point(), true)
+    drawn.record(couple)
+  }
+
+  drawn.let_dry()
+  Frozen.of(drawn)
+}
+
+fn file_of(bundle: Bundle) -> List<u8> {
+  bytes.encode(Keepsake { edition: "first", inks: :darks, lines: bundle.lines })
+}
+
+fn poster_from(file: [u8]) -> Text? {
+  found = try Keepsake.read(file)
+  poster.draw((try Bundle.unpack(found.lines)).picture, found.inks)
+}
+
+test "however a picture changes, what's kept gives the same poster" (seed: u32) {
+  var dice = random.new(seed), bundle = Bundle(), picture = List<Frozen<Ribbon>>()
+  for _ in 0..4 {
+    picture.truncate(dice.below(picture.size + 1))
+    for _ in 0..dice.below(3) {
+      picture.insert(dice.below(picture.size + 1), random_line(edit dice))
+    }
+
+    bundle.pack(picture)
+    expect poster_from(file_of(bundle)) == poster.draw(picture, :darks)
+  }
+}
+
+test "a file that's cut short or damaged never gives another picture" (seed: u32) {
+  var dice = random.new(seed), bundle = Bundle()
+  bundle.pack([random_line(edit dice), random_line(edit dice)])
+  var file = file_of(bundle)
+  place = dice.below(file.size)
+  expect poster_from(file[..place]) == none
+  file[place] ^= u8(1 + dice.below(255))
+  if poster_from(file) is some(svg) { expect svg == poster.draw(bundle.picture, :darks) }
+}
+
+// The bench's left edge is at x = 2000.
+fn is_woven(leader_x: List<Int>, partner_x: List<Int>) -> Bool {
+  pattern = Pattern {
+    figure: none,
+    leader_x: leader_x.map(x => Coordinate(x)),
+    leader_y: [3700, 3700],
+    partner_x: partner_x.map(x => Coordinate(x)),
+    partner_y: [3700, 3700],
+  }
+
+  Ribbon.from_patterns([Frozen.of(pattern)], []) is not none
+}
+
+test is_woven {
+  [1500, 1500], [1800, 1999] => true
+  [1500, 1500], [1800, 2000] => false
+  [1500, 1500], [2000, 2000] => false
+  [1500, 500], [1800, 1800]  => true
+  [1500, 500], [1800, 1700]  => false
+  [1500, 1500], [1800]       => false
+}
