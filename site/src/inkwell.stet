@@ -3,6 +3,8 @@ import ./inks { Inks }
 
 pub var chosen = Inks.brights
 
+pub fn choose(choice: Inks) { @chosen = choice }
+
 pub view Picker() {
   <fieldset class="inkwell" aria-label="Inks">
     for choice in Inks.all {
@@ -11,7 +13,7 @@ pub view Picker() {
           type="radio"
           name="inks"
           checked={@chosen == choice}
-          on.change={@chosen = choice}
+          on.change={choose(choice)}
           style.--paper={choice.paper}
           style.--first={choice.tint(:twirl)}
           style.--second={choice.tint(:orbit)}

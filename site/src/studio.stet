@@ -39,13 +39,17 @@ pub live has_picture = not @is_showing and (not @picture.is_empty() or @is_drawi
 pub live can_undo = not @is_showing and (@history.can_undo() or @is_drawing)
 pub live can_redo = not @is_showing and @history.can_redo() and not @is_drawing
 
-task keep_time {
+// Plays the opening dance, unless there's a picture or the person has already begun.
+pub fn greet() {
+  if @is_showing or @can_undo or @can_redo { return }
   start_show()
   is_calm = Window.matches_media("(prefers-reduced-motion: reduce)")
   for _ in 0..if is_calm { showpiece.path().size + 6 * ticks_per_beat } else { head_start } {
     pulse()
   }
+}
 
+task keep_time {
   var last_frame = await Window.next_frame(), owed = 0.0
   loop {
     now = await Window.next_frame()
@@ -167,4 +171,21 @@ pub fn go_forward() {
 pub fn mop() {
   put_pen_aside()
   @history.change(edit @picture, it => it.clear())
+}
+
+// Puts the kept lines first, as if they'd been drawn before all that was done while they opened.
+pub fn lay_beneath(kept: List<Frozen<Ribbon>>) {
+  var steps_undone = 0
+  while @history.redo(edit @picture) { steps_undone += 1 }
+
+  newest = kept + @picture
+  var earlier = List<List<Frozen<Ribbon>>>()
+  while @history.undo(edit @picture) { earlier.push(kept + @picture) }
+
+  for undone in 1..=min(kept.size, @history.max_steps) { earlier.push(kept[..kept.size - undone]) }
+
+  for version in reverse earlier { @history.record(version) }
+
+  @picture = newest
+  for _ in 0..steps_undone { @history.undo(edit @picture) }
 }

@@ -3,6 +3,7 @@ import icons { Icon }
 import router
 import widgets/shortcuts
 import ./inkwell
+import ./keeper
 import ./poster
 import ./radio
 import ./ribbon { Ribbon }
@@ -29,7 +30,7 @@ var last_saved: List<Frozen<Ribbon>> = []
 live is_unsaved = not studio.picture.is_empty() and studio.picture != @last_saved
 
 task guard_picture {
-  run while @is_unsaved or studio.is_drawing
+  run while (@is_unsaved and not keeper.is_kept) or studio.is_drawing
 
   await router.ask_before_leaving("Leave without saving your picture?")
 }

@@ -120,8 +120,11 @@ test "saving at once keeps the quick strokes that the pens haven't got to yet" {
   expect read_poster(tab.downloads()[0].text()).size == tab.count(css(".swatch"))
 }
 
+// The device is full, so only Save can make a picture safe. keeper.tests has pictures that are
+// kept.
 fn asks_before_reload(steps: Str) -> Bool {
   tab = open_tab("/")
+  tab.set_storage_full(true)
   tab.set_frame_rate(10)
   for step in steps.split_text(", ") {
     match step {
@@ -135,7 +138,7 @@ fn asks_before_reload(steps: Str) -> Bool {
   tab.browser_messages() == ["Leave site?"]
 }
 
-test "the browser asks before a picture that isn't saved is lost" {
+test "the browser asks before a picture that's neither kept nor saved is lost" {
   set_time_limit(120s)
   expect asks_before_reload(
     each(
