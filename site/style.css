@@ -67,6 +67,9 @@ h1 { margin: 0; font: italic 600 2rem/1.1 var(--font-heading) }
 }
 #floor:focus-visible + #key-help { opacity: 0.9 }
 
+#notice { position: absolute; inset: 0.3rem 0.3rem auto; pointer-events: none }
+#notice p { width: fit-content; margin: auto; padding: 0.25rem 0.7rem }
+
 #caption { grid-area: caption; align-self: center; margin: 0; font: italic 1.3rem/1.25 var(--font-heading); text-align: center }
 
 .inkwell { grid-area: inks; display: flex; flex-flow: row; justify-content: center; gap: 0; margin: 0; padding: 0; border: 0 }
@@ -110,6 +113,7 @@ h1 { margin: 0; font: italic 600 2rem/1.1 var(--font-heading) }
   .tools button:not(.icon) { padding-inline: 0.4rem }
   .tools .show { min-width: 6rem }
   .sideways { display: block }
+  #notice { font-size: 0.78rem; line-height: 1.2 }
 }
 
 /* A phone on its side gives the floor the whole height, and scrolls to the card. */

@@ -2,9 +2,12 @@ import widgets/tooltips
 import ./card
 import ./inkwell
 import ./leader { Leader }
+import ./locker { DeviceLocker, Locker }
 import ./stage
 import ./studio
 import ./toolbar
+
+with Locker = DeviceLocker {}
 
 // The showpiece's line is the only one that may be thrown away before it has been drawn.
 claim never uses Leader.stop except [studio.end_show]

@@ -103,3 +103,81 @@ test "Undo takes back the newest 200 kept lines" {
   expect lines_of(tab) == ["M1000,2200 1000,2200", "M1001,2200 1001,2200"]
   expect tab.is_disabled("Undo")
 }
+
+fn notices(tab: BrowserTab) -> List<Text> { tab.texts(css("#notice p")) }
+
+const not_kept = "Your picture isn't being kept on this device. Use Save to download it."
+
+test "a full device is owned up to, and the next line keeps everything once there's room" {
+  tab = open_page()
+  draw_by_keys(tab, "left")
+  expect notices(tab) == []
+  tab.set_storage_full(true)
+  draw_by_keys(tab, "up")
+  expect ribbon_count(tab) == 2 and notices(tab) == [not_kept]
+  if each("leave", "go on") == "leave" {
+    expect reload_asks(tab) and ribbon_count(tab) == 1
+    return
+  }
+
+  tab.set_storage_full(false)
+  draw_by_keys(tab, "right")
+  lines = lines_of(tab)
+  expect notices(tab) == [] and lines.size == 3
+  expect not reload_asks(tab) and lines_of(tab) == lines
+}
+
+test "nonsense gives a notice and a first visit, and is left alone until a line is drawn" {
+  tab = open_page()
+  nonsense: List<u8> = each(concat(["nonsense"]), [], file_of([dot(1), dot(2)])[..90].list())
+  tab.store_file(picture_key, nonsense)
+  tab.reload()
+  wait(1s)
+  expect notices(tab) == ["The picture that was kept couldn't be read."]
+  expect is_showing(tab) and tab.is_checked("Brights")
+  expect tab.stored_file(picture_key)?.body == nonsense
+
+  draw_by_keys(tab, "left")
+  lines = lines_of(tab)
+  expect notices(tab) == [] and lines.size == 1
+  expect not reload_asks(tab) and lines_of(tab) == lines and notices(tab) == []
+}
+
+type StuckLocker { files: Map<Text, List<u8>> = Map(), is_stuck: Bool = true }
+
+StuckLocker is Locker {
+  fn read(self, key: Str) -> Locker.read {
+    if @is_stuck { :failed } else { :found(@files.get(key) else return :missing) }
+  }
+
+  fn write(edit self, key: Str, contents: [u8]) -> Locker.write {
+    @files[key] = contents
+    :written
+  }
+}
+
+test "all that's done before the kept picture opens goes on top of it"
+    with Locker = StuckLocker {} {
+  kept = file_of([dot(1), dot(2)])
+  Locker.files[picture_key] = kept
+  tab = open_page()
+  expect tab.has_text(css("#notice"), "couldn't be read, so your picture isn't being kept")
+  tab.click("Darks")
+  for arrow in ["left", "up"] { draw_by_keys(tab, arrow) }
+
+  all: List<Text?> = [some("M1001,2200 1001,2200"), some("M1002,2200 1002,2200")] + lines_of(tab)
+  expect all.size == 4 and Locker.files[picture_key] == kept
+
+  Locker.is_stuck = false
+  tab.click("Undo")
+  expect lines_of(tab) == all[..3] and notices(tab) == []
+  other = open_page()
+  expect lines_of(other) == all[..3] and other.is_checked("Darks")
+  tab.click("Redo")
+  for size in reverse 1..=4 {
+    expect lines_of(tab) == all[..size]
+    tab.click("Undo")
+  }
+
+  expect ribbon_count(tab) == 0 and tab.is_disabled("Undo")
+}

@@ -1,6 +1,7 @@
 // The dance floor, with the ribbons and the dancers on it.
 import ./dancers
 import ./inkwell
+import ./keeper
 import ./ribbon { Ribbon, Swatch }
 import ./room
 import ./scenery
@@ -42,6 +43,7 @@ pub view Stage() {
       <dancers.Couple couple={studio.couple} is_down={studio.pen.is_down}/>
     </svg>
     <p id="key-help">"Arrow keys lead. Space lowers and lifts your pen. Shift hurries."</p>
+    <keeper.Notice/>
   </div>
 }
 
