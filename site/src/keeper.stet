@@ -1,12 +1,14 @@
-// Keeps the picture on the device. It's one file, which is replaced whole or not at all.
+// Keeps the picture on the device. Its lines are one file, which is replaced whole or not at all.
 import bytes
 import page
+import storage
 import ./inkwell
-import ./keepsake { Bundle, Keepsake }
+import ./keepsake { Bundle, InkChoice, Keepsake }
 import ./locker { Locker }
 import ./studio
 
 const picture_key = "picture"
+const inks_key = "inks"
 
 table Trouble | notice: Str {
   unreadable  | "The picture that was kept couldn't be read."
@@ -20,11 +22,34 @@ var trouble: Trouble? = none
 var bundle = Bundle()
 var on_device: Keepsake? = none
 
-live is_bundle_kept = @bundle.lines == (@on_device?.lines else [])
-pub live is_kept = @is_bundle_kept and studio.picture == @bundle.picture
+// Whether this is the tab that changed its lines last.
+var changed_last = false
 
+live is_bundle_kept = @bundle.lines == (@on_device?.lines else [])
+live has_new_lines = studio.picture != @bundle.picture
+pub live is_kept = @is_bundle_kept and not @has_new_lines
+
+var inks_dealt_with = inkwell.chosen
+live has_new_inks = inkwell.chosen != @inks_dealt_with
+
+var must_look = false
+live other_tabs = storage.watch(picture_key, on.outside_change: hear_other_tab())
+
+// Tabs may share a thread, so a hidden one stops looking once its own picture has been replaced.
+fn hear_other_tab() {
+  if @is_bundle_kept or @changed_last or Window.is_visible() { @must_look = true }
+}
+
+// A tab hears nothing while the browser has it frozen.
+task look_on_return {
+  loop {
+    await Window.wait_for(["visibilitychange"])
+    if Window.is_visible() { @must_look = true }
+  }
+}
+
+// This does all the reading and writing, so none of it overlaps.
 task keep_picture {
-  var colors = inkwell.chosen
   await open()
   studio.greet()
 
@@ -35,28 +60,46 @@ task keep_picture {
     await open()
   }
 
-  if inkwell.chosen == colors and @on_device is some(kept) {
-    colors = kept.inks
-    inkwell.choose(colors)
-  }
-
   loop {
-    await until studio.picture != @bundle.picture or inkwell.chosen != colors
-    colors = inkwell.chosen
-    await write_picture()
+    await until @has_new_lines or @has_new_inks or @must_look
+    if @has_new_lines {
+      await write_picture()
+    } else if @has_new_inks {
+      await write_inks()
+    } else {
+      await look()
+    }
   }
 }
 
 fn open() {
-  {
-    found = await read_picture()
-    @bundle = Bundle.unpack(found?.lines else []) else fail Trouble.unreadable
-    @on_device = found
-    @trouble = none
-    studio.lay_beneath(@bundle.picture)
-  } catch problem {
-    @trouble = problem
+  choice = await read_ink_choice()
+  await open_lines() catch problem { @trouble = problem }
+  if not @has_new_inks and keepsake.latest_inks(@on_device, choice) is some(colors) {
+    inkwell.choose(colors)
+    @inks_dealt_with = colors
   }
+}
+
+fn open_lines() {
+  found = await read_picture()
+  @bundle = Bundle.unpack(found?.lines else []) else fail Trouble.unreadable
+  @on_device = found
+  @trouble = none
+  studio.lay_beneath(@bundle.picture)
+}
+
+// A picture that can't be read back doesn't count as kept.
+fn look() {
+  @must_look = false
+  found = await read_picture() catch _ { none }
+  if found is some(kept) and kept.edition != @on_device?.edition { @changed_last = false }
+  @on_device = found
+}
+
+fn read_ink_choice() -> InkChoice? {
+  :found(file) = await Locker.read(inks_key) else return none
+  bytes.try_decode<InkChoice>(file)
 }
 
 fn read_picture() -> Keepsake? {
@@ -68,7 +111,21 @@ fn read_picture() -> Keepsake? {
   }
 }
 
+// The inks belong to this tab's picture, so they aren't put on another tab's.
+fn write_inks() {
+  await look()
+  @inks_dealt_with = inkwell.chosen
+  if @is_bundle_kept {
+    choice = InkChoice { edition: @on_device?.edition, inks: inkwell.chosen }
+    _ = await write(inks_key, bytes.encode(choice))
+  } else if @changed_last {
+    await write_picture()  // The device refused these lines, and may have room by now.
+  }
+}
+
 fn write_picture() {
+  @inks_dealt_with = inkwell.chosen
+  @changed_last = true
   @bundle.pack(studio.picture)
   kept = Keepsake { edition: page.uuid(), inks: inkwell.chosen, lines: @bundle.lines }
   if await write(picture_key, bytes.encode(kept)) { @on_device = kept }

@@ -1,3 +1,4 @@
+import random
 import test_tabs { BrowserTab, css, open_tab, wait }
 import ./dance { Dance }
 import ./geometry { Point }
@@ -14,10 +15,19 @@ fn open_page() -> BrowserTab {
 
 fn is_showing(tab: BrowserTab) -> Bool { tab.is_visible("My turn") }
 
-// How each line on the floor begins.
-fn lines_of(tab: BrowserTab) -> List<Text?> {
+// The leader's trail and the partner's, for each line on the floor.
+fn lines_of(tab: BrowserTab) -> List<Text> {
   List.filled_by(ribbon_count(tab), i => {
-    tab.attribute(css(".ribbon:nth-of-type({i + 1}) > :first-child .leader-trail"), "d")
+    line = ".ribbon:nth-of-type({i + 1})"
+    var trails = ""
+    for swatch in 1..=tab.count(css("{line} > *")) {
+      for who in ["leader", "partner"] {
+        trail = css("{line} > :nth-child({swatch}) .{who}-trail")
+        trails += tab.attribute(trail, "d") else panic("that isn't a path")
+      }
+    }
+
+    trails
   })
 }
 
@@ -87,6 +97,11 @@ fn dot(number: Int) -> Frozen<Ribbon> {
   Frozen.of(drawn)
 }
 
+fn trails_of_dot(number: Int) -> Text {
+  x = 1000 + number
+  "M{x},2200 {x},2200M{x},2680 {x},2680"
+}
+
 fn file_of(picture: [Frozen<Ribbon>]) -> List<u8> {
   var packed = Bundle()
   packed.pack(picture)
@@ -100,7 +115,7 @@ test "Undo takes back the newest 200 kept lines" {
   tab.reload()
   for _ in 0..200 { tab.press("ctrl+z") }
 
-  expect lines_of(tab) == ["M1000,2200 1000,2200", "M1001,2200 1001,2200"]
+  expect lines_of(tab) == [trails_of_dot(0), trails_of_dot(1)]
   expect tab.is_disabled("Undo")
 }
 
@@ -165,7 +180,7 @@ test "all that's done before the kept picture opens goes on top of it"
   tab.click("Darks")
   for arrow in ["left", "up"] { draw_by_keys(tab, arrow) }
 
-  all: List<Text?> = [some("M1001,2200 1001,2200"), some("M1002,2200 1002,2200")] + lines_of(tab)
+  all = [1, 2].map(trails_of_dot) + lines_of(tab)
   expect all.size == 4 and Locker.files[picture_key] == kept
 
   Locker.is_stuck = false
@@ -180,4 +195,106 @@ test "all that's done before the kept picture opens goes on top of it"
   }
 
   expect ribbon_count(tab) == 0 and tab.is_disabled("Undo")
+}
+
+test "each tab shows its own picture, and the one whose lines changed last is kept" {
+  draw_by_keys(open_page(), "left")
+  (first, second) = (open_page(), open_page())
+  for arrow in ["right", "down"] { draw_by_keys(first, arrow) }
+
+  is_hidden = each(false, true)
+  if is_hidden { first.hide() }
+  draw_by_keys(second, "up")
+  expect ribbon_count(first) == 3 and ribbon_count(second) == 2
+  (lines, file) = (lines_of(second), second.stored_file(picture_key))
+  third = open_page()
+  expect lines_of(third) == lines and lines != lines_of(first)[..2]
+  third.close()
+  expect reload_asks(first) and not reload_asks(second)
+  wait(1s)
+  expect second.stored_file(picture_key) == file
+}
+
+test "choosing inks in a tab whose picture was replaced leaves the kept one as it is" {
+  (first, second) = (open_page(), open_page())
+  draw_by_keys(first, "left")
+  draw_by_keys(second, "up")
+  second.click("Denim")
+  first.click("Darks")
+  wait(1s)
+  third = open_page()
+  expect lines_of(third) == lines_of(second) and third.is_checked("Denim")
+  draw_by_keys(first, "up")
+  third.reload()
+  expect lines_of(third) == lines_of(first) and third.is_checked("Darks")
+}
+
+test "choosing inks keeps lines that were refused, unless another tab has drawn since" {
+  (first, second) = (open_page(), open_page())
+  first.set_storage_full(true)
+  draw_by_keys(first, "left")
+  first.set_storage_full(false)
+  has_second_drawn = each(false, true)
+  if has_second_drawn { draw_by_keys(second, "up") }
+  first.click("Darks")
+  third = open_page()
+  expect lines_of(third) == lines_of(if has_second_drawn { second } else { first })
+  expect third.is_checked(if has_second_drawn { "Brights" } else { "Darks" })
+}
+
+test "when two tabs finish a line at the same moment, one whole picture is kept, and the other asks" {
+  tabs = [open_page(), open_page()]
+  draw_by_keys(tabs[0], "left")
+  draw_by_keys(tabs[1], "up")
+  for _ in 0..2 {
+    for tab in tabs { tab.press("space") }
+
+    wait(1s)
+  }
+
+  kept = lines_of(open_page())
+  are_kept = tabs.map(tab => lines_of(tab) == kept)
+  expect kept.size == 2 and are_kept.count(it => it) == 1
+  for i, tab in tabs { expect reload_asks(tab) == not are_kept[i] }
+}
+
+data Sight { lines: List<Text> = [], inks: Text = "Brights" }
+
+test "whatever two tabs do, a reload gives what a plain model does" {
+  set_time_limit(240s)
+  tabs = [open_page(), open_page()]
+  var dice = random.new(u32(each(0..20))), kept = Sight {}, shown = [Sight {}, Sight {}]
+  for tab in tabs { tab.click("My turn") }
+
+  for _ in 0..16 {
+    which = dice.below(2)
+    tab = tabs[which]
+    step =
+      ["draw", "draw", "reload", "reload", "Undo", "Redo", "Mop", "Darks", "Denim"][dice.below(9)]
+    match step {
+      "reload" => {
+        has_something_to_lose = shown[which].lines != [] and shown[which].lines != kept.lines
+        expect reload_asks(tab) == has_something_to_lose
+        expect is_showing(tab) == kept.lines.is_empty()
+        if is_showing(tab) { tab.click("My turn") }
+        expect lines_of(tab) == kept.lines and tab.is_checked(kept.inks)
+        shown[which] = kept
+      }
+      "Darks" | "Denim" => if shown[which].inks != step {
+        tab.click(step)
+        shown[which].inks = step
+        if shown[which].lines == kept.lines { kept.inks = step }
+      }
+      "draw" => draw_by_keys(tab, ["left", "right", "up", "down"][dice.below(4)])
+      else => if tab.is_enabled(step) { tab.click(step) }
+    }
+
+    if lines_of(tab) != shown[which].lines {
+      expect step is "draw" | "Undo" | "Redo" | "Mop"
+      shown[which].lines = lines_of(tab)
+      kept = shown[which]
+    }
+
+    expect lines_of(tabs[1 - which]) == shown[1 - which].lines
+  }
 }

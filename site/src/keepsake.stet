@@ -28,6 +28,14 @@ pub fn Keepsake.read(file: [u8]) -> Keepsake? {
   if found.lines.all(line => line.is_intact()) { found } else { none }
 }
 
+// Inks that were chosen after an edition was kept, or before any was. They're kept apart, so that
+// choosing them can't write over the lines that another tab has just kept.
+pub data InkChoice is Bytes { edition: Text?, inks: Inks }
+
+pub fn latest_inks(kept: Keepsake?, choice: InkChoice?) -> Inks? {
+  if choice is some(later) and later.edition == kept?.edition { later.inks } else { kept?.inks }
+}
+
 // A picture with each line packed once, so that keeping a long one doesn't hold up the pens.
 pub type Bundle {
   pub readonly picture: List<Frozen<Ribbon>> = [],
