@@ -83,6 +83,16 @@ test "a redone line is kept, and the browser asks about one that's still being d
   expect reload_asks(tab) and lines_of(tab) == lines
 }
 
+test "lines that the pens hadn't reached are kept within a second, even if the tab is hidden" {
+  tab = open_page()
+  tab.focus(floor())
+  for _ in 0..8 { tab.press("space") }
+
+  if each(false, true) { tab.hide() }
+  wait(1s)
+  expect ribbon_count(open_page()) == 4
+}
+
 test "inks are kept before there's any line" {
   tab = open_page()
   tab.click("Denim")

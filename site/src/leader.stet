@@ -71,6 +71,9 @@ pub fn Leader.release(edit self) {
 // Whether the pen is drawing a line, or has one still to draw.
 pub fn Leader.is_busy(self) -> Bool { @is_down or not @backlog.is_empty() }
 
+// Whether the hand has finished a line that the pen hasn't.
+pub fn Leader.owes_line(self) -> Bool { @backlog.any(cue => cue.move is :lift) }
+
 pub fn Leader.most_ticks_to_finish(self) -> Int { @backlog.size * longest_walk }
 
 // Lifts the pen at once, and forgets what it had left to draw.

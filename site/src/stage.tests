@@ -110,7 +110,7 @@ fn hatch(tab: BrowserTab, strokes: Int) {
   }
 }
 
-test "a second after hatching, every stroke is inked in order, even if frames are slow" {
+test "a second after hatching, every stroke is inked in order and kept, even if frames are slow" {
   set_time_limit(240s)
   (strokes, frame_rate) = each((30, 60), (8, 4))
   tab = open_tab("/")
@@ -125,6 +125,9 @@ test "a second after hatching, every stroke is inked in order, even if frames ar
     expect is_near(start[0], 1000.0, row_of(stroke))
     expect is_near(end[end.size - 1], 5000.0, row_of(stroke))
   }
+
+  tab.reload()
+  expect ribbon_count(tab) == strokes and tab.browser_messages() == []
 }
 
 test "a finger held still after hatching gets a whole twirl, and the usual tempo again" {

@@ -99,10 +99,25 @@ fn finish_ribbon() {
 // Lifts the pen, and dances at once through whatever it has left to draw.
 pub fn put_pen_aside() {
   @pen.release()
+  finish_lifted_lines()
+}
 
+task notice_hiding {
+  loop {
+    await Window.wait_for(["visibilitychange"])
+    finish_if_hidden()
+  }
+}
+
+// A phone may close a hidden tab before it has another frame, and only inked lines are kept.
+fn finish_if_hidden() {
+  if not Window.is_visible() { finish_lifted_lines() }
+}
+
+fn finish_lifted_lines() {
   // It's only tested that the pen always arrives, and a hang here would cost the whole picture.
   for _ in 0..@pen.most_ticks_to_finish() {
-    if not @pen.is_busy() { return }
+    if not @pen.owes_line() { return }
     tick()
   }
 }
@@ -149,6 +164,7 @@ pub fn press(spot: Vector) {
 
 pub fn release() {
   if not @is_showing { @pen.release() }
+  finish_if_hidden()
 }
 
 pub fn toggle_pen() {
