@@ -49,7 +49,15 @@ pub view Stage() {
 
 // These three are separate views, so that a frame's work doesn't grow with the picture.
 view FinishedRibbons() {
-  for i, finished in studio.ribbons key i { <DryRibbon drawn={finished}/> }
+  for i, finished in studio.ribbons key i {
+    <DryRibbon drawn={finished} ends_layer={ends_layer(i, studio.ribbons.size)}/>
+  }
+}
+
+// New ink makes the browser repaint all that's under it in its layer, which stalls a large picture.
+// So older ribbons are gathered into a few layers that seldom change.
+fn ends_layer(place: Int, ribbons: Int) -> Bool {
+  [8, 64, 512].any(batch => place + 1 == ribbons / batch * batch)
 }
 
 view UnfinishedRibbon() {
@@ -60,8 +68,8 @@ view WetEnd() {
   if studio.unfinished?.wet_swatch() is some(wet) { <Length swatch={wet}/> }
 }
 
-view DryRibbon(drawn: Ribbon) {
-  <g class="ribbon">
+view DryRibbon(drawn: Ribbon, ends_layer: Bool = false) {
+  <g class="ribbon" style.will-change={if ends_layer { "transform" } else { none }}>
     for i, swatch in drawn.dry key i { <Length swatch={swatch}/> }
   </g>
 }

@@ -155,3 +155,13 @@ test "a finger held still after hatching gets a whole twirl, and the usual tempo
   expect points_of(tab, "{twirl} .partner-trail").size == 1 + 96
   expect points_of(tab, "{twirl} .leader-trail").all(spot => is_near(spot, 4800.0, 2400.0))
 }
+
+test "a large picture is split into a few layers, with its newest lines on top" {
+  expect List.filled_by(1101, i => i).filter(i => ends_layer(i, 1101)) == [1023, 1087, 1095]
+  tab = open_tab("/")
+  tab.focus(floor())
+  for _ in 0..2 * 9 { tab.press("space") }
+
+  wait(1s)
+  expect ribbon_count(tab) == 9 and tab.count(css(".ribbon[style*='will-change']")) == 1
+}
