@@ -67,8 +67,8 @@ h1 { margin: 0; font: italic 600 2rem/1.1 var(--font-heading) }
 }
 #floor:focus-visible + #key-help { opacity: 0.9 }
 
-#notice { position: absolute; inset: 0.3rem 0.3rem auto; pointer-events: none }
-#notice p { width: fit-content; margin: auto; padding: 0.25rem 0.7rem }
+#notice { position: absolute; inset: 0 0 auto; display: grid; min-height: 9%; pointer-events: none }
+#notice p { display: grid; place-content: center; margin: 0; padding: 0.25rem 0.7rem; border-radius: 0; text-align: center }
 
 #caption { grid-area: caption; align-self: center; margin: 0; font: italic 1.3rem/1.25 var(--font-heading); text-align: center }
 
