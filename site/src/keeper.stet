@@ -73,6 +73,8 @@ task keep_picture {
 }
 
 fn open() {
+  claim never uses Locker.write
+
   choice = await read_ink_choice()
   await open_lines() catch problem { @trouble = problem }
   if not @has_new_inks and keepsake.latest_inks(@on_device, choice) is some(colors) {
@@ -91,6 +93,8 @@ fn open_lines() {
 
 // A picture that can't be read back doesn't count as kept.
 fn look() {
+  claim never uses Locker.write
+
   @must_look = false
   found = await read_picture() catch _ { none }
   if found is some(kept) and kept.edition != @on_device?.edition { @changed_last = false }
@@ -128,7 +132,7 @@ fn write_picture() {
   @changed_last = true
   @bundle.pack(studio.picture)
   kept = Keepsake { edition: page.uuid(), inks: inkwell.chosen, lines: @bundle.lines }
-  if await write(picture_key, bytes.encode(kept)) { @on_device = kept }
+  if await write(picture_key, kept.file()) { @on_device = kept }
 }
 
 fn write(key: Str, contents: [u8]) -> Bool {

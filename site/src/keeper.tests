@@ -115,7 +115,7 @@ fn trails_of_dot(number: Int) -> Text {
 fn file_of(picture: [Frozen<Ribbon>]) -> List<u8> {
   var packed = Bundle()
   packed.pack(picture)
-  bytes.encode(Keepsake { edition: "first", inks: :denim, lines: packed.lines })
+  Keepsake { edition: "first", inks: :denim, lines: packed.lines }.file()
 }
 
 test "Undo takes back the newest 200 kept lines" {

@@ -9,6 +9,11 @@ data Line is Bytes { patterns: List<Frozen<Pattern>>, figures: List<Figure> }
 pub data PackedLine { contents: List<u8>, checksum: u32 }
 
 fn pack_line(drawn: Ribbon) -> PackedLine {
+  claim result.is_intact()
+  claim bytes.try_decode<Line>(result.contents) is some(line)
+    and line.patterns == drawn.patterns
+    and line.figures == drawn.figures
+
   contents = bytes.encode(Line { patterns: drawn.patterns, figures: drawn.figures })
   PackedLine { checksum: crc.crc32(0, contents), contents }
 }
@@ -22,6 +27,12 @@ fn PackedLine.unpack(self) -> Ribbon? {
 
 // The edition is different each time that a picture is kept.
 pub data Keepsake is Bytes { edition: Text, inks: Inks, lines: List<Frozen<PackedLine>> }
+
+pub fn Keepsake.file(self) -> List<u8> {
+  claim if @lines.all(line => line.is_intact()) { Keepsake.read(result) == self }
+
+  bytes.encode(self)
+}
 
 pub fn Keepsake.read(file: [u8]) -> Keepsake? {
   found = try bytes.try_decode<Keepsake>(file)

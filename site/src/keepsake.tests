@@ -20,7 +20,7 @@ fn random_line(edit dice: random.Rng) -> Frozen<Ribbon> {
 }
 
 fn file_of(bundle: Bundle) -> List<u8> {
-  bytes.encode(Keepsake { edition: "first", inks: :darks, lines: bundle.lines })
+  Keepsake { edition: "first", inks: :darks, lines: bundle.lines }.file()
 }
 
 fn poster_from(file: [u8]) -> Text? {

@@ -53,6 +53,11 @@ pub data Pattern {
 }
 
 fn Pattern.new(rungs: [Rung], figure: Figure?) -> Pattern {
+  proved require keeps_rules(rungs)
+
+  // Whatever was woven is accepted again, step for step.
+  claim result.rungs() is some(again) and again == rungs and result.figure == figure
+
   Pattern {
     figure,
     leader_x: rungs.map(rung => rung.leader.x),
@@ -74,12 +79,19 @@ fn Pattern.rungs(self) -> List<Rung>? {
     Rung { leader, partner: dancer, is_joined: in_reach(dancer, leader) }
   })
 
-  for i, rung in rungs {
-    is_fair = if i == 0 { room.is_free(rung.partner) } else { rungs[i - 1].leads_to(rung) }
-    if not is_fair { return none }
+  if are_fair(rungs) { rungs } else { none }
+}
+
+fn are_fair(rungs: [Rung]) -> Bool {
+  proved require every rung in rungs { rung.is_joined == in_reach(rung.partner, rung.leader) }
+  claim result == keeps_rules(rungs)
+
+  for i in 1..rungs.size {
+    (from, to) = (rungs[i - 1].partner, rungs[i].partner)
+    if from != to and not (rungs[i].is_joined and room.is_clear(from, to)) { return false }
   }
 
-  rungs
+  rungs.all(rung => room.is_free(rung.partner))
 }
 
 // All that's drawn between putting the pen down and lifting it.
@@ -97,6 +109,9 @@ pub fn Ribbon.new() -> Ribbon { Ribbon {} }
 
 // Weaves a finished ribbon again.
 pub fn Ribbon.from_patterns(patterns: [Frozen<Pattern>], danced: [Figure]) -> Ribbon? {
+  claim never panics
+  claim terminates
+
   var dry = List<Frozen<Swatch>>()
   for pattern in patterns {
     dry.push(Frozen.of(weave(try pattern.rungs(), pattern.figure)))
