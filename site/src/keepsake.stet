@@ -8,11 +8,15 @@ import ./ribbon { Pattern, Ribbon }
 data Line is Bytes { patterns: List<Frozen<Pattern>>, figures: List<Figure> }
 pub data PackedLine { contents: List<u8>, checksum: u32 }
 
+// The page and the poster show only a ribbon's swatches and its figures.
+spec fn PackedLine.gives(self, drawn: Ribbon) -> Bool {
+  if @unpack() returns found {
+    found is some(again) and again.dry == drawn.dry and again.figures == drawn.figures
+  }
+}
+
 fn pack_line(drawn: Ribbon) -> PackedLine {
-  claim result.is_intact()
-  claim bytes.try_decode<Line>(result.contents) is some(line)
-    and line.patterns == drawn.patterns
-    and line.figures == drawn.figures
+  claim result.is_intact() and result.gives(drawn)
 
   contents = bytes.encode(Line { patterns: drawn.patterns, figures: drawn.figures })
   PackedLine { checksum: crc.crc32(0, contents), contents }
@@ -53,6 +57,7 @@ pub type Bundle {
   pub readonly lines: List<Frozen<PackedLine>> = [],
 }
   claim @picture.size == @lines.size
+  claim every i in 0..@lines.size { @lines[i].gives(@picture[i]) }
 
 pub fn Bundle.new() -> Bundle { Bundle {} }
 
@@ -64,6 +69,8 @@ pub fn Bundle.unpack(lines: [Frozen<PackedLine>]) -> Bundle? {
 }
 
 pub fn Bundle.pack(edit self, picture: [Frozen<Ribbon>]) {
+  claim @picture == picture
+
   var shared = 0
   while shared < min(picture.size, @picture.size) and picture[shared] == @picture[shared] {
     shared += 1

@@ -104,6 +104,17 @@ pub type Ribbon {
   turn: Turn? = none,
 }
   claim keeps_rules(@wet)
+  // Each swatch can be woven again from its pattern.
+  claim @dry.size == @patterns.size
+  claim every i in 0..@dry.size { @patterns[i].gives(@dry[i]) }
+
+spec fn Pattern.gives(self, swatch: Swatch) -> Bool {
+  if @rungs() returns found {
+    found is some(rungs)
+      and keeps_rules(rungs)
+      and if weave(rungs, @figure) returns woven { woven == swatch }
+  }
+}
 
 pub fn Ribbon.new() -> Ribbon { Ribbon {} }
 
