@@ -3,7 +3,9 @@ import test_tabs { BrowserTab, css, open_tab, wait }
 import ./dance { Dance }
 import ./geometry { Point }
 import ./helpers { draw_by_keys, floor, ribbon_count }
+import ./poster
 import ./ribbon { Ribbon }
+import ./vector { Vector }
 
 with test_tabs
 
@@ -127,6 +129,33 @@ test "Undo takes back the newest 200 kept lines" {
 
   expect lines_of(tab) == [trails_of_dot(0), trails_of_dot(1)]
   expect tab.is_disabled("Undo")
+}
+
+fn five_second_line(number: Int) -> Frozen<Ribbon> {
+  middle = Vector { x: 4000.0 + F64(number), y: 2300.0 }
+  var couple = Dance(middle.point()), drawn = Ribbon()
+  for tick in 0..300 {
+    couple.tick((middle + Vector.polar(600.0, F64(tick) / 12.0)).point(), true)
+    drawn.record(couple)
+  }
+
+  drawn.let_dry()
+  Frozen.of(drawn)
+}
+
+test "half an hour of drawing comes back exactly, and can be added to" {
+  set_time_limit(240s)
+  picture = List.filled_by(360, five_second_line)
+  tab = open_page()
+  tab.store_file(picture_key, file_of(picture))
+  tab.reload()
+  draw_by_keys(tab, "right")
+  expect not reload_asks(tab) and ribbon_count(tab) == 361
+  tab.click("Undo")
+  tab.click("Save")
+  saved = tab.downloads()[0].text()
+  is_exact = saved == poster.draw(picture, :denim)
+  expect saved.size > 9_000_000 and is_exact
 }
 
 fn notices(tab: BrowserTab) -> List<Text> { tab.texts(css("#notice p")) }
