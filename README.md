@@ -23,7 +23,7 @@ It's a page of HTML and SVG, written in Stet. Stet's pages are experimental, and
 
 The dance moves in ticks, 32 to a beat, on a floor that's measured in whole millimeters. A step is *allowed* if it's at most 420 mm long, ends within a meter of the leader, and has clear floor in the whole rectangle between its two ends.
 
-These are **proved** for every tick of a dance, wherever the leader goes. They're about the two nibs, so a pen's body and the joined hands may pass over furniture. Starting the opening dance, or drawing during it, begins a new dance: both pens jump to a new place, and any figure is dropped.
+These are **proved** for every tick of a dance, hurried or not, wherever the leader goes. They're about the two nibs, so a pen's body and the joined hands may pass over furniture. Starting the opening dance, or drawing during it, begins a new dance: both pens jump to a new place, and any figure is dropped.
 
 1. **The partner never goes beyond arm's length.** Every step that it takes ends within a meter of the leader. Their hands are joined exactly when they're that close.
 2. **It never goes through the furniture** or off the floor, at any point along a step.
@@ -34,7 +34,9 @@ These are **proved** for every tick of a dance, wherever the leader goes. They'r
 It's also proved that:
 
 - **No tick of the dance can crash or hang.** A dance can begin at any spot, and every tick returns, for the first half a million years. That limit is checked at run time. Moving the leader's pen, adding to a ribbon and making the SVG always return too.
-- **A ribbon is only woven from steps that keep rules 1 and 2,** in which a released partner stands still, and a lace only joins hands that are in reach. A ribbon has ink from its first tick.
+- **A ribbon is only woven from steps that keep rules 1 and 2,** in which a released partner stands still, and a lace only joins hands that are in reach. That goes for one that's reopened too. A line that's being drawn has ink from its first tick.
+- **A line that's packed to be kept unpacks to exactly the same ink and figures,** and a file of undamaged lines reads back with the same lines and inks. Getting the right file to and from the device is only tested.
+- **The code that opens the picture, or looks at another tab's, writes nothing.**
 
 The rules hold because the footwork only suggests steps. A small proved module checks each one, and searches for itself if none will do.
 
@@ -50,9 +52,12 @@ The proofs stop here, and these are **only tested**:
 | Your pen gets to the start of each line, with its partner | Generated lines |
 | The SVG paths, on the page and in the saved file, show the steps that were danced and keep rules 1 to 3 | Generated doodles, read back by code that shares only the floor plan |
 | Undo, Redo, Mop, Save and Show me | Generated sessions, drawn by keyboard, against a plain model, and against a second tab that waits for the pens |
+| When the picture is kept, which tab's it is, and when the browser asks | Generated sessions in two tabs against a plain model, and examples with a full device, a failed read and half an hour of drawing |
+| A damaged file never gives a different picture | Generated cuts and changed bytes |
+| A hurry inks each stroke within a second, changes no step, and doesn't crowd the music's beats | Generated strokes and tempos, and thirty strokes on the page |
 | The furniture is drawn where the rules have it, and the rest of the page, with its pointer and touch controls | Examples |
 
-The views, the page's state and the music still have indexes and sums that are checked at run time. The music's notes are tested, but how they sound isn't.
+The views, the page's state and the music still have indexes and sums that are checked at run time. The music's notes are tested, but how they sound isn't. The rules for Command and Ctrl haven't been tried on a Mac.
 
 ## Keeping the picture
 
@@ -61,14 +66,19 @@ The views, the page's state and the music still have indexes and sums that are c
 - No finished line is dropped. One that's drawn while the kept picture is still opening goes on top of it.
 - After reopening, Undo takes back up to 200 kept lines, newest first. Redo starts empty, and an earlier mopping can't be undone.
 - Each tab shows its own picture. What's kept is the whole picture of the tab that changed its lines last. Opening or closing a tab changes nothing.
-- If the device won't keep the picture, the page says so and suggests Save. If what was kept can't be read, it says so, and opens as on a first visit.
-- The browser asks before you leave only while a line is being drawn, or the picture is neither kept nor saved.
+- Inks belong to their picture. So those chosen in a tab whose picture has been replaced are kept only when its lines next change.
+- A tab that's hidden inks its lifted lines at once, so that they're kept.
+- If the device won't keep the picture, the page says so and suggests Save, and tries again at the next change.
+- If what was kept can't be read, the page says so, and opens as on a first visit. The next line replaces a damaged picture. But if the storage itself couldn't be reached, nothing is written over it. Each change to the lines tries it again, and once it opens, the new lines go on top.
+- The browser asks before you leave only while a line is being drawn, or the picture is neither kept nor saved. A difference in inks alone doesn't count.
+
+Half an hour of drawing is kept in 1 to 1.5 MB, and reopens in about a second.
 
 ## Keeping up
 
-- Pens that are behind run the whole dance faster, beat and all, until they've caught up. Otherwise it has 60 ticks a second.
+- The pens are behind once they trail your hand by over a beat, which is about half a second. The whole dance then runs four times as fast, beat and all, or faster if it must, until they've caught up. Otherwise it has 60 ticks a second.
 - Each stroke is fully inked within a second of its lift. Every line is danced in full and in order, and no step is skipped or lengthened.
-- The music leaves out notes in a hurry, so that they don't pile up.
+- The music leaves out beats in a hurry, so that it never plays them closer together than usual.
 
 ## Other rules
 
@@ -93,6 +103,7 @@ It's all in site/src, with each file's tests beside it. pictures.tests reads a p
 | Leading | leader, steering, showpiece |
 | The picture and the music | ribbon, inks, poster, score, radio |
 | The page's state | studio |
+| Keeping the picture | keepsake, keeper, locker |
 | Views | app, stage, scenery, dancers, card, toolbar, inkwell |
 
-Of Stet's own parts, it uses the look, icons, tooltips, shortcuts and extra/undo. It has no dialog or toast, since mopping can be undone and the caption says what's happening.
+Of Stet's own parts, it uses the look, icons, tooltips, shortcuts and extra/undo. It has no dialog or toast, since mopping can be undone and the caption says what's happening. The notice about keeping is the look's alert, since it has to go when the trouble does, and the page can't take a toast back. The picture is one file, and not `storage.records`, so that two tabs can't mix their lines.
