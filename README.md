@@ -59,25 +59,50 @@ The proofs stop here, and these are **only tested**:
 
 The views, the page's state and the music still have indexes and sums that are checked at run time. The music's notes are tested, but how they sound isn't. The rules for Command and Ctrl haven't been tried on a Mac.
 
+## Arranging the room
+
+- **Arrange** finishes your lines, ends the opening dance and takes the pens off the floor. Nothing is inked until **Done**.
+- The island of washers, both benches, the basket and the plant are loose. Drag one across the floor, or to or from the storeroom. **Turn** and **Put away** act on the piece that you touched last. **Usual room** puts all five back, or is refused whole.
+- Or Tab to a piece. Space picks it up and sets it down, each arrow press moves it 10 cm, R turns a bench about its center, and Delete puts a piece away.
+- Escape, Tab or an interrupted drag puts a carried piece back, and so does anything that changes the room under it.
+- A carried piece passes over anything, but stays wholly on the floor. It has a tick where it may stand, and stripes and a cross where it may not. The caption says why.
+- A bench comes out of the storeroom unturned. By keyboard, a piece comes out over its usual place.
+
+A change is refused, and changes nothing, not even Redo, if it would:
+
+1. **leave a piece partly off the floor, or overlapping another.** Two pieces may stand edge to edge.
+2. **cover any of your partner's trail,** which is the straight line from each of its steps to the next. Your own trail and the laces may lie under furniture.
+3. **shut off open floor,** which is floor that's 11 cm clear of the furniture and the walls. So **a gap of 22.2 cm or more is a way through, and one of 22 cm or less isn't.** Between two corners, it's measured across or down the room, whichever is more. Putting a piece away is refused too, if the floor under it is shut in.
+
+With everything else:
+
+- After Done, or an Undo or Redo that changes the room, a new dance begins, hand in hand, on the open floor nearest your pen.
+- Each change of the room is one step for Undo and Redo, in order with lines and moppings. Setting a piece down where it was is no change. Mop leaves the furniture alone.
+- Save draws the furniture where it stands, and none that's put away.
+- Show me ends arranging, and always plays in the usual room. Yours returns when you take the lead.
+- No picture ever has furniture on your partner's trail, and arranging never alters a line.
+
 ## Keeping the picture
 
-- Each finished line, Undo, Redo, Mop and choice of inks is kept within a second. A line that's still being drawn may be lost, and the opening dance is never kept.
-- The picture that comes back is exactly the one that you left, with its inks and its counts, and opening the page never harms it. The opening dance plays by itself only if that picture is empty.
+- Each finished line, change of the room, Undo, Redo, Mop and choice of inks is kept within a second. A line that's still being drawn may be lost, and the opening dance is never kept.
+- The picture that comes back is exactly the one that you left, with its room, its inks and its counts, and opening the page never harms it. One that was kept before rooms could be arranged has the usual room. The opening dance plays by itself only if that picture has no lines and the usual room.
 - No finished line is dropped. One that's drawn while the kept picture is still opening goes on top of it.
-- After reopening, Undo takes back up to 200 kept lines, newest first. Redo starts empty, and an earlier mopping can't be undone.
-- Each tab shows its own picture. What's kept is the whole picture of the tab that changed its lines last. Opening or closing a tab changes nothing.
-- Inks belong to their picture. So those chosen in a tab whose picture has been replaced are kept only when its lines next change.
+- If you draw or arrange before the kept picture has opened, its room wins, except that any piece on your partner's new trail is put away. If that uncovers floor that's shut in, another piece is put away to open it. Undo and Redo likewise put away a piece that's on a line which they bring back from before the opening.
+- A line is finished in the room that it began in, so a kept picture with another room waits for your pen to lift.
+- After reopening, Undo takes back up to 200 kept lines, newest first. Redo starts empty, and an earlier mopping or change of the room can't be undone.
+- Each tab shows its own picture. What's kept is the whole picture of the tab that changed its lines or its room last. Opening or closing a tab changes nothing.
+- Inks belong to their picture. So those chosen in a tab whose picture has been replaced are kept only when its lines or its room next change.
 - A tab that's hidden inks its lifted lines at once, so that they're kept.
 - If the device won't keep the picture, the page says so and suggests Save, and tries again at the next change.
-- If what was kept can't be read, the page says so, and opens as on a first visit. The next line replaces a damaged picture. But if the storage itself couldn't be reached, nothing is written over it. Each change to the lines tries it again, and once it opens, the new lines go on top.
-- The browser asks before you leave only while a line is being drawn, or the picture is neither kept nor saved. A difference in inks alone doesn't count.
+- If what was kept can't be read, the page says so, and opens as on a first visit. The next line or change of the room replaces a damaged picture. But if the storage itself couldn't be reached, nothing is written over it. Each change to the lines or the room tries it again, and once it opens, the new lines go on top.
+- The browser asks before you leave only while a line is being drawn, or the picture is neither kept nor saved. A difference in inks alone doesn't count, and a picture with no lines never makes it ask.
 
 Half an hour of drawing is kept in 1 to 1.5 MB, and reopens in about a second.
 
 ## Keeping up
 
 - The pens are behind once they trail your hand by over a beat, which is about half a second. The whole dance then runs four times as fast, beat and all, or faster if it must, until they've caught up. Otherwise it has 60 ticks a second.
-- Each stroke is fully inked within a second of its lift. Every line is danced in full and in order, and no step is skipped or lengthened.
+- Each stroke is fully inked within a second of its lift, in any room. Every line is danced in full and in order, and no step is skipped or lengthened.
 - The music leaves out beats in a hurry, so that it never plays them closer together than usual.
 
 ## Other rules
