@@ -1,3 +1,4 @@
+import crc
 import random
 import test_tabs { BrowserTab, css, open_tab, wait }
 import ./dance { Dance }
@@ -129,6 +130,20 @@ test "Undo takes back the newest 200 kept lines" {
 
   expect lines_of(tab) == [trails_of_dot(0), trails_of_dot(1)]
   expect tab.is_disabled("Undo")
+}
+
+// This file and its poster's checksum come from the version in which the furniture couldn't move.
+const early_picture: [u8] = embed "golden/before-arranging.picture"
+
+test "a picture from before rooms were arranged opens in the usual room, and saves as it did" {
+  tab = open_page()
+  tab.store_file(picture_key, early_picture)
+  tab.reload()
+  expect ribbon_count(tab) == 3 and tab.count(css(".stage .furniture")) == 7
+  tab.click("Save")
+  expect crc.crc32(0, tab.downloads()[0].body) == 4214747175
+  wait(1s)
+  expect tab.stored_file(picture_key)?.body == early_picture.list()
 }
 
 fn five_second_line(number: Int) -> Frozen<Ribbon> {

@@ -1,6 +1,8 @@
+import crc
 import ./dance { Dance }
 import ./figures { Figure }
 import ./leader { Leader }
+import ./poster
 import ./ribbon { Ribbon }
 
 test "the showpiece keeps hold of the partner, and shows most of the figures" {
@@ -16,4 +18,8 @@ test "the showpiece keeps hold of the partner, and shows most of the figures" {
 
   expect Figure.all.filter(figure => not drawn.figures.has(figure)) == [:promenade, :sway]
   expect drawn.figures.last() == :twirl and couple.partner.twirl.is_empty()
+
+  // This pins every step, so that a change to the footwork can't alter the dance unnoticed.
+  drawn.let_dry()
+  expect crc.crc32(0, poster.draw([Frozen.of(drawn)], :brights)) == 364819610
 }
