@@ -6,7 +6,7 @@ import ./geometry { Point }
 import ./partner { Partner, in_reach, is_fair_move, is_stranded, twirl_fits }
 import ./room
 import ./vector { Vector }
-import ./wayfinding
+import ./wayfinding { Ways }
 
 // The count would overflow in the end. At 60 ticks a second, this is half a million years.
 const most_ticks = 1_000_000_000_000_000
@@ -20,17 +20,19 @@ pub type Dance { pub readonly count: Count, pub readonly partner: Partner, footw
   }
 
 // The partner starts beside the leader, and not across a bench from them.
-pub fn Dance.new(leader: Point) -> Dance {
+pub fn Dance.new(ways: Frozen<Ways>, leader: Point) -> Dance {
   claim never panics
   claim terminates
   claim result.partner.leader == leader and result.count.tick == 0 and result.count.turn is none
+  claim result.partner.plan == ways.plan
 
   (at, gap) = (Vector.at(leader), Vector { y: choreography.walking_gap })
-  beside =
-    wayfinding.nearest_open(if wayfinding.is_in_sight(at, at + gap) { at + gap } else { at - gap })
-  dancer = Partner(beside.point(), leader)
-  Dance { count: Count(), footwork: Footwork(dancer), partner: dancer }
+  beside = ways.nearest_open(if ways.is_in_sight(at, at + gap) { at + gap } else { at - gap })
+  dancer = Partner(ways.plan, beside.point(), leader)
+  Dance { count: Count(), footwork: Footwork(ways, dancer), partner: dancer }
 }
+
+pub fn Dance.ways(self) -> Frozen<Ways> { @footwork.ways }
 
 pub fn Dance.tick(edit self, leader: Point, is_drawing: Bool) {
   require @count.tick < most_ticks
@@ -41,7 +43,7 @@ pub fn Dance.tick(edit self, leader: Point, is_drawing: Bool) {
 
   // Whatever counts as a fair move, the partner touches no furniture and its arm isn't stretched.
   claim every point: Point {
-    if room.is_between(point, old @partner.at, @partner.at) { room.is_free(point) }
+    if room.is_between(point, old @partner.at, @partner.at) { @partner.plan.is_free(point) }
   }
 
   claim if @partner.is_holding {
@@ -52,7 +54,7 @@ pub fn Dance.tick(edit self, leader: Point, is_drawing: Bool) {
 
   // The partner lets go exactly when no step could keep hold, whether it was suggested or not.
   claim if old @partner.is_holding {
-    @partner.is_holding == not is_stranded(old @partner.at, leader)
+    @partner.is_holding == not is_stranded(@partner.plan, old @partner.at, leader)
   }
 
   // It takes hold again as soon as the leader is in reach.

@@ -1,4 +1,5 @@
 import ./geometry { furthest }
+import ./rooms { usual_ways }
 import ./vector { distance }
 
 const open_spot = Point { x: 4800, y: 2300 }
@@ -20,24 +21,24 @@ test "a dance begins hand in hand, wherever in the room it's asked for" {
   for x in 0..=room.width by 50 {
     for y in 0..=room.height by 50 {
       spot = Point { x, y }
-      expect Dance(wayfinding.nearest_open(Vector.at(spot)).point()).partner.is_holding
-      if room.floor.has(spot) { expect Dance(spot).partner.is_holding }
+      expect Dance(usual_ways, usual_ways.nearest_open(Vector.at(spot)).point()).partner.is_holding
+      if room.floor.has(spot) { expect Dance(usual_ways, spot).partner.is_holding }
     }
   }
 }
 
 test "a dance that begins just above a bench has the partner above it too" {
-  expect Dance(Point { x: 2800, y: 3300 }).partner.at == Point { x: 2800, y: 2820 }
+  expect Dance(usual_ways, Point { x: 2800, y: 3300 }).partner.at == Point { x: 2800, y: 2820 }
 }
 
 test "a straight line gets side steps, and a pause in the open gets a twirl" {
-  var dance = Dance(Point { x: 600, y: 2300 })
+  var dance = Dance(usual_ways, Point { x: 600, y: 2300 })
   expect lead(edit dance, 110, x: 40) == [:side_step, :side_step]
   expect lead(edit dance, 60) == [:twirl]
 }
 
 test "a twirl is danced to its end, just as it was planned" {
-  var dance = Dance(open_spot)
+  var dance = Dance(usual_ways, open_spot)
   expect lead(edit dance, 32) == [:twirl]
   plan = copy dance.partner.twirl
   expect plan.size == 96
@@ -50,13 +51,13 @@ test "a twirl is danced to its end, just as it was planned" {
 }
 
 test "the partner takes a beat to find the leader again after a twirl" {
-  var dance = Dance(open_spot)
+  var dance = Dance(usual_ways, open_spot)
   expect lead(edit dance, 32 + 96 + 31) == [:twirl]
   expect lead(edit dance, 1) == [:twirl]
 }
 
 test "a leader who leaps as far as can be in the middle of a twirl leaves the partner waiting" {
-  var dance = Dance(open_spot)
+  var dance = Dance(usual_ways, open_spot)
   expect lead(edit dance, 33) == [:twirl]
   left_at = dance.partner.at
   dance.tick(Point { x: each(-furthest, furthest), y: each(-furthest, furthest) }, true)
@@ -64,13 +65,13 @@ test "a leader who leaps as far as can be in the middle of a twirl leaves the pa
 }
 
 test "beside a bench or a wall, a pause gets a sway" {
-  var dance = Dance(each(Point { x: 2700, y: 3000 }, Point { x: 400, y: 3000 }))
+  var dance = Dance(usual_ways, each(Point { x: 2700, y: 3000 }, Point { x: 400, y: 3000 }))
   expect lead(edit dance, 100) == [:sway, :sway]
 }
 
 test "a partner who's tucked into a corner turns to the open floor to sway" {
   corner = each(Point { x: 9490, y: 5789 }, Point { x: 110, y: 5600 }, Point { x: 7472, y: 3800 })
-  var dance = Dance(corner)
+  var dance = Dance(usual_ways, corner)
   for _ in 0..128 { dance.tick(corner, false) }
 
   expect lead(edit dance, 64) == [:sway] and distance(dance.partner.at, corner) > 300.0
@@ -81,8 +82,7 @@ fn clearance(spot: Point) -> F64 {
   floor = room.floor
   to_side_wall = min(spot.x - floor.left, floor.right - spot.x)
   var least = F64(min(to_side_wall, min(spot.y - floor.top, floor.bottom - spot.y)))
-  for piece in room.furniture {
-    area = piece.area
+  for area in room.usual.furniture {
     edge = Point { x: spot.x.clamp(area.left, area.right), y: spot.y.clamp(area.top, area.bottom) }
     least = min(least, distance(spot, edge))
   }
@@ -96,7 +96,7 @@ test "a pause gets a twirl wherever there's 77 cm of room, and a sway where ther
   for x in 100..room.width by 300 {
     for y in 1000..room.height by 300 {
       spot = Point { x, y }
-      var dance = Dance(spot)
+      var dance = Dance(usual_ways, spot)
       begun = lead(edit dance, 32)
       if clearance(spot) >= 770.0 { expect begun == [:twirl] }
       if clearance(spot) < 150.0 { expect begun == [:sway] }
@@ -105,7 +105,7 @@ test "a pause gets a twirl wherever there's 77 cm of room, and a sway where ther
 }
 
 test "no figure begins while the pen is up" {
-  var dance = Dance(open_spot)
+  var dance = Dance(usual_ways, open_spot)
   for _ in 0..100 {
     dance.tick(open_spot, false)
     expect dance.count.figure() is none
@@ -113,14 +113,14 @@ test "no figure begins while the pen is up" {
 }
 
 test "a couple at rest stand side by side" {
-  var dance = Dance(open_spot)
+  var dance = Dance(usual_ways, open_spot)
   for _ in 0..120 { dance.tick(open_spot, false) }
 
   expect (dance.partner.at.x - open_spot.x).abs() > 450
 }
 
 test "a leader who crosses the washers leaves the partner waiting, until they come back" {
-  var dance = Dance(Point { x: 6680, y: 1800 })
+  var dance = Dance(usual_ways, Point { x: 6680, y: 1800 })
   _ = lead(edit dance, 30, y: 130)
   expect not dance.partner.is_holding
   left_at = dance.partner.at
@@ -132,12 +132,12 @@ test "a leader who crosses the washers leaves the partner waiting, until they co
 // A leader who walks off round a corner in the middle of a twirl can rightly lose the partner, so
 // this one lets each twirl finish.
 fn keeps_up(stops: [(u8, u8)], haste: u8) -> Bool {
-  var dance = Dance(open_spot)
+  var dance = Dance(usual_ways, open_spot)
   for (across, down) in stops {
     goal = Vector { x: F64(across) * 37.0, y: F64(down) * 25.0 }
     for _ in 0..90 {
       at = Vector.at(dance.partner.leader)
-      step = (wayfinding.waypoint(at, goal) - at).at_most(20.0 + F64(haste) / 2.0)
+      step = (usual_ways.waypoint(at, goal) - at).at_most(20.0 + F64(haste) / 2.0)
       dance.tick((at + step).point(), true)
       while not dance.partner.twirl.is_empty() { dance.tick((at + step).point(), false) }
       if not dance.partner.is_holding { return false }
@@ -152,15 +152,15 @@ test "the partner keeps up with a leader who goes round things" (stops: [(u8, u8
 }
 
 test "at full stretch by a bench's corner, the partner lunges rather than let go" {
-  dancer = Partner(Point { x: 3538, y: 3475 }, Point { x: 2808, y: 2825 })
-  var dance = Dance { count: Count(), footwork: Footwork(dancer), partner: dancer }
+  dancer = Partner(usual_ways.plan, Point { x: 3538, y: 3475 }, Point { x: 2808, y: 2825 })
+  var dance = Dance { count: Count(), footwork: Footwork(usual_ways, dancer), partner: dancer }
   dance.tick(Point { x: 2722, y: 2778 }, true)
   expect dance.partner.is_holding
 }
 
 test "across the washers, the partner finds a step that lies between its lunges" {
-  dancer = Partner(Point { x: 6940, y: 4103 }, Point { x: 6875, y: 3126 })
-  var dance = Dance { count: Count(), footwork: Footwork(dancer), partner: dancer }
+  dancer = Partner(usual_ways.plan, Point { x: 6940, y: 4103 }, Point { x: 6875, y: 3126 })
+  var dance = Dance { count: Count(), footwork: Footwork(usual_ways, dancer), partner: dancer }
   dance.tick(Point { x: 6922, y: 3061 }, true)
   expect dance.partner.is_holding and dance.partner.at == Point { x: 6940, y: 4060 }
 }
@@ -171,9 +171,9 @@ data Scribble { x: i8, y: i8, ticks: u8, is_dash: Bool, is_drawing: Bool }
 fn crosses_furniture(from: Point, to: Point) -> Bool {
   for part in 0..=10 {
     spot = Vector.at(from).toward(Vector.at(to), F64(part) / 10.0)
-    for piece in room.furniture {
-      is_across = F64(piece.area.left) <= spot.x <= F64(piece.area.right)
-      if is_across and F64(piece.area.top) <= spot.y <= F64(piece.area.bottom) { return true }
+    for area in room.usual.furniture {
+      is_across = F64(area.left) <= spot.x <= F64(area.right)
+      if is_across and F64(area.top) <= spot.y <= F64(area.bottom) { return true }
     }
   }
 
@@ -181,7 +181,7 @@ fn crosses_furniture(from: Point, to: Point) -> Bool {
 }
 
 test "no scribble stretches an arm, or drags the partner through anything" (scribbles: [Scribble]) {
-  var dance = Dance(open_spot), leader = open_spot
+  var dance = Dance(usual_ways, open_spot), leader = open_spot
   for scribble in scribbles[..min(scribbles.size, 12)] {
     haste = if scribble.is_dash { 9 } else { 1 }
     for _ in 0..scribble.ticks {

@@ -7,7 +7,7 @@ import ./geometry { Point }
 import ./partner { Partner, arms_length, longest_stride }
 import ./reading
 import ./vector { Vector }
-import ./wayfinding
+import ./wayfinding { Ways }
 
 // The "last moment" of drawing, in ticks.
 const moment = ticks_per_beat * 5 / 4
@@ -23,6 +23,7 @@ const lunges: List<Vector> = [0.25, 0.5, 1.0].flat_map(
 )
 
 pub type Footwork {
+  pub readonly ways: Frozen<Ways>,
   // Where the leader has drawn in the last moment. It's empty while the pen is up.
   trail: List<Point> = [],
   velocity: Vector = Vector {},
@@ -32,10 +33,10 @@ pub type Footwork {
   swing: Vector = Vector {},
 }
 
-pub fn Footwork.new(dancer: Partner) -> Footwork {
+pub fn Footwork.new(ways: Frozen<Ways>, dancer: Partner) -> Footwork {
   offset = Vector.between(dancer.leader, dancer.at)
   stance = Stance { leader: Vector.at(dancer.leader), offset, heading: 0.0 }
-  Footwork { now: stance, opening: stance }
+  Footwork { ways, now: stance, opening: stance }
 }
 
 // Takes in the leader's newest move, before the partner has answered it.
@@ -77,13 +78,13 @@ pub fn Footwork.open(edit self, figure: Figure, dancer: Partner) {
 
   // A partner who's tucked right in may be facing a wall, where it couldn't even sway.
   if figure == :twirl and @opening.offset.length() < 30.0 {
-    @opening.offset = roomiest_way(@now.leader).at_most(30.0)
+    @opening.offset = @roomiest_way(@now.leader).at_most(30.0)
   }
 }
 
-fn roomiest_way(from: Vector) -> Vector {
-  ways = List.filled_by(8, i => Vector.polar(full_stretch, (F64(i) + 0.5) * tau / 8.0))
-  ways.max_by(way => wayfinding.open_share(from, from + way)) else never
+fn Footwork.roomiest_way(self, from: Vector) -> Vector {
+  reaches = List.filled_by(8, i => Vector.polar(full_stretch, (F64(i) + 0.5) * tau / 8.0))
+  reaches.max_by(way => @ways.open_share(from, from + way)) else never
 }
 
 // Every step of a twirl round the spot where the leader stood as the figure opened.
@@ -109,11 +110,11 @@ pub fn Footwork.suggest(edit self, from: Point, count: Count) -> List<Point> {
   swung_to = @now.leader + (@now.offset + @swing).at_most(full_stretch)
 
   // Staying in the leader's sight stops the two from going opposite ways round a bench.
-  goal = @now.leader.toward(swung_to, wayfinding.open_share(@now.leader, swung_to))
+  goal = @now.leader.toward(swung_to, @ways.open_share(@now.leader, swung_to))
   pace = min(@velocity.length() * 1.5 + 110.0, full_speed)
   var steps: List<Point> = [
-    step_toward(from, goal, pace),
-    step_toward(from, @now.leader, pace),
+    @step_toward(from, goal, pace),
+    @step_toward(from, @now.leader, pace),
     from,
   ]
   for lunge in lunges { steps.push((Vector.at(from) + lunge).point()) }
@@ -123,13 +124,13 @@ pub fn Footwork.suggest(edit self, from: Point, count: Count) -> List<Point> {
 
 // The partner draws in close to pass furniture, and looks a little ahead to do so in good time.
 fn Footwork.tucked_in(self, offset: Vector) -> Vector {
-  here = wayfinding.open_share(@now.leader, @now.leader + offset)
+  here = @ways.open_share(@now.leader, @now.leader + offset)
   soon = @now.leader + (@velocity * 6.0).at_most(500.0)
-  ahead = wayfinding.open_share(soon, soon + offset)
+  ahead = @ways.open_share(soon, soon + offset)
   offset * min(here, max(ahead, 0.3))
 }
 
-fn step_toward(from: Point, goal: Vector, pace: F64) -> Point {
+fn Footwork.step_toward(self, from: Point, goal: Vector, pace: F64) -> Point {
   start = Vector.at(from)
-  (start + (wayfinding.waypoint(start, goal) - start).at_most(pace)).point()
+  (start + (@ways.waypoint(start, goal) - start).at_most(pace)).point()
 }

@@ -6,6 +6,7 @@ import ./geometry { Point }
 import ./helpers { draw_by_keys, floor, ribbon_count }
 import ./poster
 import ./ribbon { Ribbon }
+import ./rooms { usual_ways }
 import ./vector { Vector }
 
 with test_tabs
@@ -105,7 +106,7 @@ test "inks are kept before there's any line" {
 
 fn dot(number: Int) -> Frozen<Ribbon> {
   var drawn = Ribbon()
-  drawn.record(Dance(Point { x: 1000 + number, y: 2200 }))
+  drawn.record(Dance(usual_ways, Point { x: 1000 + number, y: 2200 }))
   drawn.let_dry()
   Frozen.of(drawn)
 }
@@ -148,7 +149,7 @@ test "a picture from before rooms were arranged opens in the usual room, and sav
 
 fn five_second_line(number: Int) -> Frozen<Ribbon> {
   middle = Vector { x: 4000.0 + F64(number), y: 2300.0 }
-  var couple = Dance(middle.point()), drawn = Ribbon()
+  var couple = Dance(usual_ways, middle.point()), drawn = Ribbon()
   for tick in 0..300 {
     couple.tick((middle + Vector.polar(600.0, F64(tick) / 12.0)).point(), true)
     drawn.record(couple)

@@ -2,12 +2,13 @@ import random
 import ./dance { Dance }
 import ./geometry { Coordinate }
 import ./poster
+import ./rooms { usual_ways }
 import ./vector { Vector }
 
 // A dot, a dash or a long curve, which may cross the furniture and leave the partner behind.
 fn random_line(edit dice: random.Rng) -> Frozen<Ribbon> {
   var at = Vector { x: 9600.0 * dice.float(), y: 900.0 + 5500.0 * dice.float() }
-  var couple = Dance(at.point()), drawn = Ribbon()
+  var couple = Dance(usual_ways, at.point()), drawn = Ribbon()
   speed = [0.0, 40.0, 600.0][dice.below(3)]
   for tick in 0..[1, 10, 150][dice.below(3)] {
     at += Vector.polar(speed, F64(tick) / 9.0)

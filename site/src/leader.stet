@@ -4,7 +4,7 @@ import ./figures { ticks_per_beat }
 import ./partner { Partner }
 import ./room
 import ./vector { Vector }
-import ./wayfinding
+import ./wayfinding { Ways }
 
 // This is in millimeters a tick, and is a little less than the partner can manage.
 const walking_speed = 300.0
@@ -99,16 +99,20 @@ pub fn Leader.needs_tick(self, ticks_so_far: Int) -> Bool {
   @is_hurrying and (ticks_so_far < hurried_tempo or @lag() >= longest_lag)
 }
 
-pub fn Leader.tick(edit self, dancer: Partner) {
+pub fn Leader.tick(edit self, ways: Ways, dancer: Partner) {
   claim never panics
   claim terminates
 
   match @backlog.first()?.move {
-    none => @walk(@pointer, eagerness, dancer)
+    none => @walk(ways, @pointer, eagerness, dancer)
     some(:draw(spot)) if @is_down => @draw(spot)
     some(:draw(spot)) => {
-      has_arrived = (wayfinding.nearest_open(spot) - @at).length() < 1.0
-      if has_arrived and dancer.is_holding { @is_down = true } else { @walk(spot, 1.0, dancer) }
+      has_arrived = (ways.nearest_open(spot) - @at).length() < 1.0
+      if has_arrived and dancer.is_holding {
+        @is_down = true
+      } else {
+        @walk(ways, spot, 1.0, dancer)
+      }
     }
     some(:lift) => {
       @is_down = false
@@ -133,11 +137,10 @@ fn Leader.draw(edit self, spot: Vector) {
 }
 
 // If the partner was left waiting, the pen goes back for it first.
-fn Leader.walk(edit self, goal: Vector, share: F64, dancer: Partner) {
+fn Leader.walk(edit self, ways: Ways, goal: Vector, share: F64, dancer: Partner) {
   partner_at = Vector.at(dancer.at)
-  @is_fetching =
-    not dancer.is_holding or (@is_fetching and not wayfinding.is_in_sight(@at, partner_at))
-  end = if @is_fetching { partner_at } else { wayfinding.nearest_open(goal) }
+  @is_fetching = not dancer.is_holding or (@is_fetching and not ways.is_in_sight(@at, partner_at))
+  end = if @is_fetching { partner_at } else { ways.nearest_open(goal) }
   speed = min((end - @at).length() * share, walking_speed)
-  @at += (wayfinding.waypoint(@at, end) - @at).at_most(speed)
+  @at += (ways.waypoint(@at, end) - @at).at_most(speed)
 }

@@ -1,5 +1,6 @@
 import random
 import ./dance { Dance }
+import ./rooms { usual_ways }
 
 type Couple {
   pen: Leader,
@@ -10,12 +11,12 @@ type Couple {
 }
 
 fn Couple.new(x: F64, y: F64) -> Couple {
-  Couple { pen: Leader(Vector { x, y }), dancing: Dance(Vector { x, y }.point()) }
+  Couple { pen: Leader(Vector { x, y }), dancing: Dance(usual_ways, Vector { x, y }.point()) }
 }
 
 fn Couple.tick(edit self) {
   was_down = @pen.is_down
-  @pen.tick(@dancing.partner)
+  @pen.tick(usual_ways, @dancing.partner)
   @dancing.tick(@pen.at.point(), @pen.is_down)
   if @pen.is_down {
     @drawn.push(@pen.at)

@@ -2,10 +2,12 @@ import math { tau }
 import random
 import ./vector { Vector }
 
+const usual_room = Frozen.of(room.usual)
+
 fn spot(x: Int, y: Int) -> Point { Point { x, y } }
 
 // The partner is just above the bench in the middle of the floor.
-fn by_the_bench() -> Partner { Partner(spot(2700, 3400), spot(2700, 3000)) }
+fn by_the_bench() -> Partner { Partner(usual_room, spot(2700, 3400), spot(2700, 3000)) }
 
 test "arm's length is exactly a meter" {
   expect in_reach(spot(0, 0), spot(600, 800))
@@ -40,11 +42,11 @@ fn shortest_by_trying_all(from: Point, leader: Point) -> Int? {
       stride = (x - from.x) * (x - from.x) + (y - from.y) * (y - from.y)
       arm = (x - leader.x) * (x - leader.x) + (y - leader.y) * (y - leader.y)
       if stride > (shortest else (420 * 420)) or arm > 1000 * 1000 { continue }
-      is_clear = room.furniture.all(
-        piece => max(x, from.x) < piece.area.left
-          or min(x, from.x) > piece.area.right
-          or max(y, from.y) < piece.area.top
-          or min(y, from.y) > piece.area.bottom
+      is_clear = room.usual.furniture.all(
+        area => max(x, from.x) < area.left
+          or min(x, from.x) > area.right
+          or max(y, from.y) < area.top
+          or min(y, from.y) > area.bottom
       )
       if is_clear { shortest = stride }
     }
@@ -56,15 +58,15 @@ fn shortest_by_trying_all(from: Point, leader: Point) -> Int? {
 test "with nothing suggested, the partner takes the shortest step that there is" (seed: u32) {
   // The partner is by a corner of the furniture, and the leader has pulled a little out of reach.
   var dice = random.new(seed), from = spot(0, 0)
-  while not room.is_free(from) {
-    area = room.furniture[dice.below(room.furniture.size)].area
+  while not room.usual.is_free(from) {
+    area = room.usual.furniture[dice.below(room.usual.furniture.size)]
     corner = spot([area.left, area.right][dice.below(2)], [area.top, area.bottom][dice.below(2)])
     from = spot(corner.x + dice.below(301) - 150, corner.y + dice.below(301) - 150)
   }
 
   pull = Vector.polar(1000.0 + 450.0 * dice.float(), tau * dice.float())
   leader = (Vector.at(from) + pull).point()
-  var partner = Partner(from, from)
+  var partner = Partner(usual_room, from, from)
   partner.follow(leader, [])
   shortest = shortest_by_trying_all(from, leader)
   expect partner.is_holding == (shortest is not none)
@@ -75,7 +77,7 @@ test "a full stride keeps hold, and a millimeter more is too far" {
   (x, y) = each((1, 0), (-1, 0), (0, 1), (0, -1))
   from = spot(4800, 3000)
   for (pull, stride) in [(1420, 420), (1421, 0)] {
-    var partner = Partner(from, from)
+    var partner = Partner(usual_room, from, from)
     partner.follow(spot(4800 + pull * x, 3000 + pull * y), [])
     expect partner.at == spot(4800 + stride * x, 3000 + stride * y)
     expect partner.is_holding == (stride > 0)

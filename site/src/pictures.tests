@@ -48,8 +48,7 @@ fn are_close(a: Spot, b: Spot) -> Bool { (a.x - b.x).pow(2) + (a.y - b.y).pow(2)
 
 // A line misses a rectangle if it's wholly to one side of it, or has all the corners on one side.
 fn hits_furniture(a: Spot, b: Spot) -> Bool {
-  room.furniture.any(piece => {
-    area = piece.area
+  room.usual.furniture.any(area => {
     if max(a.x, b.x) < area.left or min(a.x, b.x) > area.right { return false }
     if max(a.y, b.y) < area.top or min(a.y, b.y) > area.bottom { return false }
     sides = [area.left, area.right].flat_map(

@@ -16,7 +16,7 @@ pub fn draw(picture: [Frozen<Ribbon>], colors: Inks) -> Text {
   claim terminates
 
   swatches = picture.flat_map(drawn => drawn.dry.map(swatch => draw_swatch(swatch, colors)))
-  outlines = room.furniture.map(draw_furniture)
+  outlines = room.usual.furniture.map(draw_furniture)
   danced = picture.flat_map(drawn => drawn.figures)
   poster: Html = """
     <svg xmlns="http://www.w3.org/2000/svg" viewBox="0 0 {width} {height}">
@@ -53,8 +53,8 @@ fn draw_swatch(swatch: Swatch, colors: Inks) -> Html {
     """
 }
 
-fn draw_furniture(piece: room.Furniture) -> Html {
-  area = Area { ..piece.area, top: max(piece.area.top, room.floor.top) }
+fn draw_furniture(piece: Area) -> Html {
+  area = Area { ..piece, top: max(piece.top, room.floor.top) }
   """
     <rect x="{area.left}" y="{area.top}" width="{area.width()}" height="{area.height()}" rx="60"/>
     """

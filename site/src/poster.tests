@@ -2,6 +2,7 @@ import math { tau }
 import random
 import ./dance { Dance }
 import ./pictures { Spot, read_poster, spots_of }
+import ./rooms { usual_ways }
 import ./vector { Vector }
 
 // Where the leader is at each tick of some pauses, curves and dashes, which ignore the furniture.
@@ -23,7 +24,7 @@ fn doodle(seed: u32) -> List<Vector> {
 
 test "a saved doodle keeps the rules, and has every step that was danced" (seed: u32) {
   path = doodle(seed)
-  var couple = Dance(path[0].point()), drawn = Ribbon(), danced = List<(Spot, Spot)>()
+  var couple = Dance(usual_ways, path[0].point()), drawn = Ribbon(), danced = List<(Spot, Spot)>()
   for spot in path {
     couple.tick(spot.point(), true)
     drawn.record(couple)

@@ -16,18 +16,18 @@ const longest_swatch = 130
 pub data Rung { leader: Point, partner: Point, is_joined: Bool }
 
 fn Rung.leads_to(self, next: Rung) -> Bool {
-  next.partner == @partner or can_step(@partner, next.partner, next.leader)
+  next.partner == @partner or can_step(room.usual, @partner, next.partner, next.leader)
 }
 
 // The partner's rules, as they show in a picture.
 spec fn keeps_rules(rungs: [Rung]) -> Bool {
   stands_well = every rung in rungs {
-    room.is_free(rung.partner) and rung.is_joined == in_reach(rung.partner, rung.leader)
+    room.usual.is_free(rung.partner) and rung.is_joined == in_reach(rung.partner, rung.leader)
   }
 
   steps_well = every i in 1..rungs.size {
     (from, to) = (rungs[i - 1].partner, rungs[i].partner)
-    from == to or (rungs[i].is_joined and room.is_clear(from, to))
+    from == to or (rungs[i].is_joined and room.usual.is_clear(from, to))
   }
 
   stands_well and steps_well
@@ -88,10 +88,10 @@ fn are_fair(rungs: [Rung]) -> Bool {
 
   for i in 1..rungs.size {
     (from, to) = (rungs[i - 1].partner, rungs[i].partner)
-    if from != to and not (rungs[i].is_joined and room.is_clear(from, to)) { return false }
+    if from != to and not (rungs[i].is_joined and room.usual.is_clear(from, to)) { return false }
   }
 
-  rungs.all(rung => room.is_free(rung.partner))
+  rungs.all(rung => room.usual.is_free(rung.partner))
 }
 
 // All that's drawn between putting the pen down and lifting it.

@@ -1,3 +1,5 @@
+import ./rooms { usual_ways }
+
 fn rung(x: Int, partner_y: Int, is_joined: Bool = true) -> Rung {
   Rung { leader: Point { x, y: 0 }, partner: Point { x, y: partner_y }, is_joined }
 }
@@ -23,14 +25,14 @@ test "released hands leave no laces and no ribbon" {
 
 test "pens that don't move leave a dot each" {
   var ribbon = Ribbon()
-  ribbon.record(Dance(Point { x: 1000, y: 2200 }))
+  ribbon.record(Dance(usual_ways, Point { x: 1000, y: 2200 }))
   ribbon.let_dry()
   trails = ribbon.dry.map(swatch => "{swatch.leader_trail} and {swatch.partner_trail}")
   expect trails == ["M1000,2200 1000,2200 and M1000,2680 1000,2680"]
 }
 
 test "each figure gets a swatch, which starts where the last one ended" {
-  var ribbon = Ribbon(), now = Dance(Point { x: 1000, y: 2200 })
+  var ribbon = Ribbon(), now = Dance(usual_ways, Point { x: 1000, y: 2200 })
   for tick in 1..=110 {
     now.tick(Point { x: 1000 + 40 * tick, y: 2200 }, true)
     ribbon.record(now)
@@ -47,7 +49,7 @@ test "each figure gets a swatch, which starts where the last one ended" {
 test "a ribbon isn't joined up across the bench when a new dance begins on its far side" {
   var ribbon = Ribbon()
   for (x, y) in [(2700, 2700), (2750, 2700), (2700, 4200), (2750, 4200)] {
-    ribbon.record(Dance(Point { x, y }))
+    ribbon.record(Dance(usual_ways, Point { x, y }))
   }
 
   ribbon.let_dry()

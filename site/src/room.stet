@@ -7,33 +7,91 @@ pub const height = 6400
 // The strip above the floor is the back wall.
 pub const floor = Area { left: 0, top: 900, right: width, bottom: height }
 
-pub type Kind = washers | dryers | bench | basket | plant
-pub data Furniture { kind: Kind, area: Area }
+// The machines on the back wall never move.
+pub const washers = Area { left: 0, top: 400, right: 3400, bottom: 1240 }
+pub const dryers = Area { left: 6880, top: 400, right: 9600, bottom: 1240 }
 
-pub const furniture: List<Furniture> = [
-  Furniture { kind: :washers, area: Area { left: 0, top: 400, right: 3400, bottom: 1240 } },
-  Furniture { kind: :dryers, area: Area { left: 6880, top: 400, right: 9600, bottom: 1240 } },
-  Furniture { kind: :washers, area: Area { left: 6000, top: 3200, right: 7360, bottom: 4040 } },
-  Furniture { kind: :bench, area: Area { left: 2000, top: 3500, right: 3500, bottom: 3980 } },
-  Furniture { kind: :bench, area: Area { left: 7519, top: 5920, right: 9019, bottom: 6400 } },
-  Furniture { kind: :basket, area: Area { left: 9020, top: 5900, right: 9600, bottom: 6400 } },
-  Furniture { kind: :plant, area: Area { left: 0, top: 5720, right: 560, bottom: 6400 } },
-]
+// The loose furniture.
+pub table Piece | title: Str          | width: u16 | height: u16 | usual_x: u16 | usual_y: u16 {
+  island        | "Island of washers" | 1360       | 840         | 6000         | 3200
+  middle_bench  | "Middle bench"      | 1500       | 480         | 2000         | 3500
+  other_bench   | "Other bench"       | 1500       | 480         | 7519         | 5920
+  basket        | "Basket"            | 580        | 500         | 9020         | 5900
+  plant         | "Plant"             | 560        | 680         | 0            | 5720
+}
+
+// The corner is the top left one, whichever way the piece is turned.
+pub data Place { corner: Point, is_turned: Bool = false }
+
+pub fn Piece.usual_place(self) -> Place { Place { corner: Point { x: @usual_x, y: @usual_y } } }
+
+pub fn Piece.area_at(self, place: Place) -> Area {
+  (across, down) = if place.is_turned { (@height, @width) } else { (@width, @height) }
+  (left, top) = (place.corner.x, place.corner.y)
+  Area { left, top, right: left + across, bottom: top + down }
+}
+
+// Each piece's place, in the order of Piece. One that's in the storeroom has none.
+pub type Places = [Place?; 5]
+
+pub type Room {
+  pub readonly places: Places,
+  // The floor that each piece covers, loose or not.
+  pub readonly furniture: List<Area>,
+  // Somewhere that a dancer can always be put.
+  pub readonly refuge: Point,
+}
+  claim @furniture == furniture_at(@places)
+  claim every area in @furniture { area.left < area.right and area.top < area.bottom }
+  claim floor.has(@refuge) and every area in @furniture { not area.has(@refuge) }
+
+pub const usual = Room([
+  Piece.island.usual_place(),
+  Piece.middle_bench.usual_place(),
+  Piece.other_bench.usual_place(),
+  Piece.basket.usual_place(),
+  Piece.plant.usual_place(),
+])
+
+pub fn Room.new(places: Places) -> Room {
+  furniture = furniture_at(places)
+
+  // There are more of these than pieces, and no piece is long enough to cover two.
+  spots = [4800, 3200, 6400, 1600, 8000, 0].map(x => Point { x, y: height / 2 })
+  refuge = spots.first_where(spot => floor.has(spot) and furniture.all(area => not area.has(spot)))
+    else panic("the furniture covers the whole floor")
+  Room { places, furniture, refuge }
+}
+
+fn furniture_at(places: Places) -> List<Area> {
+  var areas: List<Area> = [washers, dryers]
+  for piece in Piece.all {
+    if places[Int(piece)] is some(place) { areas.push(piece.area_at(place)) }
+  }
+
+  areas
+}
+
+pub fn Room.place_of(self, piece: Piece) -> Place? { @places[Int(piece)] }
+
+// The same room with one piece moved, or put away.
+pub fn Room.moving(self, piece: Piece, to: Place?) -> Room {
+  var places = @places
+  places[Int(piece)] = to
+  Room(places)
+}
 
 // Whether a point is on the floor, and outside all the furniture.
-pub fn is_free(point: Point) -> Bool {
+pub fn Room.is_free(self, point: Point) -> Bool {
   // The other claims rest on this function, so here it's said again without its helpers.
   spec is_on_floor = 0 <= point.x <= width and floor.top <= point.y <= height
-  spec is_off_furniture = every piece in furniture {
-    point.x < piece.area.left
-      or point.x > piece.area.right
-      or point.y < piece.area.top
-      or point.y > piece.area.bottom
+  spec is_off_furniture = every area in @furniture {
+    point.x < area.left or point.x > area.right or point.y < area.top or point.y > area.bottom
   }
 
   claim result == (is_on_floor and is_off_furniture)
 
-  floor.has(point) and furniture.all(piece => not piece.area.has(point))
+  floor.has(point) and @furniture.all(area => not area.has(point))
 }
 
 // This holds of every point on the straight line between two others, and of some beside it.
@@ -43,26 +101,25 @@ pub spec fn is_between(point: Point, from: Point, to: Point) -> Bool {
 }
 
 // Testing only where a step lands would let it jump a bench or cut a corner.
-pub fn is_clear(from: Point, to: Point) -> Bool {
-  claim if result { is_free(from) and is_free(to) }
+pub fn Room.is_clear(self, from: Point, to: Point) -> Bool {
+  claim if result { @is_free(from) and @is_free(to) }
   claim every point: Point {
-    if result and is_between(point, from, to) { is_free(point) }
+    if result and is_between(point, from, to) { @is_free(point) }
   }
 
   // A step is never refused unless something is in the way.
-  claim result or any point: Point { is_between(point, from, to) and not is_free(point) }
+  claim result or any point: Point { is_between(point, from, to) and not @is_free(point) }
 
   swept = Area.spanning(from, to)
 
   // What's in the way is the point of that piece that's nearest to the start.
-  prove every piece in furniture {
-    if piece.area.touches(swept) {
-      is_between(nearest_in(piece.area, from), from, to)
-        and not is_free(nearest_in(piece.area, from))
+  prove every area in @furniture {
+    if area.touches(swept) {
+      is_between(nearest_in(area, from), from, to) and not @is_free(nearest_in(area, from))
     }
   }
 
-  floor.has(from) and floor.has(to) and furniture.all(piece => not piece.area.touches(swept))
+  floor.has(from) and floor.has(to) and @furniture.all(area => not area.touches(swept))
 }
 
 spec fn nearest_in(area: Area, point: Point) -> Point {

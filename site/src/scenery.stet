@@ -1,6 +1,6 @@
 // The launderette. Each piece of furniture is drawn to fill the area that the partner keeps out of.
 import ./geometry { Area }
-import ./room
+import ./room { Piece, Place, Room }
 
 const machine_width = 680
 
@@ -20,18 +20,43 @@ pub view Floor() {
   <Wall/>
 }
 
-pub view Furnishings() {
-  for i, piece in room.furniture key i {
-    area = piece.area
-    <g class="furniture {piece.kind.name}" transform="translate({area.left} {area.top})">
-      match piece.kind {
-        :washers | :dryers => <Machines area={area} first_load={i * 2}/>
-        :bench => <Bench width={area.width()}/>
-        :basket => <Basket/>
-        :plant => <Plant/>
-      }
-    </g>
+pub view Furnishings(plan: Room) {
+  <g class="furniture washers" transform="translate({room.washers.left} {room.washers.top})">
+    <Machines area={room.washers} first_load={0}/>
+  </g>
+  <g class="furniture dryers" transform="translate({room.dryers.left} {room.dryers.top})">
+    <Machines area={room.dryers} first_load={2}/>
+  </g>
+  for piece in Piece.all {
+    if plan.place_of(piece) is some(place) { <LoosePiece piece={piece} place={place}/> }
   }
+}
+
+table kind_of(piece: Piece) -> Literal {
+  :island                       => "washers"
+  :middle_bench or :other_bench => "bench"
+  :basket                       => "basket"
+  :plant                        => "plant"
+}
+
+pub view LoosePiece(piece: Piece, place: Place) {
+  <g
+    class="furniture {kind_of(piece)}"
+    data-piece={piece.name}
+    transform="translate({place.corner.x} {place.corner.y})"
+  >
+    match piece {
+      :island => <Machines area={piece.area_at(place)} first_load={4}/>
+      // Swapping x and y turns a bench, and leaves its shadow falling the same way as the others.
+      :middle_bench | :other_bench => <g
+        transform={if place.is_turned { "matrix(0 1 1 0 0 0)" } else { none }}
+      >
+        <Bench width={piece.width}/>
+      </g>
+      :basket => <Basket/>
+      :plant => <Plant/>
+    }
+  </g>
 }
 
 view Wall() {

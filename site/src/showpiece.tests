@@ -4,13 +4,14 @@ import ./figures { Figure }
 import ./leader { Leader }
 import ./poster
 import ./ribbon { Ribbon }
+import ./rooms { usual_ways }
 
 test "the showpiece keeps hold of the partner, and shows most of the figures" {
-  var pen = Leader(start), couple = Dance(start.point()), drawn = Ribbon()
+  var pen = Leader(start), couple = Dance(usual_ways, start.point()), drawn = Ribbon()
   pen.press()
   for spot in path() {
     pen.aim(spot)
-    pen.tick(couple.partner)
+    pen.tick(usual_ways, couple.partner)
     couple.tick(pen.at.point(), pen.is_down)
     drawn.record(couple)
     expect couple.partner.is_holding

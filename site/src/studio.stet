@@ -4,6 +4,7 @@ import ./dance { Dance }
 import ./figures { ticks_per_beat }
 import ./leader { Leader }
 import ./ribbon { Ribbon }
+import ./room
 import ./score { Metronome }
 import ./showpiece
 import ./vector { Vector }
@@ -19,7 +20,7 @@ const longest_frame = 100.0
 const head_start = 13 * ticks_per_beat
 
 pub var pen = Leader(showpiece.start)
-pub var couple = Dance(showpiece.start.point())
+pub var couple = Dance(wayfinding.through(room.usual), showpiece.start.point())
 pub var metronome = Metronome()
 pub var picture: List<Frozen<Ribbon>> = []
 pub var unfinished: Ribbon? = none
@@ -78,7 +79,7 @@ fn pulse() {
 }
 
 fn tick() {
-  @pen.tick(@couple.partner)
+  @pen.tick(@couple.ways(), @couple.partner)
   @couple.tick(@pen.at.point(), @pen.is_down)
   @metronome.follow(@couple.count)
   if not @pen.is_down { return finish_ribbon() }
@@ -123,8 +124,9 @@ fn finish_lifted_lines() {
 }
 
 fn begin_dance_at(spot: Vector) {
-  @pen = Leader(wayfinding.nearest_open(spot))
-  @couple = Dance(@pen.at.point())
+  ways = @couple.ways()
+  @pen = Leader(ways.nearest_open(spot))
+  @couple = Dance(ways, @pen.at.point())
   @metronome = Metronome()
 }
 
