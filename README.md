@@ -72,7 +72,7 @@ A change is refused, and changes nothing, not even Redo, if it would:
 
 1. **leave a piece partly off the floor, or overlapping another.** Two pieces may stand edge to edge.
 2. **cover any of your partner's trail,** which is the straight line from each of its steps to the next. Your own trail and the laces may lie under furniture.
-3. **shut off open floor,** which is floor that's 11 cm clear of the furniture and the walls. So **a gap of 22.2 cm or more is a way through, and one of 22 cm or less isn't.** Between two corners, it's measured across or down the room, whichever is more. Putting a piece away is refused too, if the floor under it is shut in.
+3. **shut off open floor,** which is floor that's 11 cm clear of the furniture and the walls. So **a gap of 23 cm or more is a way through, and one of 22 cm or less isn't,** with each piece's edges taken to the nearest centimeter. Between two corners, it's measured across or down the room, whichever is more. Putting a piece away is refused too, if the floor under it is shut in.
 
 With everything else:
 

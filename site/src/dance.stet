@@ -26,13 +26,18 @@ pub fn Dance.new(ways: Frozen<Ways>, leader: Point) -> Dance {
   claim result.partner.leader == leader and result.count.tick == 0 and result.count.turn is none
   claim result.partner.plan == ways.plan
 
-  (at, gap) = (Vector.at(leader), Vector { y: choreography.walking_gap })
-  beside = ways.nearest_open(if ways.is_in_sight(at, at + gap) { at + gap } else { at - gap })
+  (at, gap) = (Vector.at(leader), choreography.walking_gap)
+  sides = [Vector { y: gap }, Vector { y: -gap }, Vector { x: gap }, Vector { x: -gap }]
+  beside = sides
+      .map(side => ways.nearest_open(at + side))
+      .first_where(spot => ways.is_in_sight(at, spot) and in_reach(spot.point(), leader))
+    else ways.nearest_open(at)
   dancer = Partner(ways.plan, beside.point(), leader)
   Dance { count: Count(), footwork: Footwork(ways, dancer), partner: dancer }
 }
 
 pub fn Dance.ways(self) -> Frozen<Ways> { @footwork.ways }
+pub fn Dance.way_out_of_crack(self) -> Point? { @footwork.way_out() }
 
 pub fn Dance.tick(edit self, leader: Point, is_drawing: Bool) {
   require @count.tick < most_ticks
@@ -109,6 +114,7 @@ pub fn Dance.tick(edit self, leader: Point, is_drawing: Bool) {
     @partner.follow(leader, suggestions)
   }
 
+  @footwork.note_step(@partner.at)
   @count.advance()
   if @count.can_begin() and @partner.is_holding { @begin_figure() }
 }

@@ -1,5 +1,6 @@
+import random
 import ./geometry { furthest }
-import ./rooms { usual_ways }
+import ./rooms { awkward_room, by_furniture, usual_ways }
 import ./vector { distance }
 
 const open_spot = Point { x: 4800, y: 2300 }
@@ -24,6 +25,17 @@ test "a dance begins hand in hand, wherever in the room it's asked for" {
       expect Dance(usual_ways, usual_ways.nearest_open(Vector.at(spot)).point()).partner.is_holding
       if room.floor.has(spot) { expect Dance(usual_ways, spot).partner.is_holding }
     }
+  }
+}
+
+test "in any room, a dance begins hand in hand, with nothing between the two" (seed: u32) {
+  var dice = random.new(seed)
+  ways = wayfinding.through(awkward_room(edit dice))
+  for _ in 0..50 {
+    start = ways.nearest_open(by_furniture(edit dice, ways.plan)).point()
+    dancer = Dance(ways, start).partner
+    expect dancer.is_holding and ways.is_open(Vector.at(dancer.at))
+    expect ways.open_share(Vector.at(start), Vector.at(dancer.at)) == 1.0
   }
 }
 

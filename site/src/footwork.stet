@@ -4,7 +4,7 @@ import math { tau }
 import ./choreography { Stance }
 import ./figures { Count, Figure, ticks_per_beat }
 import ./geometry { Point }
-import ./partner { Partner, arms_length, longest_stride }
+import ./partner { Partner, arms_length, is_stride, longest_stride }
 import ./reading
 import ./vector { Vector }
 import ./wayfinding { Ways }
@@ -31,12 +31,14 @@ pub type Footwork {
   opening: Stance,
   // How fast the partner is swinging about the leader, which gives its movements some weight.
   swing: Vector = Vector {},
+  // Where the partner last stood by open floor, and then its steps from there into a crack.
+  way_in: List<Point>,
 }
 
 pub fn Footwork.new(ways: Frozen<Ways>, dancer: Partner) -> Footwork {
   offset = Vector.between(dancer.leader, dancer.at)
   stance = Stance { leader: Vector.at(dancer.leader), offset, heading: 0.0 }
-  Footwork { ways, now: stance, opening: stance }
+  Footwork { ways, now: stance, opening: stance, way_in: [dancer.at] }
 }
 
 // Takes in the leader's newest move, before the partner has answered it.
@@ -47,6 +49,22 @@ pub fn Footwork.watch(edit self, dancer: Partner, leader: Point, is_drawing: Boo
   @velocity = Vector.between(dancer.leader, leader)
   offset = Vector.between(dancer.leader, dancer.at)
   @now = Stance { leader: Vector.at(leader), offset, heading: @now.heading + @veer(is_drawing) }
+}
+
+// Keeping hold can pull the partner into a crack between two pieces, where no waypoint leads.
+pub fn Footwork.note_step(edit self, to: Point) {
+  ways = @ways
+  if ways.is_by_open_floor(to) { @way_in.clear() }
+  if @way_in.find_where(from => is_stride(ways.plan, from, to)) is some(earliest) {
+    @way_in.truncate(earliest + 1)
+  }
+
+  if @way_in.last() != to { @way_in.push(to) }
+}
+
+// The partner's next step back out of a crack, or none if it isn't in one.
+pub fn Footwork.way_out(self) -> Point? {
+  if @way_in.size < 2 { none } else { @way_in[@way_in.size - 2] }
 }
 
 // The heading turns with the distance traveled, so a trembling hand doesn't spin the couple round.
@@ -98,7 +116,7 @@ fn Footwork.offset(self, figure: Figure, tick: Int) -> Vector {
   choreography.offset(figure, F64(tick + 1) / F64(figure.ticks()), @opening, @now)
 }
 
-// The figure's own step comes first. The others just try to keep hold of the leader.
+// The figure's own step comes first, except in a crack. The others just try to keep hold.
 pub fn Footwork.suggest(edit self, from: Point, count: Count) -> List<Point> {
   ideal = match count.figure() {
     // A twirl has its steps planned, so it only gets here if the leader has broken it.
@@ -112,11 +130,12 @@ pub fn Footwork.suggest(edit self, from: Point, count: Count) -> List<Point> {
   // Staying in the leader's sight stops the two from going opposite ways round a bench.
   goal = @now.leader.toward(swung_to, @ways.open_share(@now.leader, swung_to))
   pace = min(@velocity.length() * 1.5 + 110.0, full_speed)
-  var steps: List<Point> = [
-    @step_toward(from, goal, pace),
-    @step_toward(from, @now.leader, pace),
-    from,
-  ]
+  var steps: List<Point> = [@step_toward(from, goal, pace), @step_toward(from, @now.leader, pace)]
+  if @way_out() is some(step) { steps.insert(0, step) }
+
+  // Right against a piece, every slanting step is refused, which could hold up the walk to a line.
+  if @trail.is_empty() { steps.push(@ways.nearest_open(Vector.at(from)).point()) }
+  steps.push(from)
   for lunge in lunges { steps.push((Vector.at(from) + lunge).point()) }
 
   steps

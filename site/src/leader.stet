@@ -1,10 +1,9 @@
 // The person's own pen. While it's down it goes wherever they draw, even across the furniture.
 // While it's up it walks the partner over to the pointer, so that a line can start anywhere.
+import ./dance { Dance }
 import ./figures { ticks_per_beat }
-import ./partner { Partner }
 import ./room
 import ./vector { Vector }
-import ./wayfinding { Ways }
 
 // This is in millimeters a tick, and is a little less than the partner can manage.
 const walking_speed = 300.0
@@ -40,6 +39,7 @@ pub type Leader {
   clock: F64 = 0.0,
   is_hurrying: Bool = false,
   is_fetching: Bool = false,
+  is_rescuing: Bool = false,
   // The arrow keys set a course, and the pointer's glide eases toward it, which rounds the corners.
   pub course: Vector = Vector {},
   glide: Vector = Vector {},
@@ -99,19 +99,20 @@ pub fn Leader.needs_tick(self, ticks_so_far: Int) -> Bool {
   @is_hurrying and (ticks_so_far < hurried_tempo or @lag() >= longest_lag)
 }
 
-pub fn Leader.tick(edit self, ways: Ways, dancer: Partner) {
+pub fn Leader.tick(edit self, couple: Dance) {
   claim never panics
   claim terminates
 
   match @backlog.first()?.move {
-    none => @walk(ways, @pointer, eagerness, dancer)
+    none => @walk(@pointer, eagerness, couple)
     some(:draw(spot)) if @is_down => @draw(spot)
     some(:draw(spot)) => {
-      has_arrived = (ways.nearest_open(spot) - @at).length() < 1.0
-      if has_arrived and dancer.is_holding {
+      has_arrived = (couple.ways().nearest_open(spot) - @at).length() < 1.0
+      if has_arrived and couple.partner.is_holding {
         @is_down = true
+        @is_rescuing = false
       } else {
-        @walk(ways, spot, 1.0, dancer)
+        @walk(spot, 1.0, couple)
       }
     }
     some(:lift) => {
@@ -137,10 +138,20 @@ fn Leader.draw(edit self, spot: Vector) {
 }
 
 // If the partner was left waiting, the pen goes back for it first.
-fn Leader.walk(edit self, ways: Ways, goal: Vector, share: F64, dancer: Partner) {
+fn Leader.walk(edit self, goal: Vector, share: F64, couple: Dance) {
+  if @is_rescuing or couple.way_out_of_crack() is not none { return @rescue(couple) }
+  (ways, dancer) = (couple.ways(), couple.partner)
   partner_at = Vector.at(dancer.at)
   @is_fetching = not dancer.is_holding or (@is_fetching and not ways.is_in_sight(@at, partner_at))
   end = if @is_fetching { partner_at } else { ways.nearest_open(goal) }
   speed = min((end - @at).length() * share, walking_speed)
   @at += (ways.waypoint(@at, end) - @at).at_most(speed)
+}
+
+// The pen goes over the furniture to a partner who's in a crack, and leads it out to open floor.
+fn Leader.rescue(edit self, couple: Dance) {
+  way_out = couple.way_out_of_crack().map(Vector.at)
+  gap = (way_out else couple.ways().nearest_open(Vector.at(couple.partner.at))) - @at
+  @at += gap.at_most(walking_speed)
+  @is_rescuing = way_out is not none or gap.length() > walking_speed
 }

@@ -1,6 +1,7 @@
 import random
 import ./dance { Dance }
-import ./rooms { usual_ways }
+import ./rooms { awkward_room, by_furniture, usual_ways }
+import ./wayfinding
 
 type Couple {
   pen: Leader,
@@ -16,7 +17,7 @@ fn Couple.new(x: F64, y: F64) -> Couple {
 
 fn Couple.tick(edit self) {
   was_down = @pen.is_down
-  @pen.tick(usual_ways, @dancing.partner)
+  @pen.tick(@dancing)
   @dancing.tick(@pen.at.point(), @pen.is_down)
   if @pen.is_down {
     @drawn.push(@pen.at)
@@ -157,4 +158,38 @@ test "strokes that the pens can keep up with aren't hurried" {
   }
 
   expect couple.line_ends.size == 5 and couple.dancing.count.tick == 5 * (pulses + 40)
+}
+
+fn Couple.at(plan: room.Room, spot: Vector) -> Couple {
+  ways = wayfinding.through(plan)
+  start = ways.nearest_open(spot)
+  Couple { pen: Leader(start), dancing: Dance(ways, start.point()) }
+}
+
+fn walk_to_lines(seed: u32) {
+  var dice = random.new(seed)
+  plan = awkward_room(edit dice)
+  var couple = Couple.at(plan, by_furniture(edit dice, plan))
+  for _ in 0..15 {
+    couple.pen.aim(by_furniture(edit dice, plan))
+    couple.pen.press()
+    for _ in 0..120 {
+      if not couple.pen.is_down { couple.run(1) }
+    }
+
+    expect couple.pen.is_down and couple.dancing.partner.is_holding
+    expect (couple.pen.at - couple.dancing.ways().nearest_open(couple.pen.pointer)).length() < 1.0
+    if dice.below(2) == 0 { couple.pen.aim(by_furniture(edit dice, plan)) }
+    couple.run(dice.below(60))
+    couple.pen.release()
+    while couple.pen.is_down { couple.run(1) }
+  }
+}
+
+test "in any room, the pens walk to each line and start it hand in hand" (seed: u32) {
+  walk_to_lines(seed)
+}
+
+test "a partner who's left in a crack, or right against a piece, is brought along" {
+  walk_to_lines(each(604, 1540, 2088, 2982, 3130, 3818, 5129, 5652))
 }

@@ -34,7 +34,7 @@ pub fn Partner.new(plan: Frozen<Room>, at: Point, leader: Point) -> Partner {
   Partner { plan, at, leader, is_holding: in_reach(at, leader) }
 }
 
-fn is_stride(plan: Room, from: Point, to: Point) -> Bool {
+pub fn is_stride(plan: Room, from: Point, to: Point) -> Bool {
   from.is_within(longest_stride, to) and plan.is_clear(from, to)
 }
 

@@ -81,6 +81,18 @@ pub fn Room.moving(self, piece: Piece, to: Place?) -> Room {
   Room(places)
 }
 
+pub fn Room.is_on_floor(self) -> Bool {
+  Piece.all.all(piece => @place_of(piece).map(place => floor.holds(piece.area_at(place))) else true)
+}
+
+pub fn Room.has_overlap(self) -> Bool {
+  for i, area in @furniture {
+    if @furniture[..i].any(other => other.overlaps(area)) { return true }
+  }
+
+  false
+}
+
 // Whether a point is on the floor, and outside all the furniture.
 pub fn Room.is_free(self, point: Point) -> Bool {
   // The other claims rest on this function, so here it's said again without its helpers.

@@ -11,7 +11,7 @@ test "the showpiece keeps hold of the partner, and shows most of the figures" {
   pen.press()
   for spot in path() {
     pen.aim(spot)
-    pen.tick(usual_ways, couple.partner)
+    pen.tick(couple)
     couple.tick(pen.at.point(), pen.is_down)
     drawn.record(couple)
     expect couple.partner.is_holding

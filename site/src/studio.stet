@@ -79,7 +79,7 @@ fn pulse() {
 }
 
 fn tick() {
-  @pen.tick(@couple.ways(), @couple.partner)
+  @pen.tick(@couple)
   @couple.tick(@pen.at.point(), @pen.is_down)
   @metronome.follow(@couple.count)
   if not @pen.is_down { return finish_ribbon() }

@@ -1,4 +1,5 @@
-import ./rooms { usual_ways }
+import random
+import ./rooms { awkward_room, by_furniture, huddled_room, place, usual_ways }
 
 // Any spot in the room or a little outside it, on furniture or not.
 fn anywhere(across: u8, down: u8) -> Vector {
@@ -64,4 +65,79 @@ test "waypoints lead from anywhere to anywhere over clear floor" (a: u8, b: u8, 
   }
 
   expect (at - usual_ways.nearest_open(goal)).length() < 1.0
+}
+
+// Two benches fence in the plant's corner. The first ends at (1500, 4900), less the gap down.
+fn is_corner_shut(gap_across: Int, gap_down: Int) -> Bool {
+  shuts_off_floor(
+    room.usual
+      .moving(:plant, none)
+      .moving(:middle_bench, place(0, 4420 - gap_down))
+      .moving(:other_bench, place(1500 + gap_across, 4900, is_turned: true))
+  )
+}
+
+test is_corner_shut {
+  50, 0    => true
+  220, 0   => true
+  220, 220 => true
+  230, 0   => false
+  0, 230   => false
+  424, 424 => false
+  600, 0   => false
+}
+
+expect not shuts_off_floor(room.usual) and not shuts_off_floor(Room([none; 5]))
+
+test "the nearest open floor may be in the crook of two pieces" {
+  ways = through(room.usual.moving(:other_bench, place(1520, 3500, is_turned: true)))
+  expect ways.nearest_open(Vector { x: 2000.0, y: 3980.0 }) == Vector { x: 2112.0, y: 4092.0 }
+}
+
+fn walks_to(ways: Ways, from: Vector, goal: Vector) -> Bool {
+  var at = from
+  for _ in 0..300 {
+    next = at + (ways.waypoint(at, goal) - at).at_most(100.0)
+    expect ways.plan.is_clear(at.point(), next.point())
+    if (next - goal).length() < 1.0 { return true }
+    at = next
+  }
+
+  false
+}
+
+test "floor counts as shut off exactly when the waypoints can't lead there" (seed: u32) {
+  var dice = random.new(seed)
+  plan = huddled_room(edit dice)
+  ways = through(plan)
+
+  // Each patch of open floor has a top left corner, which is one of these.
+  columns = ways.obstacles.map(area => area.right + 1) + [110]
+  rows = ways.obstacles.map(area => area.bottom + 1) + [1010]
+  spots = columns
+    .flat_map(x => rows.map(y => Vector { x: F64(x), y: F64(y) }))
+    .filter(spot => ways.is_open(spot))
+  start = ways.nearest_open(by_furniture(edit dice, plan))
+  expect spots.all(spot => walks_to(ways, start, spot)) == not shuts_off_floor(plan)
+}
+
+test "in any room, no open floor is nearer than the nearest" (seed: u32) {
+  var dice = random.new(seed)
+  ways = through(awkward_room(edit dice))
+  asked = by_furniture(edit dice, ways.plan)
+  spot = Vector { x: asked.x.clamp(110.0, 9490.0), y: asked.y.clamp(1010.0, 6290.0) }
+  nearest = ways.nearest_open(spot)
+  expect ways.is_open(nearest)
+  for _ in 0..500 {
+    nearer = spot + Vector.polar((nearest - spot).length() * dice.float(), 6.3 * dice.float())
+
+    // The way out keeps 2 mm from the edge.
+    around = [-3.0, 3.0].flat_map(x => [-3.0, 3.0].map(y => nearer + Vector { x, y }))
+    expect nearest == spot or not around.all(it => ways.is_open(it))
+  }
+}
+
+test "no line slips between two obstacles that meet at a corner" {
+  ways = through(room.usual.moving(:basket, place(3720, 4200)))
+  expect not ways.is_in_sight(Vector { x: 3550.0, y: 4150.0 }, Vector { x: 3670.0, y: 4030.0 })
 }
