@@ -12,7 +12,7 @@ const walking_speed = 300.0
 const eagerness = 0.3
 
 // This is in ticks, and is about three times the longest that it takes to walk to a line.
-const longest_walk = 120
+const longest_walk = 240
 
 // These say how far the pen is behind the hand, in pulses. Walking to a touch and easing into a
 // line's end take a while even at leisure, so a hurry only begins after a whole beat.
@@ -40,6 +40,8 @@ pub type Leader {
   is_hurrying: Bool = false,
   is_fetching: Bool = false,
   is_rescuing: Bool = false,
+  // How much longer the pen may spend walking to its next line.
+  ticks_to_arrive: Int = longest_walk,
   // The arrow keys set a course, and the pointer's glide eases toward it, which rounds the corners.
   pub course: Vector = Vector {},
   glide: Vector = Vector {},
@@ -111,8 +113,10 @@ pub fn Leader.tick(edit self, couple: Dance) {
       if has_arrived and couple.partner.is_holding {
         @is_down = true
         @is_rescuing = false
+        @ticks_to_arrive = longest_walk
       } else {
         @walk(spot, 1.0, couple)
+        if @ticks_to_arrive > 0 { @ticks_to_arrive -= 1 }
       }
     }
     some(:lift) => {
@@ -122,6 +126,19 @@ pub fn Leader.tick(edit self, couple: Dance) {
   }
 
   @is_hurrying = @lag() > if @is_hurrying { lag_when_caught_up } else { lag_when_behind }
+}
+
+// It's only tested that the pens find their way, and a line that they never reached would hold up
+// every later one. So as a last resort, a new dance begins at its start.
+pub fn Leader.leap_if_lost(edit self, edit couple: Dance) {
+  claim never panics
+  claim terminates
+
+  if @ticks_to_arrive > 0 { return }
+  some(:draw(spot)) = @backlog.first()?.move else return
+  @at = couple.ways().nearest_open(spot)
+  @ticks_to_arrive = longest_walk
+  couple = Dance(couple.ways(), @at.point())
 }
 
 fn Leader.draw(edit self, spot: Vector) {

@@ -1,6 +1,6 @@
 import random
 import ./dance { Dance }
-import ./rooms { awkward_room, by_furniture, usual_ways }
+import ./rooms { awkward_room, by_furniture, place, usual_ways }
 import ./wayfinding
 
 type Couple {
@@ -84,7 +84,7 @@ test "wherever a line ends, the next one starts hand in hand" (spots: [(u8, u8)]
     }
 
     couple.pen.press()
-    for _ in 0..longest_walk {
+    for _ in 0..120 {
       if not couple.pen.is_down { couple.run(1) }
     }
 
@@ -192,4 +192,22 @@ test "in any room, the pens walk to each line and start it hand in hand" (seed: 
 
 test "a partner who's left in a crack, or right against a piece, is brought along" {
   walk_to_lines(each(604, 1540, 2088, 2982, 3130, 3818, 5129, 5652))
+}
+
+test "a line that the pens can't walk to is inked all the same, in a new dance" {
+  shut = room.usual
+    .moving(:middle_bench, place(0, 4420))
+    .moving(:other_bench, place(1550, 4900, is_turned: true))
+  var couple = Couple.at(shut, Vector { x: 5000.0, y: 2000.0 })
+  couple.pen.aim(Vector { x: 1000.0, y: 5600.0 })
+  couple.pen.press()
+  couple.pen.release()
+  for tick in 0..couple.pen.most_ticks_to_finish() {
+    couple.pen.leap_if_lost(edit couple.dancing)
+    couple.tick()
+    expect couple.drawn.is_empty() == (tick < 240)
+  }
+
+  expect couple.line_ends == [Vector { x: 1000.0, y: 5600.0 }]
+  expect couple.followed.all(spot => spot.x < 1550.0 and spot.y > 4900.0)
 }

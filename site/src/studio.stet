@@ -79,6 +79,7 @@ fn pulse() {
 }
 
 fn tick() {
+  @pen.leap_if_lost(edit @couple)
   @pen.tick(@couple)
   @couple.tick(@pen.at.point(), @pen.is_down)
   @metronome.follow(@couple.count)
