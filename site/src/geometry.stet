@@ -43,3 +43,18 @@ pub fn Area.holds(self, other: Area) -> Bool {
 pub fn Area.spanning(a: Point, b: Point) -> Area {
   Area { left: min(a.x, b.x), top: min(a.y, b.y), right: max(a.x, b.x), bottom: max(a.y, b.y) }
 }
+
+// Whether any of the straight line between two points is in the area.
+pub fn Area.meets_line(self, from: Point, to: Point) -> Bool {
+  swept = Area.spanning(from, to)
+  (left, right) = (max(@left, swept.left), min(@right, swept.right))
+  (top, bottom) = (max(@top, swept.top), min(@bottom, swept.bottom))
+  if left > right or top > bottom { return false }
+
+  // The line misses that part of the area if it has all four corners on one side.
+  (across, down) = (to.x - from.x, to.y - from.y)
+  (by_top, by_bottom) = (across * (top - from.y), across * (bottom - from.y))
+  (by_left, by_right) = (down * (left - from.x), down * (right - from.x))
+  min(by_top, by_bottom) <= max(by_left, by_right)
+    and min(by_left, by_right) <= max(by_top, by_bottom)
+}

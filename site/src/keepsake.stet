@@ -1,9 +1,11 @@
 // A picture as the device keeps it.
 import bytes { Bytes }
 import crc
+import ./easel { Picture }
 import ./figures { Figure }
 import ./inks { Inks }
 import ./ribbon { Pattern, Ribbon }
+import ./room
 
 data Line is Bytes { patterns: List<Frozen<Pattern>>, figures: List<Figure> }
 pub data PackedLine { contents: List<u8>, checksum: u32 }
@@ -65,6 +67,7 @@ pub fn Bundle.unpack(lines: [Frozen<PackedLine>]) -> Bundle? {
   var picture = List<Frozen<Ribbon>>()
   for line in lines { picture.push(Frozen.of(try line.unpack())) }
 
+  _ = try Picture.of(room.usual, picture)
   Bundle { picture, lines }
 }
 

@@ -62,7 +62,8 @@ fn is_woven(leader_x: List<Int>, partner_x: List<Int>) -> Bool {
     partner_y: [3700, 3700],
   }
 
-  Ribbon.from_patterns([Frozen.of(pattern)], []) is not none
+  Ribbon.from_patterns([Frozen.of(pattern)], []) is some(line)
+    and Picture.of(room.usual, [Frozen.of(line)]) is not none
 }
 
 test is_woven {

@@ -1,6 +1,6 @@
 // Reads a picture back from its SVG, and judges it by the first three rules. Of the program's own
 // code, this uses only the floor plan.
-import ./room
+import ./room { Room }
 
 // The paths of one swatch.
 pub data Paths { leader: Text, partner: Text, laces: Text, faces: Text }
@@ -47,8 +47,8 @@ fn number(text: Str?) -> Int { text?.to_int() else panic("that isn't a whole num
 fn are_close(a: Spot, b: Spot) -> Bool { (a.x - b.x).pow(2) + (a.y - b.y).pow(2) <= 1_000_000 }
 
 // A line misses a rectangle if it's wholly to one side of it, or has all the corners on one side.
-fn hits_furniture(a: Spot, b: Spot) -> Bool {
-  room.usual.furniture.any(area => {
+pub fn hits_furniture(plan: Room, a: Spot, b: Spot) -> Bool {
+  plan.furniture.any(area => {
     if max(a.x, b.x) < area.left or min(a.x, b.x) > area.right { return false }
     if max(a.y, b.y) < area.top or min(a.y, b.y) > area.bottom { return false }
     sides = [area.left, area.right].flat_map(
@@ -58,7 +58,7 @@ fn hits_furniture(a: Spot, b: Spot) -> Bool {
   })
 }
 
-pub fn Paths.fault(self) -> Fault? {
+pub fn Paths.fault(self, plan: Room = room.usual) -> Fault? {
   (led, followed) = (spots_of(@leader), spots_of(@partner))
   if led.size != followed.size or led.size < 2 { return :uneven_trails }
   if not followed.all(at => 0 <= at.x <= 9600 and 900 <= at.y <= 6400) { return :off_the_floor }
@@ -67,7 +67,7 @@ pub fn Paths.fault(self) -> Fault? {
   for i in 1..led.size {
     (from, to) = (followed[i - 1], followed[i])
     (was_joined, is_joined) = (are_close(from, led[i - 1]), are_close(to, led[i]))
-    if hits_furniture(from, to) { return :through_furniture }
+    if hits_furniture(plan, from, to) { return :through_furniture }
     if from != to and not is_joined { return :moved_out_of_reach }
     if from != to and not was_joined and not are_close(from, led[i]) { return :chased_the_leader }
     if is_joined { joined.add([led[i], to]) }

@@ -2,8 +2,9 @@ import math { tau }
 import random
 import ./dance { Dance }
 import ./pictures { Spot, read_poster, spots_of }
-import ./rooms { usual_ways }
+import ./rooms { awkward_room }
 import ./vector { Vector }
+import ./wayfinding
 
 // Where the leader is at each tick of some pauses, curves and dashes, which ignore the furniture.
 fn doodle(seed: u32) -> List<Vector> {
@@ -23,8 +24,12 @@ fn doodle(seed: u32) -> List<Vector> {
 }
 
 test "a saved doodle keeps the rules, and has every step that was danced" (seed: u32) {
-  path = doodle(seed)
-  var couple = Dance(usual_ways, path[0].point()), drawn = Ribbon(), danced = List<(Spot, Spot)>()
+  var dice = random.new(seed)
+  (path, plan) =
+    (doodle(seed), if each(false, true) { awkward_room(edit dice) } else { room.usual })
+  var couple = Dance(wayfinding.through(plan), path[0].point())
+  var drawn = Ribbon()
+  var danced = List<(Spot, Spot)>()
   for spot in path {
     couple.tick(spot.point(), true)
     drawn.record(couple)
@@ -36,7 +41,7 @@ test "a saved doodle keeps the rules, and has every step that was danced" (seed:
   drawn.let_dry()
   var saved = List<(Spot, Spot)>()
   for swatch in read_poster(draw([Frozen.of(drawn)], Inks.all[0])) {
-    expect swatch.fault() == none
+    expect swatch.fault(plan: plan) == none
     (led, followed) = (spots_of(swatch.leader), spots_of(swatch.partner))
 
     // Each swatch starts with the pair of spots that ended the last.

@@ -1,9 +1,9 @@
 // Turns the two pens' trails into a ribbon, as SVG paths.
 import ./dance { Dance }
 import ./figures { Figure, Turn }
-import ./geometry { Coordinate, Point }
+import ./geometry { Area, Coordinate, Point }
 import ./partner { can_step, in_reach }
-import ./room
+import ./room { Room }
 import ./vector { Vector, distance }
 
 // A lace is threaded whenever either pen has gone this far since the last.
@@ -15,19 +15,19 @@ const longest_swatch = 130
 // Where the two pens were at one tick.
 pub data Rung { leader: Point, partner: Point, is_joined: Bool }
 
-fn Rung.leads_to(self, next: Rung) -> Bool {
-  next.partner == @partner or can_step(room.usual, @partner, next.partner, next.leader)
+fn Rung.leads_to(self, next: Rung, plan: Room) -> Bool {
+  next.partner == @partner or can_step(plan, @partner, next.partner, next.leader)
 }
 
-// The partner's rules, as they show in a picture.
+// The partner's rules, as they show in a picture in any room. `avoids` is about the furniture.
 spec fn keeps_rules(rungs: [Rung]) -> Bool {
   stands_well = every rung in rungs {
-    room.usual.is_free(rung.partner) and rung.is_joined == in_reach(rung.partner, rung.leader)
+    room.floor.has(rung.partner) and rung.is_joined == in_reach(rung.partner, rung.leader)
   }
 
   steps_well = every i in 1..rungs.size {
     (from, to) = (rungs[i - 1].partner, rungs[i].partner)
-    from == to or (rungs[i].is_joined and room.usual.is_clear(from, to))
+    from == to or rungs[i].is_joined
   }
 
   stands_well and steps_well
@@ -82,16 +82,26 @@ fn Pattern.rungs(self) -> List<Rung>? {
   if are_fair(rungs) { rungs } else { none }
 }
 
+fn Pattern.partner_at(self, i: Int) -> Point { Point { x: @partner_x[i], y: @partner_y[i] } }
+
+fn Pattern.crosses(self, area: Area) -> Bool {
+  for i in 0..min(@partner_x.size, @partner_y.size) {
+    if area.meets_line(@partner_at(max(i - 1, 0)), @partner_at(i)) { return true }
+  }
+
+  false
+}
+
 fn are_fair(rungs: [Rung]) -> Bool {
   proved require every rung in rungs { rung.is_joined == in_reach(rung.partner, rung.leader) }
   claim result == keeps_rules(rungs)
 
   for i in 1..rungs.size {
     (from, to) = (rungs[i - 1].partner, rungs[i].partner)
-    if from != to and not (rungs[i].is_joined and room.usual.is_clear(from, to)) { return false }
+    if from != to and not rungs[i].is_joined { return false }
   }
 
-  rungs.all(rung => room.usual.is_free(rung.partner))
+  rungs.all(rung => room.floor.has(rung.partner))
 }
 
 // All that's drawn between putting the pen down and lifting it.
@@ -118,6 +128,16 @@ spec fn Pattern.gives(self, swatch: Swatch) -> Bool {
 
 pub fn Ribbon.new() -> Ribbon { Ribbon {} }
 
+// Whether the partner's trail goes through an area, as far as it has dried.
+pub fn Ribbon.crosses(self, area: Area) -> Bool { @patterns.any(pattern => pattern.crosses(area)) }
+
+// None of the partner's trail is in the area, wet or dry.
+pub spec fn Ribbon.avoids(self, area: Area) -> Bool {
+  not @crosses(area) and every i in 0..@wet.size {
+    not area.meets_line(@wet[max(i - 1, 0)].partner, @wet[i].partner)
+  }
+}
+
 // Weaves a finished ribbon again.
 pub fn Ribbon.from_patterns(patterns: [Frozen<Pattern>], danced: [Figure]) -> Ribbon? {
   claim never panics
@@ -138,6 +158,10 @@ pub fn Ribbon.record(edit self, now: Dance) {
     and last.leader == now.partner.leader
     and last.partner == now.partner.at
 
+  claim every area in now.partner.plan.furniture {
+    if (old self).avoids(area) { @avoids(area) }
+  }
+
   // However little the pens move, a line that has begun has ink to show.
   claim if @wet_swatch() returns wet_end { wet_end is not none or not @dry.is_empty() }
 
@@ -148,7 +172,7 @@ pub fn Ribbon.record(edit self, now: Dance) {
   }
 
   // If ticks were missed or a new dance has begun, joining up would draw a step that wasn't taken.
-  if @wet.last() is some(last) and not last.leads_to(rung) {
+  if @wet.last() is some(last) and not last.leads_to(rung, now.partner.plan) {
     @let_dry()
     @wet.clear()
   }
@@ -163,6 +187,10 @@ pub fn Ribbon.record(edit self, now: Dance) {
 
 // The last rung is kept to start the next swatch, so that there's no gap between the two.
 pub fn Ribbon.let_dry(edit self) {
+  claim every area: Area {
+    if (old self).avoids(area) { @avoids(area) }
+  }
+
   rungs = @rungs_to_weave() else return
   @dry.push(Frozen.of(weave(rungs, @turn?.figure)))
   @patterns.push(Frozen.of(Pattern(rungs, @turn?.figure)))
