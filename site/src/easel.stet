@@ -54,13 +54,19 @@ pub fn Picture.add(edit self, take line: Frozen<Ribbon>) {
 
 pub fn Picture.mop(edit self) { @lines.clear() }
 
+// How many lines the two have in common, before the first that differs.
+pub fn Picture.lines_shared_with(self, lines: [Frozen<Ribbon>]) -> Int {
+  var shared = 0
+  while shared < min(lines.size, @lines.size) and lines[shared] == @lines[shared] { shared += 1 }
+
+  shared
+}
+
 // Gives the picture lines that may have been drawn in another room, and puts away what's on them.
 pub fn Picture.making_way_for(self, lines: [Frozen<Ribbon>]) -> Picture {
   claim result.lines == lines
 
-  var shared = 0
-  while shared < min(lines.size, @lines.size) and lines[shared] == @lines[shared] { shared += 1 }
-
+  shared = @lines_shared_with(lines)
   var plan = Room(@plan.places)
   for piece in Piece.all {
     place = @plan.place_of(piece) else continue

@@ -1,5 +1,6 @@
 // Steps and questions that the page tests share.
 import test_tabs { BrowserTab, css, wait }
+import ./room { Piece, Place, Room }
 import ./vector { Vector }
 
 pub fn floor() -> Text { css("#floor") }
@@ -66,4 +67,21 @@ pub fn draw_by_keys(tab: BrowserTab, arrow: Str) {
   tab.key_up(arrow)
   tab.press("space")
   wait(2s)
+}
+
+// Where a piece is drawn on the floor, unless it's put away.
+pub fn place_of(tab: BrowserTab, piece: Piece) -> Place? {
+  drawing = "#furnishings [data-piece='{piece.name}']"
+  if tab.count(css(drawing)) == 0 { return none }
+  transform = tab.attribute(css(drawing), "transform") else panic("it has no place")
+  (x, y) = transform["translate(".size..transform.size - 1].cut(' ')
+  corner = Vector { x: number(x), y: number(y) }.point()
+  Place { corner, is_turned: tab.count(css("{drawing} > [transform^='matrix']")) == 1 }
+}
+
+pub fn room_of(tab: BrowserTab) -> Room {
+  var plan = copy room.usual
+  for piece in Piece.all { plan = plan.moving(piece, place_of(tab, piece)) }
+
+  plan
 }

@@ -1,4 +1,5 @@
-// Keeps the picture on the device. Its lines are one file, which is replaced whole or not at all.
+// Keeps the picture on the device. Its lines and room are one file, which is replaced whole or not
+// at all.
 import bytes
 import page
 import storage
@@ -22,12 +23,14 @@ var trouble: Trouble? = none
 var bundle = Bundle()
 var on_device: Keepsake? = none
 
-// Whether this is the tab that changed its lines last.
+// Whether this is the tab that changed its lines or its room last.
 var changed_last = false
 
-live is_bundle_kept = @bundle.lines == (@on_device?.lines else [])
-live has_new_lines = studio.picture != @bundle.picture
-pub live is_kept = @is_bundle_kept and not @has_new_lines
+live is_bundle_kept =
+  @bundle.lines == (@on_device?.lines else []) and @bundle.plan == @on_device?.plan
+
+live has_changed = studio.picture != @bundle.picture
+pub live is_kept = @is_bundle_kept and not @has_changed
 
 var inks_dealt_with = inkwell.chosen
 live has_new_inks = inkwell.chosen != @inks_dealt_with
@@ -61,8 +64,8 @@ task keep_picture {
   }
 
   loop {
-    await until @has_new_lines or @has_new_inks or @must_look
-    if @has_new_lines {
+    await until @has_changed or @has_new_inks or @must_look
+    if @has_changed {
       await write_picture()
     } else if @has_new_inks {
       await write_inks()
@@ -85,10 +88,17 @@ fn open() {
 
 fn open_lines() {
   found = await read_picture()
-  @bundle = Bundle.unpack(found?.lines else []) else fail Trouble.unreadable
+  if found is some(kept) {
+    opened = Bundle.unpack(kept) else fail Trouble.unreadable
+
+    // A line is finished in the room that it began in.
+    await until not studio.is_mid_line or studio.picture.plan == opened.picture.plan
+    studio.lay_beneath(opened.picture)
+    @bundle = opened
+  }
+
   @on_device = found
   @trouble = none
-  studio.lay_beneath(@bundle.picture)
 }
 
 // A picture that can't be read back doesn't count as kept.
@@ -131,7 +141,7 @@ fn write_picture() {
   @inks_dealt_with = inkwell.chosen
   @changed_last = true
   @bundle.pack(studio.picture)
-  kept = Keepsake { edition: page.uuid(), inks: inkwell.chosen, lines: @bundle.lines }
+  kept = @bundle.keepsake(page.uuid(), inkwell.chosen)
   if await write(picture_key, kept.file()) { @on_device = kept }
 }
 

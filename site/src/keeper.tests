@@ -3,11 +3,13 @@ import random
 import test_tabs { BrowserTab, css, open_tab, wait }
 import ./dance { Dance }
 import ./geometry { Point }
-import ./helpers { draw_by_keys, floor, ribbon_count }
+import ./helpers { draw_by_keys, end_line, floor, ribbon_count, room_of, start_line }
 import ./poster
 import ./ribbon { Ribbon }
-import ./rooms { usual_ways }
+import ./room { Room }
+import ./rooms { picture_of, place, usual_ways }
 import ./vector { Vector }
+import ./wayfinding
 
 with test_tabs
 
@@ -116,10 +118,10 @@ fn trails_of_dot(number: Int) -> Text {
   "M{x},2200 {x},2200M{x},2680 {x},2680"
 }
 
-fn file_of(picture: [Frozen<Ribbon>]) -> List<u8> {
+fn file_of(lines: [Frozen<Ribbon>], plan: Room = room.usual) -> List<u8> {
   var packed = Bundle()
-  packed.pack(picture)
-  Keepsake { edition: "first", inks: :denim, lines: packed.lines }.file()
+  packed.pack(picture_of(lines, plan: plan))
+  packed.keepsake("first", :denim).file()
 }
 
 test "Undo takes back the newest 200 kept lines" {
@@ -170,7 +172,7 @@ test "half an hour of drawing comes back exactly, and can be added to" {
   tab.click("Undo")
   tab.click("Save")
   saved = tab.downloads()[0].text()
-  is_exact = saved == poster.draw(picture, :denim)
+  is_exact = saved == poster.draw(picture_of(picture), :denim)
   expect saved.size > 9_000_000 and is_exact
 }
 
@@ -250,6 +252,63 @@ test "all that's done before the kept picture opens goes on top of it"
   }
 
   expect ribbon_count(tab) == 0 and tab.is_disabled("Undo")
+}
+
+test "the kept room wins, except for a piece on a trail that was drawn before it opened"
+    with Locker = StuckLocker {} {
+  set_time_limit(120s)
+  kept = room.usual.moving(:island, place(4120, 1980)).moving(:plant, place(8000, 3000))
+  var couple = Dance(wayfinding.through(kept), Point { x: 1000, y: 5200 }), line = Ribbon()
+  for x in 1000..=4000 by 50 {
+    couple.tick(Point { x, y: 5200 }, true)
+    line.record(couple)
+  }
+
+  line.let_dry()
+  Locker.files[picture_key] = file_of([Frozen.of(line)], plan: kept)
+  tab = open_page()
+  start_line(tab, 4800.0, 2400.0)
+  wait(4s)
+  end_line(tab)
+  expect room_of(tab) == room.usual
+  Locker.is_stuck = false
+  start_line(tab, 1500.0, 2300.0)
+  end_line(tab)
+  (lines, merged) = (lines_of(tab), kept.moving(:island, none))
+  expect lines.size == 3 and room_of(tab) == merged
+  wait(1s)
+  expect not reload_asks(tab) and lines_of(tab) == lines and room_of(tab) == merged
+}
+
+test "a line from before the kept room opened never comes back under its furniture"
+    with Locker = StuckLocker {} {
+  set_time_limit(120s)
+  kept = room.usual.moving(:island, place(4120, 1980))
+  Locker.files[picture_key] = file_of([dot(1)], plan: kept)
+  tab = open_page()
+  start_line(tab, 4800.0, 2200.0)
+  end_line(tab)
+  Locker.is_stuck = false
+  (away, back) = each(("Undo", "Redo"), ("Mop", "Undo"))
+  tab.click(away)
+  expect ribbon_count(tab) == 1 and room_of(tab) == kept
+  tab.click(back)
+  expect ribbon_count(tab) == 2 and room_of(tab) == kept.moving(:island, none)
+}
+
+test "a kept picture with another room waits for the line that's in hand"
+    with Locker = StuckLocker {} {
+  kept = room.usual.moving(:plant, none)
+  Locker.files[picture_key] = file_of([dot(1)], plan: kept)
+  tab = open_page()
+  Locker.is_stuck = false
+  for _ in 0..3 { tab.press_in(floor(), "space") }
+
+  wait(1s)
+  expect ribbon_count(tab) == 2 and tab.count(css(".lifted")) == 0 and room_of(tab) == room.usual
+  tab.press("space")
+  wait(1s)
+  expect ribbon_count(tab) == 3 and room_of(tab) == kept and ribbon_count(open_page()) == 3
 }
 
 test "each tab shows its own picture, and the one whose lines changed last is kept" {

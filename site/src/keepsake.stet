@@ -5,7 +5,7 @@ import ./easel { Picture }
 import ./figures { Figure }
 import ./inks { Inks }
 import ./ribbon { Pattern, Ribbon }
-import ./room
+import ./room { Places, Room }
 
 data Line is Bytes { patterns: List<Frozen<Pattern>>, figures: List<Figure> }
 pub data PackedLine { contents: List<u8>, checksum: u32 }
@@ -31,8 +31,32 @@ fn PackedLine.unpack(self) -> Ribbon? {
   Ribbon.from_patterns(line.patterns, line.figures)
 }
 
+data Layout is Bytes { places: Places }
+
+// The usual room is kept as none, which is what a picture from before rooms were arranged has.
+pub data PackedRoom { contents: List<u8>, checksum: u32 }
+
+fn pack_room(places: Places) -> PackedRoom? {
+  claim unpack_room(result) == places
+
+  if places == room.usual.places { return none }
+  contents = bytes.encode(Layout { places })
+  PackedRoom { checksum: crc.crc32(0, contents), contents }
+}
+
+fn unpack_room(packed: PackedRoom?) -> Places? {
+  found = packed else return room.usual.places
+  if crc.crc32(0, found.contents) != found.checksum { return none }
+  bytes.try_decode<Layout>(found.contents)?.places
+}
+
 // The edition is different each time that a picture is kept.
-pub data Keepsake is Bytes { edition: Text, inks: Inks, lines: List<Frozen<PackedLine>> }
+pub data Keepsake is Bytes {
+  edition: Text,
+  inks: Inks,
+  lines: List<Frozen<PackedLine>>,
+  plan: PackedRoom? = none,
+}
 
 pub fn Keepsake.file(self) -> List<u8> {
   claim if @lines.all(line => line.is_intact()) { Keepsake.read(result) == self }
@@ -55,32 +79,36 @@ pub fn latest_inks(kept: Keepsake?, choice: InkChoice?) -> Inks? {
 
 // A picture with each line packed once, so that keeping a long one doesn't hold up the pens.
 pub type Bundle {
-  pub readonly picture: List<Frozen<Ribbon>> = [],
+  pub readonly picture: Picture,
   pub readonly lines: List<Frozen<PackedLine>> = [],
+  pub readonly plan: PackedRoom? = none,
 }
-  claim @picture.size == @lines.size
-  claim every i in 0..@lines.size { @lines[i].gives(@picture[i]) }
+  claim @picture.lines.size == @lines.size
+  claim every i in 0..@lines.size { @lines[i].gives(@picture.lines[i]) }
 
-pub fn Bundle.new() -> Bundle { Bundle {} }
+pub fn Bundle.new() -> Bundle { Bundle { picture: Picture() } }
 
-pub fn Bundle.unpack(lines: [Frozen<PackedLine>]) -> Bundle? {
-  var picture = List<Frozen<Ribbon>>()
-  for line in lines { picture.push(Frozen.of(try line.unpack())) }
+pub fn Bundle.unpack(kept: Keepsake) -> Bundle? {
+  claim if result is some(bundle) { unpack_room(kept.plan) == bundle.picture.plan.places }
 
-  _ = try Picture.of(room.usual, picture)
-  Bundle { picture, lines }
+  var drawn = List<Frozen<Ribbon>>()
+  for line in kept.lines { drawn.push(Frozen.of(try line.unpack())) }
+
+  picture = try Picture.of(Room(try unpack_room(kept.plan)), drawn)
+  Bundle { picture, lines: kept.lines, plan: kept.plan }
 }
 
-pub fn Bundle.pack(edit self, picture: [Frozen<Ribbon>]) {
-  claim @picture == picture
+pub fn Bundle.pack(edit self, picture: Picture) {
+  claim @picture == picture and unpack_room(@plan) == picture.plan.places
 
-  var shared = 0
-  while shared < min(picture.size, @picture.size) and picture[shared] == @picture[shared] {
-    shared += 1
-  }
-
+  shared = @picture.lines_shared_with(picture.lines)
   @lines.truncate(shared)
-  for drawn in picture[shared..] { @lines.push(Frozen.of(pack_line(drawn))) }
+  for drawn in picture.lines[shared..] { @lines.push(Frozen.of(pack_line(drawn))) }
 
+  @plan = pack_room(picture.plan.places)
   @picture = picture
+}
+
+pub fn Bundle.keepsake(self, edition: Str, colors: Inks) -> Keepsake {
+  Keepsake { edition, inks: colors, lines: @lines, plan: @plan }
 }

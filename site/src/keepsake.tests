@@ -2,13 +2,14 @@ import random
 import ./dance { Dance }
 import ./geometry { Coordinate }
 import ./poster
-import ./rooms { usual_ways }
+import ./rooms { awkward_room, picture_of, place }
 import ./vector { Vector }
+import ./wayfinding
 
 // A dot, a dash or a long curve, which may cross the furniture and leave the partner behind.
-fn random_line(edit dice: random.Rng) -> Frozen<Ribbon> {
+fn random_line(edit dice: random.Rng, plan: Room) -> Frozen<Ribbon> {
   var at = Vector { x: 9600.0 * dice.float(), y: 900.0 + 5500.0 * dice.float() }
-  var couple = Dance(usual_ways, at.point()), drawn = Ribbon()
+  var couple = Dance(wayfinding.through(plan), at.point()), drawn = Ribbon()
   speed = [0.0, 40.0, 600.0][dice.below(3)]
   for tick in 0..[1, 10, 150][dice.below(3)] {
     at += Vector.polar(speed, F64(tick) / 9.0)
@@ -20,36 +21,63 @@ fn random_line(edit dice: random.Rng) -> Frozen<Ribbon> {
   Frozen.of(drawn)
 }
 
-fn file_of(bundle: Bundle) -> List<u8> {
-  Keepsake { edition: "first", inks: :darks, lines: bundle.lines }.file()
+fn random_room(edit dice: random.Rng) -> Room {
+  if dice.below(2) == 0 { room.usual } else { awkward_room(edit dice) }
 }
+
+fn file_of(bundle: Bundle) -> List<u8> { bundle.keepsake("first", :darks).file() }
 
 fn poster_from(file: [u8]) -> Text? {
   found = try Keepsake.read(file)
-  poster.draw((try Bundle.unpack(found.lines)).picture, found.inks)
+  poster.draw((try Bundle.unpack(found)).picture, found.inks)
 }
 
 test "however a picture changes, what's kept gives the same poster" (seed: u32) {
   var dice = random.new(seed), bundle = Bundle(), picture = List<Frozen<Ribbon>>()
+  var plan = random_room(edit dice)
   for _ in 0..4 {
     picture.truncate(dice.below(picture.size + 1))
+    other = random_room(edit dice)
+    if Picture.of(other, picture) is not none { plan = other }
     for _ in 0..dice.below(3) {
-      picture.insert(dice.below(picture.size + 1), random_line(edit dice))
+      picture.insert(dice.below(picture.size + 1), random_line(edit dice, plan))
     }
 
-    bundle.pack(picture)
-    expect poster_from(file_of(bundle)) == poster.draw(picture, :darks)
+    bundle.pack(picture_of(picture, plan: plan))
+    expect poster_from(file_of(bundle)) == poster.draw(picture_of(picture, plan: plan), :darks)
   }
 }
 
 test "a file that's cut short or damaged never gives another picture" (seed: u32) {
   var dice = random.new(seed), bundle = Bundle()
-  bundle.pack([random_line(edit dice), random_line(edit dice)])
+  plan = random_room(edit dice)
+  bundle.pack(picture_of([random_line(edit dice, plan), random_line(edit dice, plan)], plan: plan))
   var file = file_of(bundle)
-  place = dice.below(file.size)
-  expect poster_from(file[..place]) == none
-  file[place] ^= u8(1 + dice.below(255))
+  at = dice.below(file.size)
+  expect poster_from(file[..at]) == none
+  file[at] ^= u8(1 + dice.below(255))
   if poster_from(file) is some(svg) { expect svg == poster.draw(bundle.picture, :darks) }
+}
+
+test "no cut or changed byte gives a picture another room" {
+  var bundle = Bundle()
+  bundle.pack(picture_of([], plan: room.usual.moving(:island, place(4000, 4400))))
+  file = file_of(bundle)
+  for at in 0..file.size {
+    expect poster_from(file[..at]) == none
+    for bits in 1..=255 {
+      var damaged = copy file
+      damaged[at] ^= u8(bits)
+      opened = Bundle.unpack(Keepsake.read(damaged) else continue) else continue
+      expect opened.picture == bundle.picture
+    }
+  }
+}
+
+test "a kept room that nobody could have arranged isn't opened" {
+  plan = room.usual.moving(:island, each(place(2000, 3200), place(9000, 3200)))
+  kept = Keepsake { edition: "first", inks: :darks, lines: [], plan: pack_room(plan.places) }
+  expect Bundle.unpack(kept) is none
 }
 
 // The bench's left edge is at x = 2000.

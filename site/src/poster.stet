@@ -1,9 +1,10 @@
 // The ribbon picture as an SVG file to keep, with the furniture sketched in and a caption.
 import markup
+import ./easel { Picture }
 import ./figures { Figure }
 import ./geometry { Area }
 import ./inks { Inks }
-import ./ribbon { Ribbon, Swatch }
+import ./ribbon { Swatch }
 import ./room
 
 const margin = 400
@@ -11,13 +12,13 @@ const caption_height = 700
 const width = room.floor.width() + 2 * margin
 const height = room.floor.height() + 2 * margin + caption_height
 
-pub fn draw(picture: [Frozen<Ribbon>], colors: Inks) -> Text {
+pub fn draw(picture: Picture, colors: Inks) -> Text {
   claim never panics
   claim terminates
 
-  swatches = picture.flat_map(drawn => drawn.dry.map(swatch => draw_swatch(swatch, colors)))
-  outlines = room.usual.furniture.map(draw_furniture)
-  danced = picture.flat_map(drawn => drawn.figures)
+  swatches = picture.lines.flat_map(drawn => drawn.dry.map(swatch => draw_swatch(swatch, colors)))
+  outlines = picture.plan.furniture.map(draw_furniture)
+  danced = picture.lines.flat_map(drawn => drawn.figures)
   poster: Html = """
     <svg xmlns="http://www.w3.org/2000/svg" viewBox="0 0 {width} {height}">
     <title>A Pen to Dance With</title>

@@ -2,7 +2,8 @@ import math { tau }
 import random
 import ./dance { Dance }
 import ./pictures { Spot, read_poster, spots_of }
-import ./rooms { awkward_room }
+import ./ribbon { Ribbon }
+import ./rooms { awkward_room, picture_of, place }
 import ./vector { Vector }
 import ./wayfinding
 
@@ -40,7 +41,7 @@ test "a saved doodle keeps the rules, and has every step that was danced" (seed:
 
   drawn.let_dry()
   var saved = List<(Spot, Spot)>()
-  for swatch in read_poster(draw([Frozen.of(drawn)], Inks.all[0])) {
+  for swatch in read_poster(draw(picture_of([Frozen.of(drawn)], plan: plan), Inks.all[0])) {
     expect swatch.fault(plan: plan) == none
     (led, followed) = (spots_of(swatch.leader), spots_of(swatch.partner))
 
@@ -53,8 +54,15 @@ test "a saved doodle keeps the rules, and has every step that was danced" (seed:
 }
 
 test "the saved furniture stands where the rules have it" {
-  svg = draw([], Inks.all[0])
+  svg = draw(Picture(), Inks.all[0])
   expect svg.split_text("<rect x=").list().size - 1 == 7
   expect svg.contains(`<rect x="2000" y="3500" width="1500" height="480"`)
   expect svg.contains(`<rect x="6880" y="900" width="2720" height="340"`)
+}
+
+test "a piece is saved where it's been put, and not at all if it's put away" {
+  plan = room.usual.moving(:island, none).moving(:middle_bench, place(2510, 3990, is_turned: true))
+  svg = draw(picture_of([], plan: plan), Inks.all[0])
+  expect svg.split_text("<rect x=").list().size - 1 == 6 and not svg.contains(`width="1360"`)
+  expect svg.contains(`<rect x="2510" y="3990" width="480" height="1500"`)
 }

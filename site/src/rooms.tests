@@ -1,6 +1,8 @@
 // Rooms for the tests to dance in.
 import random
+import ./easel { Picture }
 import ./geometry { Point }
+import ./ribbon { Ribbon }
 import ./room { Piece, Place, Room }
 import ./vector { Vector }
 import ./wayfinding
@@ -9,6 +11,10 @@ pub const usual_ways = wayfinding.through(room.usual)
 
 pub fn place(x: Int, y: Int, is_turned: Bool = false) -> Place {
   Place { corner: Point { x, y }, is_turned }
+}
+
+pub fn picture_of(lines: [Frozen<Ribbon>], plan: Room = room.usual) -> Picture {
+  Picture.of(plan, lines) else panic("the furniture can't stand there")
 }
 
 // Most of these are close to the narrowest way through.

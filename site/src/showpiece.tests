@@ -4,7 +4,7 @@ import ./figures { Figure }
 import ./leader { Leader }
 import ./poster
 import ./ribbon { Ribbon }
-import ./rooms { usual_ways }
+import ./rooms { picture_of, usual_ways }
 
 test "the showpiece keeps hold of the partner, and shows most of the figures" {
   var pen = Leader(start), couple = Dance(usual_ways, start.point()), drawn = Ribbon()
@@ -22,5 +22,5 @@ test "the showpiece keeps hold of the partner, and shows most of the figures" {
 
   // This pins every step, so that a change to the footwork can't alter the dance unnoticed.
   drawn.let_dry()
-  expect crc.crc32(0, poster.draw([Frozen.of(drawn)], :brights)) == 364819610
+  expect crc.crc32(0, poster.draw(picture_of([Frozen.of(drawn)]), :brights)) == 364819610
 }

@@ -24,7 +24,9 @@ pub view Stage() {
       <UnfinishedRibbon/>
     </svg>
     <svg viewBox={whole_room} aria-hidden="true"><WetEnd/></svg>
-    <svg viewBox={whole_room} aria-hidden="true"><scenery.Furnishings plan={room.usual}/></svg>
+    <svg id="furnishings" viewBox={whole_room} aria-hidden="true">
+      <scenery.Furnishings plan={studio.plan}/>
+    </svg>
     <svg
       id="floor"
       viewBox={whole_room}

@@ -1,6 +1,7 @@
 // The page's state: the two pens, and the picture that they've drawn.
 import extra/undo
 import ./dance { Dance }
+import ./easel { Picture }
 import ./figures { ticks_per_beat }
 import ./leader { Leader }
 import ./ribbon { Ribbon }
@@ -22,9 +23,9 @@ const head_start = 13 * ticks_per_beat
 pub var pen = Leader(showpiece.start)
 pub var couple = Dance(wayfinding.through(room.usual), showpiece.start.point())
 pub var metronome = Metronome()
-pub var picture: List<Frozen<Ribbon>> = []
+pub var picture = Picture()
 pub var unfinished: Ribbon? = none
-var history = undo.History<List<Frozen<Ribbon>>>.new(max_steps: 200)
+var history = undo.History<Picture>.new(max_steps: 200)
 
 // While the showpiece is on the floor, it's shown in place of the person's own picture.
 data Show { path_left: List<Vector>, ribbons: List<Frozen<Ribbon>> = [] }
@@ -32,17 +33,19 @@ var show: Show? = none
 
 pub live is_showing = @show is not none
 pub live is_drawing = not @is_showing and @pen.is_busy()
-pub live ribbons = if @show is some(show) { show.ribbons } else { @picture }
+pub live is_mid_line = not @is_showing and @pen.is_pressed
+pub live ribbons = if @show is some(show) { show.ribbons } else { @picture.lines }
+pub live plan = if @is_showing { Frozen.of(room.usual) } else { @picture.plan }
 pub live figures_danced = @ribbons.flat_map(drawn => drawn.figures) + (@unfinished?.figures else [])
 
 // The person's picture can't be changed while the showpiece hides it.
-pub live has_picture = not @is_showing and (not @picture.is_empty() or @is_drawing)
+pub live has_picture = not @is_showing and (not @picture.lines.is_empty() or @is_drawing)
 pub live can_undo = not @is_showing and (@history.can_undo() or @is_drawing)
 pub live can_redo = not @is_showing and @history.can_redo() and not @is_drawing
 
 // Plays the opening dance, unless there's a picture or the person has already begun.
 pub fn greet() {
-  if @is_showing or @can_undo or @can_redo { return }
+  if @is_showing or @can_undo or @can_redo or @picture != Picture() { return }
   start_show()
   is_calm = Window.matches_media("(prefers-reduced-motion: reduce)")
   for _ in 0..if is_calm { showpiece.path().size + 6 * ticks_per_beat } else { head_start } {
@@ -95,7 +98,7 @@ fn finish_ribbon() {
   finished.let_dry()
   if edit @show is some(show) { return show.ribbons.push(Frozen.of(finished)) }
   @history.record(@picture)
-  @picture.push(Frozen.of(finished))
+  @picture.add(Frozen.of(finished))
 }
 
 // Lifts the pen, and dances at once through whatever it has left to draw.
@@ -125,10 +128,15 @@ fn finish_lifted_lines() {
 }
 
 fn begin_dance_at(spot: Vector) {
-  ways = @couple.ways()
+  ways = wayfinding.through(@plan)
   @pen = Leader(ways.nearest_open(spot))
   @couple = Dance(ways, @pen.at.point())
   @metronome = Metronome()
+}
+
+// A dance belongs to one room.
+fn follow_room() {
+  if @couple.partner.plan != @plan { begin_dance_at(@pen.at) }
 }
 
 pub fn start_show() {
@@ -148,6 +156,7 @@ pub fn end_show() {
   @pen.stop()
   @unfinished = none
   @show = none
+  follow_room()
 }
 
 pub fn aim(spot: Vector) {
@@ -181,30 +190,53 @@ pub fn go_back() {
   if not @can_undo { return }
   put_pen_aside()
   @history.undo(edit @picture)
+  follow_room()
 }
 
 pub fn go_forward() {
   if @can_redo { @history.redo(edit @picture) }
+  follow_room()
 }
 
 pub fn mop() {
   put_pen_aside()
-  @history.change(edit @picture, it => it.clear())
+  @history.change(edit @picture, it => it.mop())
 }
 
 // Puts the kept lines first, as if they'd been drawn before all that was done while they opened.
-pub fn lay_beneath(kept: List<Frozen<Ribbon>>) {
-  var steps_undone = 0
-  while @history.redo(edit @picture) { steps_undone += 1 }
+// The kept room takes the place of any that was arranged meanwhile.
+pub fn lay_beneath(kept: Picture) {
+  if @is_drawing and kept.plan != @picture.plan { put_pen_aside() }
+  var later = List<List<Frozen<Ribbon>>>(), earlier = List<List<Frozen<Ribbon>>>()
+  while @history.redo(edit @picture) { later.push(kept.lines + @picture.lines) }
 
-  newest = kept + @picture
-  var earlier = List<List<Frozen<Ribbon>>>()
-  while @history.undo(edit @picture) { earlier.push(kept + @picture) }
+  for _ in later { @history.undo(edit @picture) }
 
-  for undone in 1..=min(kept.size, @history.max_steps) { earlier.push(kept[..kept.size - undone]) }
+  merged = kept.making_way_for(kept.lines + @picture.lines)
+  while @history.undo(edit @picture) { earlier.push(kept.lines + @picture.lines) }
 
-  for version in reverse earlier { @history.record(version) }
+  size = kept.lines.size
+  for undone in 1..=min(size, @history.max_steps) { earlier.push(kept.lines[..size - undone]) }
 
-  @picture = newest
-  for _ in 0..steps_undone { @history.undo(edit @picture) }
+  @history.clear()
+  for version in reverse versions(merged, earlier) { @history.record(version) }
+
+  to_redo = versions(merged, later)
+  @picture = merged
+  for version in to_redo { @history.record(replace(edit @picture, version)) }
+
+  for _ in to_redo { @history.undo(edit @picture) }
+
+  follow_room()
+}
+
+// What a picture becomes as it's given each set of lines in turn.
+fn versions(start: Picture, steps: [List<Frozen<Ribbon>>]) -> List<Picture> {
+  var found = List<Picture>()
+  for lines in steps {
+    latest = found.last() else start
+    if lines != latest.lines { found.push(latest.making_way_for(lines)) }
+  }
+
+  found
 }

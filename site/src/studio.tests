@@ -7,7 +7,7 @@ import ./pictures { Paths, read_poster, spots_of }
 with test_tabs
 
 type Line = List<Paths>
-type Picture = List<Line>
+type Ink = List<Line>
 
 fn paths_at(tab: BrowserTab, swatch: Str) -> Paths {
   parts = ["leader-trail", "partner-trail", "laces", "front", "back"]
@@ -16,7 +16,7 @@ fn paths_at(tab: BrowserTab, swatch: Str) -> Paths {
 }
 
 // All the ink on the floor, including the wet end of a line that's still being drawn.
-fn on_floor(tab: BrowserTab) -> Picture {
+fn on_floor(tab: BrowserTab) -> Ink {
   var lines = List.filled_by(ribbon_count(tab), i => {
     line = ".ribbon:nth-of-type({i + 1})"
     size = tab.count(css("{line} > .swatch"))
@@ -52,7 +52,7 @@ fn Model.has_picture(self) -> Bool { not @is_showing and (@is_drawing() or @pict
 fn Model.can_undo(self) -> Bool { not @is_showing and (@is_drawing() or @past.size > 0) }
 fn Model.can_redo(self) -> Bool { not @is_showing and not @is_drawing() and @future.size > 0 }
 
-fn Model.ink(self) -> Picture {
+fn Model.ink(self) -> Ink {
   finished = @picture.map(number => @lines[number])
   if @unfinished is some(line) { finished + [line] } else { finished }
 }

@@ -2,11 +2,11 @@
 import icons { Icon }
 import router
 import widgets/shortcuts
+import ./easel { Picture }
 import ./inkwell
 import ./keeper
 import ./poster
 import ./radio
-import ./ribbon { Ribbon }
 import ./studio
 
 type Shortcut = undo | redo
@@ -26,8 +26,8 @@ pub fn key_down(event: KeyEvent) {
   }
 }
 
-var last_saved: List<Frozen<Ribbon>> = []
-live is_unsaved = not studio.picture.is_empty() and studio.picture != @last_saved
+var last_saved = Picture()
+live is_unsaved = not studio.picture.lines.is_empty() and studio.picture != @last_saved
 
 task guard_picture {
   run while (@is_unsaved and not keeper.is_kept) or studio.is_drawing
