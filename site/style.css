@@ -3,6 +3,7 @@
 @import "./styles/ribbon.css";
 @import "./styles/dancers.css";
 @import "./styles/card.css";
+@import "./styles/arranging.css";
 
 @palette { color: #ff9c8a }
 
@@ -32,13 +33,16 @@ body { background: var(--night) }
 }
 
 .launderette > header { grid-area: header; display: flex; flex-wrap: wrap; align-items: center; gap: 0.6rem 1rem }
-.launderette > header p { margin: 0; color: var(--dim) }
+/* This gives way to the buttons, since a second row of them would push the floor out of the window. */
+.launderette > header p { flex: 1 1 7.5rem; margin: 0; color: var(--dim); line-height: 1.2 }
 h1 { margin: 0; font: italic 600 2rem/1.1 var(--font-heading) }
 
 .tools { display: flex; flex-wrap: wrap; gap: 0.25rem; margin-inline-start: auto }
 .tools .show { min-width: 6.6rem }
 .tools .ghost { color: var(--cream) }
 .tools .ghost:is(:hover:enabled, [aria-pressed="true"]) { background: #ffffff1f }
+.tools .arrange { min-width: 6.2rem }
+.tools .ghost.done:enabled { background: var(--cream); color: var(--night) }
 
 .stage {
   grid-area: stage;
@@ -65,7 +69,7 @@ h1 { margin: 0; font: italic 600 2rem/1.1 var(--font-heading) }
   opacity: 0;
   pointer-events: none;
 }
-#floor:focus-visible + #key-help { opacity: 0.9 }
+#floor:focus-visible + #key-help, .launderette:has(.handle:focus-visible) #key-help { opacity: 0.9 }
 
 #notice { position: absolute; inset: 0 0 auto; display: grid; min-height: 9%; pointer-events: none }
 #notice p { display: grid; place-content: center; margin: 0; padding: 0.25rem 0.7rem; border-radius: 0; text-align: center }
@@ -109,9 +113,10 @@ h1 { margin: 0; font: italic 600 2rem/1.1 var(--font-heading) }
 @media (max-width: 30rem) {
   .launderette > header { justify-content: center }
   .launderette > header p { display: none }
-  .tools { flex: 1 0 100%; justify-content: space-between; gap: 0 }
+  .tools { flex: 1 0 100%; justify-content: space-between; gap: 0.2rem 0 }
   .tools button:not(.icon) { padding-inline: 0.4rem }
-  .tools .show { min-width: 6rem }
+  .tools > :nth-child(-n + 3) { width: 32% }
+  .tools > :nth-child(n + 4) { width: 24% }
   .sideways { display: block }
   #notice { font-size: 0.78rem; line-height: 1.2 }
 }
@@ -129,5 +134,6 @@ h1 { margin: 0; font: italic 600 2rem/1.1 var(--font-heading) }
 
   .launderette > header, .tools { justify-content: center }
   .tools > :nth-child(-n + 2) { width: 45% }
+  .tools > :nth-child(n + 6) { width: 45% }
   h1 { font-size: 1.6rem }
 }

@@ -1,4 +1,5 @@
 import widgets/tooltips
+import ./arranging
 import ./card
 import ./inkwell
 import ./leader { Leader }
@@ -20,7 +21,7 @@ view Page() {
       <toolbar.Toolbar/>
     </header>
     <stage.Stage/>
-    <card.Caption/>
+    if studio.is_arranging { <arranging.Caption/> } else { <card.Caption/> }
     <p class="sideways">"Turn your phone sideways for a bigger floor."</p>
     <inkwell.Picker/>
     <card.DanceCard/>

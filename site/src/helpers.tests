@@ -85,3 +85,23 @@ pub fn room_of(tab: BrowserTab) -> Room {
 
   plan
 }
+
+// Picks a piece up and presses the arrows, each of which is 10 cm. It doesn't set it down.
+pub fn carry_by_keys(tab: BrowserTab, piece: Piece, right: Int, down: Int) {
+  tab.press_in(handle(piece), "space")
+  for _ in 0..right.abs() {
+    tab.press(if right > 0 { "right" } else { "left" })
+  }
+
+  for _ in 0..down.abs() {
+    tab.press(if down > 0 { "down" } else { "up" })
+  }
+}
+
+pub fn move_by_keys(tab: BrowserTab, piece: Piece, right: Int, down: Int) {
+  carry_by_keys(tab, piece, right, down)
+  tab.press("space")
+}
+
+pub fn handle(piece: Piece) -> Text { css("#handle-{piece.name}") }
+pub fn says(tab: BrowserTab, words: Str) -> Bool { tab.has_text(css("#caption"), words) }

@@ -31,6 +31,27 @@ pub fn Piece.area_at(self, place: Place) -> Area {
   Area { left, top, right: left + across, bottom: top + down }
 }
 
+pub fn Piece.can_turn(self) -> Bool { self is :middle_bench | :other_bench }
+
+// Its place after a quarter turn about its center.
+pub fn Piece.turned(self, place: Place) -> Place {
+  area = @area_at(place)
+  shift = (area.width() - area.height()) / 2
+  corner = Point { x: area.left + shift, y: area.top - shift }
+  Place { corner, is_turned: not place.is_turned }
+}
+
+// The nearest place at which it's wholly on the floor.
+pub fn Piece.kept_on_floor(self, place: Place) -> Place {
+  claim floor.holds(@area_at(result))
+  claim if floor.holds(@area_at(place)) { result == place }
+
+  area = @area_at(place)
+  x = area.left.clamp(floor.left, floor.right - area.width())
+  y = area.top.clamp(floor.top, floor.bottom - area.height())
+  Place { ..place, corner: Point { x, y } }
+}
+
 // Each piece's place, in the order of Piece. One that's in the storeroom has none.
 pub type Places = [Place?; 5]
 

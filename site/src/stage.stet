@@ -1,4 +1,5 @@
 // The dance floor, with the ribbons and the dancers on it.
+import ./arranging
 import ./dancers
 import ./inkwell
 import ./keeper
@@ -27,26 +28,30 @@ pub view Stage() {
     <svg id="furnishings" viewBox={whole_room} aria-hidden="true">
       <scenery.Furnishings plan={studio.plan}/>
     </svg>
-    <svg
-      id="floor"
-      viewBox={whole_room}
-      role="application"
-      aria-label="Dance floor"
-      aria-describedby="key-help"
-      tabindex="0"
-      on.keydown={steering.key_down(event)}
-      on.keyup={steering.key_up(event)}
-      on.blur={steering.let_go()}
-      on.pointerdown={steering.pointer_down(event)}
-      on.pointermove={steering.pointer_move(event)}
-      on.pointerup={steering.pointer_up(event)}
-      on.pointercancel={steering.pointer_up(event)}
-    >
-      <dancers.Couple couple={studio.couple} is_down={studio.pen.is_down}/>
-    </svg>
-    <p id="key-help">"Arrow keys lead. Space lowers and lifts your pen. Shift hurries."</p>
+    if studio.is_arranging { <arranging.Handles/> } else { <DanceFloor/> }
     <keeper.Notice/>
   </div>
+}
+
+view DanceFloor() {
+  <svg
+    id="floor"
+    viewBox={whole_room}
+    role="application"
+    aria-label="Dance floor"
+    aria-describedby="key-help"
+    tabindex="0"
+    on.keydown={steering.key_down(event)}
+    on.keyup={steering.key_up(event)}
+    on.blur={steering.let_go()}
+    on.pointerdown={steering.pointer_down(event)}
+    on.pointermove={steering.pointer_move(event)}
+    on.pointerup={steering.pointer_up(event)}
+    on.pointercancel={steering.pointer_up(event)}
+  >
+    <dancers.Couple couple={studio.couple} is_down={studio.pen.is_down}/>
+  </svg>
+  <p id="key-help">"Arrow keys lead. Space lowers and lifts your pen. Shift hurries."</p>
 }
 
 // These three are separate views, so that a frame's work doesn't grow with the picture.

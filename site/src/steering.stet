@@ -36,7 +36,7 @@ pub fn pointer_up(event: PointerEvent) {
   studio.release()
 }
 
-table direction_of(key: Str) -> Vector? {
+pub table direction_of(key: Str) -> Vector? {
   "ArrowLeft"  => Vector { x: -1.0 }
   "ArrowRight" => Vector { x: 1.0 }
   "ArrowUp"    => Vector { y: -1.0 }

@@ -5,7 +5,7 @@ import ./easel { Picture }
 import ./figures { ticks_per_beat }
 import ./leader { Leader }
 import ./ribbon { Ribbon }
-import ./room
+import ./room { Room }
 import ./score { Metronome }
 import ./showpiece
 import ./vector { Vector }
@@ -25,6 +25,7 @@ pub var couple = Dance(wayfinding.through(room.usual), showpiece.start.point())
 pub var metronome = Metronome()
 pub var picture = Picture()
 pub var unfinished: Ribbon? = none
+pub var is_arranging = false
 var history = undo.History<Picture>.new(max_steps: 200)
 
 // While the showpiece is on the floor, it's shown in place of the person's own picture.
@@ -45,7 +46,7 @@ pub live can_redo = not @is_showing and @history.can_redo() and not @is_drawing
 
 // Plays the opening dance, unless there's a picture or the person has already begun.
 pub fn greet() {
-  if @is_showing or @can_undo or @can_redo or @picture != Picture() { return }
+  if @is_showing or @is_arranging or @can_undo or @can_redo or @picture != Picture() { return }
   start_show()
   is_calm = Window.matches_media("(prefers-reduced-motion: reduce)")
   for _ in 0..if is_calm { showpiece.path().size + 6 * ticks_per_beat } else { head_start } {
@@ -83,7 +84,7 @@ fn pulse() {
 
 fn tick() {
   @pen.leap_if_lost(edit @couple)
-  @pen.tick(@couple)
+  if not @is_arranging { @pen.tick(@couple) }  // The beat goes on while the pens are away.
   @couple.tick(@pen.at.point(), @pen.is_down)
   @metronome.follow(@couple.count)
   if not @pen.is_down { return finish_ribbon() }
@@ -136,11 +137,12 @@ fn begin_dance_at(spot: Vector) {
 
 // A dance belongs to one room.
 fn follow_room() {
-  if @couple.partner.plan != @plan { begin_dance_at(@pen.at) }
+  if @couple.partner.plan != @plan and not @is_arranging { begin_dance_at(@pen.at) }
 }
 
 pub fn start_show() {
   put_pen_aside()
+  @is_arranging = false
   @show = Show { path_left: showpiece.path().reversed() }
   begin_dance_at(showpiece.start)
   @pen.press()
@@ -156,6 +158,22 @@ pub fn end_show() {
   @pen.stop()
   @unfinished = none
   @show = none
+  follow_room()
+}
+
+pub fn start_arranging() {
+  end_show()
+  put_pen_aside()
+  @is_arranging = true
+}
+
+pub fn end_arranging() {
+  @is_arranging = false
+  begin_dance_at(@pen.at)
+}
+
+pub fn arrange(changed: Room) {
+  @history.change(edit @picture, it => it.arrange(changed))
   follow_room()
 }
 

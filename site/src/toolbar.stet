@@ -7,6 +7,7 @@ import ./inkwell
 import ./keeper
 import ./poster
 import ./radio
+import ./steering
 import ./studio
 
 type Shortcut = undo | redo
@@ -42,6 +43,12 @@ fn save() {
   @last_saved = studio.picture
 }
 
+fn toggle_arranging() {
+  if studio.is_arranging { return studio.end_arranging() }
+  steering.let_go()
+  studio.start_arranging()
+}
+
 pub view Toolbar() {
   <div class="tools">
     <button
@@ -52,6 +59,18 @@ pub view Toolbar() {
         <Icon name={icons.pen_line}/><span>"My turn"</span>
       } else {
         <Icon name={icons.play}/><span>"Show me"</span>
+      }
+    </button>
+    <button
+      class="ghost arrange"
+      class.done={studio.is_arranging}
+      data-tip={if studio.is_arranging { "Bring the pens back" } else { "Move the furniture" }}
+      on.click={toggle_arranging()}
+    >
+      if studio.is_arranging {
+        <Icon name={icons.check}/><span>"Done"</span>
+      } else {
+        <Icon name={icons.armchair}/><span>"Arrange"</span>
       }
     </button>
     <button
