@@ -69,7 +69,7 @@ h1 { margin: 0; font: italic 600 2rem/1.1 var(--font-heading) }
   opacity: 0;
   pointer-events: none;
 }
-#floor:focus-visible + #key-help, .launderette:has(.handle:focus-visible) #key-help { opacity: 0.9 }
+#floor:focus-visible + #key-help, .launderette:has(:is(.handle, .stored):focus-visible) #key-help { opacity: 0.9 }
 
 #notice { position: absolute; inset: 0 0 auto; display: grid; min-height: 9%; pointer-events: none }
 #notice p { display: grid; place-content: center; margin: 0; padding: 0.25rem 0.7rem; border-radius: 0; text-align: center }
@@ -102,6 +102,7 @@ h1 { margin: 0; font: italic 600 2rem/1.1 var(--font-heading) }
     gap: 0.7rem;
     padding-inline: 0.5rem;
   }
+  .launderette.arranging { grid-template-areas: "header" "stage" "caption" "card" "inks" "hint" }
 
   h1 { font-size: 1.6rem }
 
@@ -131,6 +132,7 @@ h1 { margin: 0; font: italic 600 2rem/1.1 var(--font-heading) }
       "card card" / minmax(0, calc((100svh - 1rem) * 1.5)) 15rem;
     padding: 0.5rem;
   }
+  .launderette.arranging { grid-template-areas: "stage header" "stage caption" "stage card" "inks inks" }
 
   .launderette > header, .tools { justify-content: center }
   .tools > :nth-child(-n + 2) { width: 45% }

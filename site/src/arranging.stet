@@ -24,6 +24,7 @@ pub view Handles() {
       <rect
         id={mover.handle_id(piece)}
         class="handle"
+        class.chosen={mover.chosen == piece}
         x={area.left}
         y={area.top}
         width={area.width()}
@@ -43,7 +44,7 @@ pub view Handles() {
     }
   </svg>
   <p id="key-help">
-    "Space picks up and sets down. Arrows move. R turns a bench. Escape puts back."
+    "Space picks up and sets down. Arrows move. R turns a bench. Delete puts away."
   </p>
 }
 

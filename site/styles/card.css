@@ -1,4 +1,4 @@
-.dance-card {
+.dance-card, #storeroom {
   grid-area: card;
   display: flex;
   flex-direction: column;
@@ -8,7 +8,7 @@
   color: #1d3a3f;
 }
 
-.dance-card header {
+:is(.dance-card, #storeroom) header {
   display: flex;
   align-items: baseline;
   justify-content: space-between;
@@ -16,8 +16,8 @@
   padding-bottom: 0.6rem;
   border-bottom: 2px dashed #1d3a3f33;
 }
-.dance-card h2 { margin: 0; font: italic 600 1.4rem var(--font-heading) }
-.dance-card :is(p, small) { margin: 0; color: #52686a; font-size: 0.8rem }
+:is(.dance-card, #storeroom) h2 { margin: 0; font: italic 600 1.4rem var(--font-heading) }
+:is(.dance-card, #storeroom) :is(p, small) { margin: 0; color: #52686a; font-size: 0.8rem }
 
 .dance-card ul {
   display: grid;
