@@ -5,9 +5,20 @@ import ./room { Piece }
 import ./scenery
 import ./studio
 
-// A handle stays where its piece stood until that's set down, and so keeps the focus.
+// A handle stays where its piece stood until that's set down, and so keeps the focus. A mouse press
+// just beside it would take that away, unless it were prevented.
 pub view Handles() {
-  <svg id="handles" viewBox="0 0 {room.width} {room.height}" role="group" aria-label="Furniture">
+  <svg
+    id="handles"
+    viewBox="0 0 {room.width} {room.height}"
+    role="group"
+    aria-label="Furniture"
+    on.mousedown={event.prevent_default()}
+    on.pointerdown={mover.grab_nearest(event)}
+    on.pointermove={mover.drag(event)}
+    on.pointerup={mover.drop(event)}
+    on.pointercancel={mover.interrupt(event)}
+  >
     <defs>
       <pattern
         id="stripes"
@@ -51,7 +62,12 @@ pub view Handles() {
 view Carried(load: Load, may_stand: Bool) {
   area = load.piece.area_at(load.place)
 
-  <g id="carried" class.refused={not may_stand} aria-hidden="true">
+  <g
+    id="carried"
+    class.refused={not may_stand}
+    class.leaving={load.is_over_storeroom}
+    aria-hidden="true"
+  >
     <scenery.LoosePiece piece={load.piece} place={load.place}/>
     <rect
       class="verdict"
@@ -82,10 +98,11 @@ fn caption() -> Text {
   if mover.objection is some(reason) { return "Not here: that would {harm_of(reason)}." }
   if mover.refused is some(reason) { return "Nothing moved: that would {harm_of(reason)}." }
   if mover.carried is some(load) {
-    return "The {load.piece.title.lower_ascii()} may stand here."
+    ending = if load.is_over_storeroom { "wait in the storeroom" } else { "stand here" }
+    return "The {load.piece.title.lower_ascii()} may {ending}."
   }
 
-  "Drag the furniture where you like, and then press Done."
+  "Drag the furniture about, or to the storeroom and back. Then press Done."
 }
 
 table harm_of(reason: Refusal) -> Str {

@@ -1,5 +1,7 @@
 // Carrying the furniture. The room doesn't change until a piece is set down.
+import page
 import ./easel { Refusal }
+import ./geometry { Area }
 import ./room { Piece, Place, Room }
 import ./steering
 import ./studio
@@ -7,7 +9,21 @@ import ./vector { Vector }
 
 const arrow_step = 100.0
 
-pub data Load { piece: Piece, place: Place }
+// A press picks up a piece from this many millimeters away, since they're small on a phone.
+const grabbing_distance = 300.0
+
+// A press that moves by fewer pixels than this only chooses its piece.
+const shortest_drag = 4.0
+
+// `pressed_at` is in the window's pixels, and `to_middle` goes from the pointer to the piece's.
+pub data Grip { pointer: Int, pressed_at: Vector, to_middle: Vector, has_moved: Bool = false }
+
+// There's no grip if the keys are carrying it.
+pub data Load { piece: Piece, place: Place, grip: Grip? = none, is_over_storeroom: Bool = false }
+
+fn Load.destination(self) -> Place? {
+  if @is_over_storeroom { none } else { @place }
+}
 
 pub var carried: Load? = none
 
@@ -18,7 +34,7 @@ pub var chosen = Piece.middle_bench
 pub var refused: Refusal? = none
 
 pub live objection = if @carried is some(load) {
-  studio.picture.refusal(studio.plan.moving(load.piece, load.place))
+  studio.picture.refusal(studio.plan.moving(load.piece, load.destination()))
 } else {
   none
 }
@@ -48,15 +64,17 @@ fn move_piece(piece: Piece, to: Place?) {
 pub fn put_away(piece: Piece) { move_piece(piece, none) }
 pub fn restore_usual_room() { change_room(room.usual) }
 
-fn pick_up(piece: Piece) {
+fn pick_up(piece: Piece, grip: Grip? = none) {
   @chosen = piece
-  @carried = Load { piece, place: studio.plan.place_of(piece) else piece.usual_place() }
+  standing = studio.plan.place_of(piece)
+  is_over_storeroom = standing is none and grip is not none
+  @carried = Load { piece, place: standing else piece.usual_place(), grip, is_over_storeroom }
   @refused = none
 }
 
 fn set_down() {
   load = @carried else return
-  move_piece(load.piece, load.place)
+  move_piece(load.piece, load.destination())
 }
 
 pub fn put_back(piece: Piece) {
@@ -93,4 +111,64 @@ pub fn key_down(event: KeyEvent, piece: Piece) {
   }
 
   event.prevent_default()
+}
+
+fn in_window(event: PointerEvent) -> Vector { Vector { x: event.client_x, y: event.client_y } }
+
+// A drag may start in the storeroom, so this can't go by the handler's own element.
+fn on_floor(event: PointerEvent) -> Vector {
+  box = page.rect(".stage") else panic("there's no stage")
+  (in_window(event) - Vector { x: box.x, y: box.y }) * (F64(room.width) / box.width)
+}
+
+fn is_in_storeroom(event: PointerEvent) -> Bool {
+  box = page.rect("#storeroom") else return false
+  0.0 <= event.client_x - box.x <= box.width and 0.0 <= event.client_y - box.y <= box.height
+}
+
+fn half_of(area: Area) -> Vector { Vector { x: F64(area.width()), y: F64(area.height()) } / 2.0 }
+
+fn distance_to(piece: Piece, spot: Vector) -> F64 {
+  area = piece.area_at(studio.plan.place_of(piece) else return F64.infinity())
+  x = spot.x.clamp(F64(area.left), F64(area.right))
+  y = spot.y.clamp(F64(area.top), F64(area.bottom))
+  (Vector { x, y } - spot).length()
+}
+
+pub fn grab_nearest(event: PointerEvent) {
+  spot = on_floor(event)
+  piece = Piece.all.min_by(it => distance_to(it, spot)) else never
+  if distance_to(piece, spot) <= grabbing_distance { grab(event, piece) }
+}
+
+pub fn grab(event: PointerEvent, piece: Piece) {
+  is_intruder = @carried?.grip is some(grip) and grip.pointer != event.id
+  if is_intruder or not steering.is_plain_press(event) { return }
+  to_middle = match studio.plan.place_of(piece) {
+    some(place) => Vector.at(place.corner) + half_of(piece.area_at(place)) - on_floor(event)
+    none => Vector {}
+  }
+
+  pick_up(piece, grip: Grip { pointer: event.id, pressed_at: in_window(event), to_middle })
+  Window.focus(handle_id(piece))
+}
+
+fn is_dragging(event: PointerEvent) -> Bool { @carried?.grip?.pointer == event.id }
+
+pub fn drag(event: PointerEvent) {
+  if not is_dragging(event) { return }
+  edit load = @carried else return
+  grip = load.grip else return
+  if not grip.has_moved and (in_window(event) - grip.pressed_at).length() < shortest_drag { return }
+  load.move_to(on_floor(event) + grip.to_middle - half_of(load.piece.area_at(load.place)))
+  load.is_over_storeroom = is_in_storeroom(event)
+  load.grip = Grip { ..grip, has_moved: true }
+}
+
+pub fn drop(event: PointerEvent) {
+  if is_dragging(event) { set_down() }
+}
+
+pub fn interrupt(event: PointerEvent) {
+  if is_dragging(event) { @carried = none }
 }

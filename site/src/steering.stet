@@ -17,10 +17,14 @@ fn on_floor(event: PointerEvent) -> Vector {
   Vector { x: event.x, y: event.y } * (F64(room.width) / event.width)
 }
 
-pub fn pointer_down(event: PointerEvent) {
+pub fn is_plain_press(event: PointerEvent) -> Bool {
   // On a Mac this opens a menu, and the release may never be reported.
   is_ctrl_click = event.ctrl and not event.touch and not event.pen
-  if event.button != 0 or is_ctrl_click or is_intruder(event) { return }
+  event.button == 0 and not is_ctrl_click
+}
+
+pub fn pointer_down(event: PointerEvent) {
+  if not is_plain_press(event) or is_intruder(event) { return }
   @drawing_pointer = event.id
   studio.press(on_floor(event))
 }

@@ -8,7 +8,11 @@ import ./studio
 pub view Storeroom() {
   live is_chosen_away = is_away(mover.chosen)
 
-  <aside id="storeroom" aria-labelledby="storeroom-title">
+  <aside
+    id="storeroom"
+    class.receiving={mover.carried?.is_over_storeroom else false}
+    aria-labelledby="storeroom-title"
+  >
     <header>
       <h2 id="storeroom-title">"Storeroom"</h2>
       <p>"{Piece.all.count(piece => is_away(piece))} of {Piece.all.size} put away"</p>
@@ -53,6 +57,10 @@ view Bay(piece: Piece) {
         tabindex="0"
         on.keydown={mover.key_down(event, piece)}
         on.blur={mover.put_back(piece)}
+        on.pointerdown={mover.grab(event, piece)}
+        on.pointermove={mover.drag(event)}
+        on.pointerup={mover.drop(event)}
+        on.pointercancel={mover.interrupt(event)}
       >
         <Portrait piece={piece}/>
       </div>

@@ -10,6 +10,7 @@
 
 #carried { --verdict: #1f7d5c; cursor: grabbing }
 #carried.refused, #stripes { --verdict: #c8323e }
+#carried.leaving > :not(.mark) { opacity: 0.3 }
 #stripes rect { fill: var(--verdict); opacity: 0.6 }
 .verdict { fill: transparent; stroke: var(--verdict); stroke-width: 40 }
 .refused .verdict { fill: url(#stripes) }
@@ -17,6 +18,7 @@
 .mark path { fill: none; stroke: #fffdf7; stroke-width: 48; stroke-linecap: round; stroke-linejoin: round }
 
 #storeroom { gap: 0.5rem; user-select: none }
+#storeroom.receiving { box-shadow: 0 0 0 4px var(--neon) }
 #storeroom ul { display: grid; flex: 1; grid-template-columns: 1fr 1fr; gap: 0.4rem; margin: 0; padding: 0 }
 #storeroom li { display: grid; margin: 0 }
 #storeroom li:first-child { grid-column: span 2 }
