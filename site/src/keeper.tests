@@ -3,10 +3,14 @@ import random
 import test_tabs { BrowserTab, css, open_tab, wait }
 import ./dance { Dance }
 import ./geometry { Point }
-import ./helpers { draw_by_keys, end_line, floor, ribbon_count, room_of, start_line }
+import ./helpers {
+  draw_by_keys, end_line, floor, handle, move_by_keys, ribbon_count, room_of, says, spot_of,
+  start_line,
+}
+import ./pictures { hits_furniture, spots_of }
 import ./poster
 import ./ribbon { Ribbon }
-import ./room { Room }
+import ./room { Piece, Room }
 import ./rooms { picture_of, place, usual_ways }
 import ./vector { Vector }
 import ./wayfinding
@@ -311,6 +315,33 @@ test "a kept picture with another room waits for the line that's in hand"
   expect ribbon_count(tab) == 3 and room_of(tab) == kept and ribbon_count(open_page()) == 3
 }
 
+test "a room that's arranged before the opening gives way to a kept one, if there is one"
+    with Locker = StuckLocker {} {
+  (is_any_kept, kept) = (each(false, true), room.usual.moving(:plant, none))
+  if is_any_kept { Locker.files[picture_key] = file_of([], plan: kept) }
+  tab = open_page()
+  for button in ["Arrange", "Turn"] { tab.click(button) }
+
+  Locker.is_stuck = false
+  tab.click("Put away")
+  expect room_of(tab) == if is_any_kept { kept } else { room.usual.moving(:middle_bench, none) }
+  expect tab.is_disabled("Undo") == is_any_kept and room_of(open_page()) == room_of(tab)
+}
+
+test "the tab that arranged last is kept, and one with no lines never makes the browser ask" {
+  (first, second) = (open_page(), open_page())
+  has_line = each(false, true)
+  if has_line { draw_by_keys(first, "right") }
+  for (tab, piece) in [(first, Piece.plant), (second, Piece.island)] {
+    tab.click("Arrange")
+    tab.press_in(handle(piece), "delete")
+    wait(1s)
+  }
+
+  expect reload_asks(first) == has_line
+  expect ribbon_count(first) == 0 and room_of(first) == room.usual.moving(:island, none)
+}
+
 test "each tab shows its own picture, and the one whose lines changed last is kept" {
   draw_by_keys(open_page(), "left")
   (first, second) = (open_page(), open_page())
@@ -410,5 +441,85 @@ test "whatever two tabs do, a reload gives what a plain model does" {
     }
 
     expect lines_of(tabs[1 - which]) == shown[1 - which].lines
+  }
+}
+
+data Scene { lines: List<Text>, plan: Room }
+
+fn scene_of(tab: BrowserTab) -> Scene { Scene { lines: lines_of(tab), plan: room_of(tab) } }
+
+// Every second stroke of a line is the partner's.
+fn Scene.covers_trail(self) -> Bool {
+  for line in @lines {
+    strokes = line.split('M').list()
+    for i in 2..strokes.size by 2 {
+      spots = spots_of(strokes[i])
+      for j in 1..spots.size {
+        if hits_furniture(@plan, spots[j - 1], spots[j]) { return true }
+      }
+    }
+  }
+
+  false
+}
+
+// Brings a piece to the pen, or near it, and returns the room that's asked for.
+fn bring_piece(tab: BrowserTab, piece: Piece, edit dice: random.Rng) -> Room {
+  before = room_of(tab)
+  goal = (spot_of(tab, "leader") + Vector.polar(1500.0 * dice.float(), 6.3 * dice.float())).point()
+  from = (before.place_of(piece) else piece.usual_place()).corner
+  right = (goal.x.clamp(100, 8000) - from.x) / 100
+  down = (goal.y.clamp(1000, 5400) - from.y) / 100
+  tab.click("Arrange")
+  move_by_keys(tab, piece, right, down)
+  before.moving(piece, place(from.x + 100 * right, from.y + 100 * down))
+}
+
+test "whatever is moved, undone or reopened, it's as a plain model has it, and no trail is covered" {
+  set_time_limit(240s)
+  tab = open_page()
+  tab.click("My turn")
+  var dice = random.new(u32(each(0..10))), now = scene_of(tab)
+  var past = List<Scene>(), future = List<Scene>()
+  steps = ["draw", "draw", "move", "move", "store", "reload", "Undo", "Undo", "Redo", "Mop"]
+  for _ in 0..25 {
+    (step, piece) = (steps[dice.below(steps.size)], Piece.all[dice.below(5)])
+    before = copy now
+    match step {
+      "draw" => {
+        draw_by_keys(tab, ["left", "right", "up", "down"][dice.below(4)])
+        now.lines.push(lines_of(tab)[now.lines.size])
+      }
+      "move" => {
+        asked = Scene { ..now, plan: bring_piece(tab, piece, edit dice) }
+        if says(tab, "trail") { expect asked.covers_trail() }
+        if not says(tab, "Nothing moved") { now = asked }
+      }
+      "store" => {
+        tab.click("Arrange")
+        tab.press_in(handle(piece), "delete")
+        if not says(tab, "shut") { now.plan = now.plan.moving(piece, none) }
+      }
+      "reload" => {
+        expect not reload_asks(tab)
+        expect is_showing(tab) == (now.lines == [] and now.plan == room.usual)
+        past = List.filled_by(now.lines.size, size => Scene { ..now, lines: now.lines[..size] })
+        future.clear()
+      }
+      "Undo" => if past.pop() is some(earlier) { future.push(replace(edit now, earlier)) }
+      "Redo" => if future.pop() is some(later) { past.push(replace(edit now, later)) }
+      else => now.lines.clear()
+    }
+
+    if step is "Undo" | "Redo" | "Mop" and now != before { tab.click(step) }
+    if step is not "Undo" | "Redo" and now != before {
+      past.push(before)
+      future.clear()
+    }
+
+    if step is "move" | "store" { tab.click("Done") }
+    if is_showing(tab) { tab.click("My turn") }
+    expect scene_of(tab) == now and not now.covers_trail()
+    expect tab.is_enabled("Undo") == (past != []) and tab.is_enabled("Redo") == (future != [])
   }
 }

@@ -1,6 +1,7 @@
 import test_tabs { BrowserTab, css, open_tab, wait }
 import ./helpers {
   carry_by_keys, draw_by_keys, floor, handle, move_by_keys, place_of, ribbon_count, room_of, says,
+  spot_of,
 }
 import ./rooms { place }
 
@@ -104,4 +105,15 @@ test "changes of the room are undone in order with lines and moppings" {
   }
 
   expect room_of(tab) == room.usual and tab.is_disabled("Undo")
+}
+
+test "My turn brings my room back, with the pens beside what they were dancing over" {
+  tab = arranging_tab()
+  move_by_keys(tab, :island, -53, -12)
+  tab.click("Show me")
+  wait(1s)
+  if each(false, true) { tab.click("My turn") } else { tab.press_in(floor(), "up") }
+  expect place_of(tab, :island) == place(700, 2000)
+  expect spot_of(tab, "leader") == Vector { x: 588.0, y: 2400.0 }
+  expect spot_of(tab, "partner") == Vector { x: 588.0, y: 2880.0 }
 }
