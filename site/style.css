@@ -69,7 +69,7 @@ h1 { margin: 0; font: italic 600 2rem/1.1 var(--font-heading) }
   opacity: 0;
   pointer-events: none;
 }
-#floor:focus-visible + #key-help, .launderette:has(:is(.handle, .stored):focus-visible) #key-help { opacity: 0.9 }
+#floor:focus-visible + #key-help, #handles:has(:focus-visible) + #key-help, .stage:has(~ #storeroom .stored:focus-visible) > #key-help { opacity: 0.9 }
 
 #notice { position: absolute; inset: 0 0 auto; display: grid; min-height: 9%; pointer-events: none }
 #notice p { display: grid; place-content: center; margin: 0; padding: 0.25rem 0.7rem; border-radius: 0; text-align: center }
