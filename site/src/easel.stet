@@ -28,6 +28,12 @@ fn covers(area: Area, lines: [Frozen<Ribbon>]) -> Bool { lines.any(line => line.
 
 // Why the room can't be changed to this one. Only the pieces that move can be on the trail.
 pub fn Picture.refusal(self, plan: Room) -> Refusal? {
+  spec is_tidy = plan.is_on_floor() and not plan.has_overlap()
+  claim (result == :on_trail)
+    == (is_tidy and any line in @lines {
+      any area in plan.furniture { line.crosses(area) }
+    })
+
   if not plan.is_on_floor() { return :off_floor }
   if plan.has_overlap() { return :overlap }
   if plan.furniture.any(area => not @plan.furniture.has(area) and covers(area, @lines)) {

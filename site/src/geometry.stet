@@ -58,3 +58,37 @@ pub fn Area.meets_line(self, from: Point, to: Point) -> Bool {
   min(by_top, by_bottom) <= max(by_left, by_right)
     and min(by_left, by_right) <= max(by_top, by_bottom)
 }
+
+// However far along a line we look, as `part` out of `whole`, a point in the area isn't missed.
+pub proof fn no_point_is_missed(area: Area, from: Point, to: Point, part: Int, whole: Int) {
+  require 0 <= part <= whole and whole > 0
+  require area.left * whole <= from.x * whole + (to.x - from.x) * part <= area.right * whole
+  require area.top * whole <= from.y * whole + (to.y - from.y) * part <= area.bottom * whole
+  claim area.meets_line(from, to)
+
+  (across, down) = (to.x - from.x, to.y - from.y)
+  stays_between(area.left, area.right, from.x, to.x, part, whole, down)
+  stays_between(area.top, area.bottom, from.y, to.y, part, whole, across)
+}
+
+// On one axis, the point is in the part of the area that's swept, whatever that's multiplied by.
+proof fn stays_between(
+  low: Int,
+  high: Int,
+  from: Int,
+  to: Int,
+  part: Int,
+  whole: Int,
+  factor: Int,
+) {
+  require 0 <= part <= whole and whole > 0
+  require low * whole <= from * whole + (to - from) * part <= high * whole
+
+  spec first = max(low, min(from, to)) - from
+  spec last = min(high, max(from, to)) - from
+  claim first <= last
+  claim min(factor * first, factor * last) * whole <= factor * (to - from) * part
+  claim factor * (to - from) * part <= max(factor * first, factor * last) * whole
+
+  prove first * whole <= (to - from) * part <= last * whole
+}

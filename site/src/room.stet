@@ -59,12 +59,14 @@ pub type Room {
   pub readonly places: Places,
   // The floor that each piece covers, loose or not.
   pub readonly furniture: List<Area>,
-  // Somewhere that a dancer can always be put.
-  pub readonly refuge: Point,
 }
   claim @furniture == furniture_at(@places)
+  // Nothing that's drawn is left out of the rules.
+  claim @furniture.has(washers) and @furniture.has(dryers)
+  claim every piece: Piece {
+    if @places[Int(piece)] is some(place) { @furniture.has(piece.area_at(place)) }
+  }
   claim every area in @furniture { area.left < area.right and area.top < area.bottom }
-  claim floor.has(@refuge) and every area in @furniture { not area.has(@refuge) }
 
 pub const usual = Room([
   Piece.island.usual_place(),
@@ -74,15 +76,7 @@ pub const usual = Room([
   Piece.plant.usual_place(),
 ])
 
-pub fn Room.new(places: Places) -> Room {
-  furniture = furniture_at(places)
-
-  // There are more of these than pieces, and no piece is long enough to cover two.
-  spots = [4800, 3200, 6400, 1600, 8000, 0].map(x => Point { x, y: height / 2 })
-  refuge = spots.first_where(spot => floor.has(spot) and furniture.all(area => not area.has(spot)))
-    else panic("the furniture covers the whole floor")
-  Room { places, furniture, refuge }
-}
+pub fn Room.new(places: Places) -> Room { Room { places, furniture: furniture_at(places) } }
 
 fn furniture_at(places: Places) -> List<Area> {
   var areas: List<Area> = [washers, dryers]
@@ -107,6 +101,10 @@ pub fn Room.is_on_floor(self) -> Bool {
 }
 
 pub fn Room.has_overlap(self) -> Bool {
+  claim result == any i in 0..@furniture.size {
+    any j in 0..i { @furniture[j].overlaps(@furniture[i]) }
+  }
+
   for i, area in @furniture {
     if @furniture[..i].any(other => other.overlaps(area)) { return true }
   }

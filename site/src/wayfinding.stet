@@ -17,20 +17,31 @@ data Corner { at: Vector, berth: Int }
 pub type Ways {
   pub readonly plan: Frozen<Room>,
   obstacles: List<Area>,
+  // Where to go from a spot that has no way out, such as one that isn't a number.
+  refuge: Vector,
   // A shortest way only ever turns at a corner of the furniture.
   corners: List<Corner> = [],
   corner_distances: List<List<F64>> = [],
 }
+  claim @plan.is_free(@refuge.point())
+  claim @obstacles.size == @plan.furniture.size
+  claim every i in 0..@obstacles.size { @obstacles[i].holds(@plan.furniture[i]) }
   claim @corner_distances.size == @corners.size
   claim every row in @corner_distances { row.size == @corners.size }
 
 pub fn through(plan: Room) -> Frozen<Ways> {
   obstacles = obstacles_in(plan)
-  bare = Ways { plan: Frozen.of(plan), obstacles }
+  bare = Ways { plan: Frozen.of(plan), obstacles, refuge: refuge_in(plan) }
   corners = obstacles
     .flat_map(area => corners_of(area, berth_for(area, obstacles)))
     .filter(corner => bare.is_open(corner.at))
   Frozen.of(Ways { ..bare, corner_distances: bare.shortest_ways(corners), corners })
+}
+
+// There are more of these spots than pieces, and no piece is long enough to cover two.
+fn refuge_in(plan: Room) -> Vector {
+  spots = [4800.0, 3200.0, 6400.0, 1600.0, 8000.0, 0.0].map(x => Vector { x, y: 3200.0 })
+  spots.first_where(spot => plan.is_free(spot.point())) else panic("every spot is covered")
 }
 
 // Their edges are on whole centimeters, so that no way through is too fine to steer along.
@@ -116,9 +127,13 @@ pub fn Ways.nearest_open(self, spot: Vector) -> Vector {
   // Where pieces stand together, the nearest way out may be past one's side and another's end.
   columns = @obstacles.flat_map(area => [F64(area.left) - 2.0, F64(area.right) + 2.0]) + [inside.x]
   rows = @obstacles.flat_map(area => [F64(area.top) - 2.0, F64(area.bottom) + 2.0]) + [inside.y]
-  var nearest = Vector.at(@plan.refuge), least = F64.infinity()
+  var nearest = @refuge, least = F64.infinity()
   for x in columns {
+    invariant @plan.is_free(nearest.point())
+
     for y in rows {
+      invariant @plan.is_free(nearest.point())
+
       squared = (x - inside.x) * (x - inside.x) + (y - inside.y) * (y - inside.y)
       if squared < least and @is_open(Vector { x, y }) {
         nearest = Vector { x, y }
