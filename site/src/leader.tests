@@ -99,6 +99,7 @@ fn anywhere(edit dice: random.Rng) -> Vector {
 
 test "however wild the strokes, each is inked to its end, in order, within a second" (seed: u32) {
   var dice = random.new(seed), couple = Couple(5000.0, 2000.0), lifts = List<(Int, Vector)>()
+  if each(false, true) { couple = Couple.at(awkward_room(edit dice), couple.pen.at) }
   odds_of_change = 1 + dice.below(20)
   for pulse in 0..300 {
     is_drawing = pulse < 240

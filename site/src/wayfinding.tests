@@ -13,6 +13,7 @@ test "every spot has open floor near it" {
       expect usual_ways.is_open(usual_ways.nearest_open(spot))
       if room.usual.is_free(spot.point()) {
         expect (usual_ways.nearest_open(spot) - spot).length() < 200.0
+        expect usual_ways.is_by_open_floor(spot.point())
       }
 
       if usual_ways.is_open(spot) { expect (usual_ways.nearest_open(spot) - spot).length() < 1.0 }
