@@ -91,7 +91,7 @@ fn step_in_column(plan: Room, x: Coordinate, from: Point, leader: Point) -> Poin
   prove every to: Point {
     if to.x == x and can_step(plan, from, to, leader) { can_step(plan, from, step, leader) }
   } by {
-    squares_keep_order(reach + 1, to.y - leader.y)
+    squares_keep_order(reach + 1, to.y - leader.y)  // Any further would be out of reach.
     squares_keep_order(step.y - leader.y, reach)
   }
 

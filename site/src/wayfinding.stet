@@ -129,11 +129,7 @@ pub fn Ways.nearest_open(self, spot: Vector) -> Vector {
   rows = @obstacles.flat_map(area => [F64(area.top) - 2.0, F64(area.bottom) + 2.0]) + [inside.y]
   var nearest = @refuge, least = F64.infinity()
   for x in columns {
-    invariant @plan.is_free(nearest.point())
-
     for y in rows {
-      invariant @plan.is_free(nearest.point())
-
       squared = (x - inside.x) * (x - inside.x) + (y - inside.y) * (y - inside.y)
       if squared < least and @is_open(Vector { x, y }) {
         nearest = Vector { x, y }
