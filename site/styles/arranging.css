@@ -35,7 +35,7 @@
   line-height: 1.1;
   text-align: center;
 }
-.bay svg { width: 100%; max-width: 6.5rem }
+.bay svg { width: 100%; max-width: min(6.5rem, 13vh) }
 .bay .drum { animation: none }
 .bay:is(:not(.stored), [aria-pressed="true"]) svg { filter: grayscale(1); opacity: 0.22 }
 .stored { border: 2px solid #5fa79c; background: white; cursor: grab; touch-action: none }
