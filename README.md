@@ -14,16 +14,17 @@ It's a page of HTML and SVG, written in Stet. Stet's pages are experimental, and
 - **Press and draw** with a mouse, a finger or a stylus. Or Tab to the floor, where the arrow keys lead, Space lowers and lifts your pen, and Shift hurries.
 - **The dance card** says how to lead each figure, and counts those in your picture. Hold still in the open for a twirl, which makes a flower.
 - **Your pen may cross the furniture, but your partner won't.** If you leave it behind, it waits in a dotted circle. Draw back into the circle, or lift your pen, which then goes to fetch it.
+- **Arrange** lets you move the furniture, or put it away, to clear a ballroom or set a slalom.
 - **Your picture is kept on the device,** and is there when you come back. It's sent nowhere.
-- **Save** downloads the picture as SVG. **Mop** clears the floor, and Undo (Ctrl+Z or ⌘Z) takes back a line or a mopping, up to 200 of them.
-- **If you draw faster than the pens can dance,** they hurry through your lines in order. Save, Undo, Mop and Show me finish those lines first.
+- **Save** downloads the picture as SVG. **Mop** clears the floor, and Undo (Ctrl+Z or ⌘Z) takes back a line, a mopping or a change of the room, up to 200 of them.
+- **If you draw faster than the pens can dance,** they hurry through your lines in order. Save, Undo, Mop, Arrange and Show me finish those lines first.
 - **Show me** plays the opening dance again, without touching your picture. **Music** plays the beat, and the inks recolor the whole picture.
 
 ## The rules
 
 The dance moves in ticks, 32 to a beat, on a floor that's measured in whole millimeters. A step is *allowed* if it's at most 420 mm long, ends within a meter of the leader, and has clear floor in the whole rectangle between its two ends.
 
-These are **proved** for every tick of a dance, hurried or not, wherever the leader goes. They're about the two nibs, so a pen's body and the joined hands may pass over furniture. Starting the opening dance, or drawing during it, begins a new dance: both pens jump to a new place, and any figure is dropped.
+These are **proved** for every tick of a dance, hurried or not, in any room, wherever the leader goes. They're about the two nibs, so a pen's body and the joined hands may pass over furniture. A dance never changes its room. Starting the opening dance, drawing during it, pressing Done or getting another room begins a new dance: both pens jump to a new place, and any figure is dropped.
 
 1. **The partner never goes beyond arm's length.** Every step that it takes ends within a meter of the leader. Their hands are joined exactly when they're that close.
 2. **It never goes through the furniture** or off the floor, at any point along a step.
@@ -33,9 +34,11 @@ These are **proved** for every tick of a dance, hurried or not, wherever the lea
 
 It's also proved that:
 
-- **No tick of the dance can crash or hang.** A dance can begin at any spot, and every tick returns, for the first half a million years. That limit is checked at run time. Moving the leader's pen, adding to a ribbon and making the SVG always return too.
-- **A ribbon is only woven from steps that keep rules 1 and 2,** in which a released partner stands still, and a lace only joins hands that are in reach. That goes for one that's reopened too. A line that's being drawn has ink from its first tick.
-- **A line that's packed to be kept unpacks to exactly the same ink and figures,** and a file of undamaged lines reads back with the same lines and inks. Getting the right file to and from the device is only tested.
+- **No tick of the dance can crash or hang.** A dance can begin at any spot, and every tick returns, for the first half a million years. That limit is checked at run time. Working out the ways through a room, before a dance begins there, is only tested. Moving the leader's pen, adding to a ribbon and making the SVG always return too.
+- **A ribbon is only woven from steps that keep rules 1 and 2,** in which a released partner stands still, and a lace only joins hands that are in reach. One that's reopened is checked for the same, except that only its trail has to be clear of the furniture, which may have moved closer since. A line that's being drawn has ink from its first tick.
+- **No picture has furniture on any point of the partner's trail,** even between two steps, or a piece that's off the floor or overlaps another. That's every picture that's undone, redone, kept, reopened or saved. Each finished line is checked against the room as it's added, and it's only tested that the pens always dance in that room.
+- **Arranging never alters a line, and a refusal leaves the picture as it was.** A room is refused for the trail exactly when a piece fails that same check. That the check never refuses a piece that's clear of the trail is only tested.
+- **A line that's packed to be kept unpacks to exactly the same ink and figures,** a room unpacks to the same places, and a file of undamaged lines reads back with the same lines, room and inks. Getting the right file to and from the device is only tested.
 - **The code that opens the picture, or looks at another tab's, writes nothing.**
 
 The rules hold because the footwork only suggests steps. A small proved module checks each one, and searches for itself if none will do.
@@ -46,10 +49,12 @@ The proofs stop here, and these are **only tested**:
 |-|-|
 | The suggestions are good ones, so that the partner finds its way round things, and isn't led to where no step is allowed | Generated walks round the furniture |
 | A step that the partner finds for itself is the shortest | Against trying every point |
-| A twirl's plan fits wherever there's 77 cm of room, and a dance begins hand in hand | On a grid over the floor |
+| A twirl's plan fits wherever there's 77 cm of room, and a dance begins hand in hand | On a grid over the usual floor. The beginning is tried in generated rooms too |
 | Which figure a line gets | Examples, and generated wiggles and loops |
 | Each figure's shape, and that a twirl keeps its shape as it travels | Examples |
-| Your pen gets to the start of each line, with its partner | Generated lines |
+| Your pen gets to the start of each line, with its partner | Generated lines, in rooms full of nooks and slits |
+| A room is refused just when floor is shut off | Examples, and generated rooms against walking to every patch of floor |
+| Arranging goes in order with Undo, Redo, Mop and reloading | Generated sessions against a plain model, and the ticket's cases by mouse, finger and keys |
 | The SVG paths, on the page and in the saved file, show the steps that were danced and keep rules 1 to 3 | Generated doodles, read back by code that shares only the floor plan |
 | Undo, Redo, Mop, Save and Show me | Generated sessions, drawn by keyboard, against a plain model, and against a second tab that waits for the pens |
 | When the picture is kept, which tab's it is, and when the browser asks | Generated sessions in two tabs against a plain model, and examples with a full device, a failed read and half an hour of drawing |
@@ -64,7 +69,7 @@ The views, the page's state and the music still have indexes and sums that are c
 - **Arrange** finishes your lines, ends the opening dance and takes the pens off the floor. Nothing is inked until **Done**.
 - The island of washers, both benches, the basket and the plant are loose. Drag one across the floor, or to or from the storeroom. **Turn** and **Put away** act on the piece that you touched last. **Usual room** puts all five back, or is refused whole.
 - Or Tab to a piece. Space picks it up and sets it down, each arrow press moves it 10 cm, R turns a bench about its center, and Delete puts a piece away.
-- Escape, Tab or an interrupted drag puts a carried piece back, and so does anything that changes the room under it.
+- Escape, Tab or an interrupted drag puts a carried piece back, and so does anything that changes the picture meanwhile.
 - A carried piece passes over anything, but stays wholly on the floor. It has a tick where it may stand, and stripes and a cross where it may not. The caption says why.
 - A bench comes out of the storeroom unturned. By keyboard, a piece comes out over its usual place.
 
@@ -103,12 +108,14 @@ Half an hour of drawing is kept in 1 to 1.5 MB, and reopens in about a second.
 
 - The pens are behind once they trail your hand by over a beat, which is about half a second. The whole dance then runs four times as fast, beat and all, or faster if it must, until they've caught up. Otherwise it has 60 ticks a second.
 - Each stroke is fully inked within a second of its lift, in any room. Every line is danced in full and in order, and no step is skipped or lengthened.
+- If the pens ever spent 240 ticks walking to a line, a new dance would begin at its start. No generated room has needed that, and the longest walk took 86.
 - The music leaves out beats in a hurry, so that it never plays them closer together than usual.
 
 ## Other rules
 
 - A twirl never holds the leader back, so one who moves off can break it.
 - The joined hands may pass over furniture.
+- To keep hold, the partner may squeeze into a gap that's no way through. It comes out the way that it went in, and your lifted pen goes over the furniture to lead it out.
 - Pressing or releasing Command lets go of every arrow, and a mouse press with Ctrl held starts no line.
 - A figure that's interrupted, by lifting the pen or by pulling away, still counts out its beats before another can start.
 - Where there's no room to twirl, the couple sway.
@@ -119,16 +126,17 @@ Half an hour of drawing is kept in 1 to 1.5 MB, and reopens in about a second.
 
 ## The code
 
-It's all in site/src, with each file's tests beside it. pictures.tests reads a picture back and judges it, for the tests of poster and studio.
+It's all in site/src, with each file's tests beside it. pictures.tests reads a picture back and judges it, and rooms.tests makes awkward rooms. golden/ has a picture that an earlier version kept.
 
 | Job | Files |
 |-|-|
-| The proved rules | geometry, room, partner, figures, dance |
+| The proved rules | geometry, room, partner, figures, dance, easel |
 | Choosing steps | reading, choreography, footwork, wayfinding, vector |
 | Leading | leader, steering, showpiece |
 | The picture and the music | ribbon, inks, poster, score, radio |
 | The page's state | studio |
+| Carrying the furniture | mover |
 | Keeping the picture | keepsake, keeper, locker |
-| Views | app, stage, scenery, dancers, card, toolbar, inkwell |
+| Views | app, stage, scenery, dancers, card, toolbar, inkwell, arranging, storeroom |
 
-Of Stet's own parts, it uses the look, icons, tooltips, shortcuts and extra/undo. It has no dialog or toast, since mopping can be undone and the caption says what's happening. The notice about keeping is the look's alert, since it has to go when the trouble does, and the page can't take a toast back. The picture is one file, and not `storage.records`, so that two tabs can't mix their lines.
+Of Stet's own parts, it uses the look, icons, tooltips, shortcuts and extra/undo. It has no dialog or toast, since mopping can be undone and the caption says what's happening. The notice about keeping is the look's alert, since it has to go when the trouble does, and the page can't take a toast back. The picture is one file, and not `storage.records`, so that two tabs can't mix their lines. The furniture isn't dragged by extra/sortable, which orders lists, or by extra/gestures, which pans and zooms a whole view. A refusal is in the caption and not a toast, since it follows on from what that said during the drag.
