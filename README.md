@@ -15,9 +15,10 @@ It's a page of HTML and SVG, written in Stet. Stet's pages are experimental, and
 - **The dance card** says how to lead each figure, and counts those in your picture. Hold still in the open for a twirl, which makes a flower.
 - **Your pen may cross the furniture, but your partner won't.** If you leave it behind, it waits in a dotted circle. Draw back into the circle, or lift your pen, which then goes to fetch it.
 - **Arrange** lets you move the furniture, or put it away, to clear a ballroom or set a slalom.
+- **Reflect** adds the mirror image of your newest line, for butterflies, hearts and pairs of flowers.
 - **Your picture is kept on the device,** and is there when you come back. It's sent nowhere.
 - **Save** downloads the picture as SVG. **Mop** clears the floor, and Undo (Ctrl+Z or ⌘Z) takes back a line, a mopping or a change of the room, up to 200 of them.
-- **If you draw faster than the pens can dance,** they hurry through your lines in order. Save, Undo, Mop, Arrange and Show me finish those lines first.
+- **If you draw faster than the pens can dance,** they hurry through your lines in order. Save, Undo, Reflect, Mop, Arrange and Show me finish those lines first.
 - **Show me** plays the opening dance again, without touching your picture. **Music** plays the beat, and the inks recolor the whole picture.
 
 ## The rules
@@ -86,6 +87,19 @@ With everything else:
 - Save draws the furniture where it stands, and none that's put away.
 - Show me ends arranging, and always plays in the usual room. Yours returns when you take the lead.
 - No picture ever has furniture on your partner's trail, and arranging never alters a line.
+
+## Reflecting a line
+
+- **Reflect** finishes your lines, and then adds the newest one's mirror image on top: each point (x, y) of both trails and the laces becomes (9600 − x, y). It has the same colors and figures, though its lighter and darker faces may swap.
+- The pens don't dance it, and the room and the inks stay as they are. From then on it's a line like any other, and one step for Undo and Redo.
+- It's disabled when there's no line, finished or begun, while you're arranging, and during the opening dance.
+
+Nothing is added, Redo is left alone and the caption says why, if:
+
+1. **the picture already has a line with those two trails.** Trails are the same if they go through the same points in the same order, whatever their pauses, colors and figures. So a dot that's exactly on the middle of the floor, with the partner's, is its own reflection.
+2. **the reflection would put your partner's trail through furniture.** The room isn't the same on both sides, and no picture ever has furniture on that trail. A reflection is never trimmed or bent to fit, and no piece is moved for it. Move the piece with Arrange, and press Reflect again. The washers on the back wall can't be moved, and are wider than the dryers. Your own trail and the laces may lie under furniture, as usual.
+
+The caption goes back to normal when you next draw, or change the picture's lines, room or inks.
 
 ## Keeping the picture
 
