@@ -5,6 +5,7 @@ import ./room { Piece, Room }
 import ./wayfinding
 
 pub type Refusal = off_floor | overlap | on_trail | shuts_off
+pub type NoReflection = no_line | already_there | through_furniture
 
 pub type Picture { pub readonly plan: Frozen<Room>, pub readonly lines: List<Frozen<Ribbon>> = [] }
   // No furniture is on the partner's trail.
@@ -56,6 +57,24 @@ pub fn Picture.add(edit self, take line: Frozen<Ribbon>) {
   claim @lines == old @lines + [line] and @plan == old @plan
 
   @lines.push(line)
+}
+
+// Adds the newest line's mirror image. The room isn't symmetric, so furniture may be in its way.
+pub fn Picture.reflect(edit self) {
+  spec size = (old @lines).size
+  claim if fails { identical(self, old self) }
+  claim if succeeds {
+    @lines.size == size + 1 and @lines[size].mirrors(@lines[size - 1])
+  }
+
+  claim @lines[..size] == old @lines and @plan == old @plan
+
+  newest = @lines.last() else fail NoReflection.no_line
+  image = newest.reflection()
+  trails = image.trails()
+  if @lines.any(line => line.trails() == trails) { fail NoReflection.already_there }
+  if @plan.furniture.any(area => image.crosses(area)) { fail NoReflection.through_furniture }
+  @add(Frozen.of(image))
 }
 
 pub fn Picture.mop(edit self) { @lines.clear() }

@@ -1,8 +1,10 @@
 import random
+import ./figures { Figure }
 import ./geometry { Coordinate }
-import ./pictures { Spot, hits_furniture }
+import ./pictures { Paths, Spot, are_mirror_images, hits_furniture, read_poster, spots_of }
+import ./poster
 import ./ribbon { Pattern }
-import ./rooms { awkward_room, place }
+import ./rooms { awkward_room, picture_of, place, random_line, random_room }
 
 // The partner takes one step, with the leader 90 cm further up the page.
 fn step(from: Spot, to: Spot) -> Frozen<Ribbon> {
@@ -78,4 +80,94 @@ test "a room is refused for a trail just when it's on it, and then makes way" (s
     expect not hits_furniture(merged, ends[0], ends[1]) and (merged == kept.plan) == not is_hit
     expect merged.furniture.all(standing => plan.furniture.has(standing))
   }
+}
+
+fn why_not_reflected(take picture: Picture) -> NoReflection? {
+  picture.reflect() catch reason { return reason }
+  none
+}
+
+expect why_not_reflected(Picture()) == :no_line
+
+// The island's top left corner is at (6000, 3200), and the washers end at (3400, 1240).
+fn reflect_step(from_x: Int, from_y: Int, to_x: Int, to_y: Int) -> NoReflection? {
+  why_not_reflected(picture_of([step(Spot { x: from_x, y: from_y }, Spot { x: to_x, y: to_y })]))
+}
+
+test reflect_step {
+  3700, 3400, 3601, 3400 => none
+  3700, 3400, 3600, 3400 => :through_furniture
+  3700, 3300, 3500, 3100 => :through_furniture  // The corner is on the line, between two steps.
+  3701, 3300, 3501, 3100 => none
+  3000, 4200, 3100, 4200 => none  // Only the leader's trail and the laces go under the island.
+  6100, 1240, 6200, 1240 => :through_furniture
+  6100, 1241, 6200, 1241 => none
+  0, 2000, 100, 2000     => none
+  4800, 3000, 4800, 3100 => :already_there
+  4700, 3000, 4900, 3000 => none  // It goes the other way.
+}
+
+// Each pair is the leader's x and the partner's.
+fn length_of(figure: Figure?, pairs: [(Int, Int)]) -> Frozen<Pattern> {
+  Frozen.of(Pattern {
+    figure,
+    leader_x: pairs.map(pair => Coordinate(pair.0)),
+    leader_y: pairs.map(_ => Coordinate(2000)),
+    partner_x: pairs.map(pair => Coordinate(pair.1)),
+    partner_y: pairs.map(_ => Coordinate(2500)),
+  })
+}
+
+fn line_of(lengths: [Frozen<Pattern>]) -> Frozen<Ribbon> {
+  Frozen.of(Ribbon.from_patterns(lengths, []) else panic("that isn't a line"))
+}
+
+fn reflect_over(earlier: [Frozen<Pattern>]) -> NoReflection? {
+  between = line_of([length_of(none, [(500, 500), (500, 500)])])
+  newest = line_of([length_of(none, [(1000, 1100), (1200, 1300), (1400, 1500)])])
+  why_not_reflected(picture_of([line_of(earlier), between, newest]))
+}
+
+test "any line with both trails counts, whatever its colors and pauses, and no other does" {
+  a = (8600, 8500)
+  b = (8400, 8300)
+  c = (8200, 8100)
+  expect reflect_over([length_of(none, [a, b, c])]) == :already_there
+  expect reflect_over([length_of(:orbit, [a, b]), length_of(:sway, [b, c])]) == :already_there
+  expect reflect_over([length_of(none, [a, (8400, 8500), b, c])]) == :already_there
+  expect reflect_over([length_of(none, [a, b])]) == none
+  expect reflect_over([length_of(none, [a, b, (8201, 8100)])]) == none
+  expect reflect_over([length_of(none, [a, b, (8200, 8101)])]) == none
+}
+
+fn would_hit_furniture(plan: Room, line: [Paths]) -> Bool {
+  for swatch in line {
+    spots = spots_of(swatch.partner).map(spot => Spot { x: 9600 - spot.x, y: spot.y })
+    for i in 1..spots.size {
+      if hits_furniture(plan, spots[i - 1], spots[i]) { return true }
+    }
+  }
+
+  false
+}
+
+test "a line's exact mirror image is saved, once, unless it would hit the furniture" (seed: u32) {
+  var dice = random.new(seed)
+  plan = random_room(edit dice)
+  var picture = picture_of([random_line(edit dice, plan)], plan: plan)
+  line = read_poster(poster.draw(picture, :brights))
+  if would_hit_furniture(plan, line) {
+    expect picture.reflect() fails :through_furniture
+    return
+  }
+
+  if are_mirror_images(line, line) { return }  // reflect_step has a line that's its own image.
+  picture.reflect()
+  saved = read_poster(poster.draw(picture, :brights))
+  expect saved[..line.size] == line and are_mirror_images(line, saved[line.size..])
+  expect saved.all(swatch => swatch.fault(plan: plan) == none)
+  [first, second] = picture.lines else panic("there should be two lines")
+  expect second.dry.map(swatch => swatch.figure) == first.dry.map(swatch => swatch.figure)
+  expect second.figures == first.figures
+  expect picture.reflect() fails :already_there
 }

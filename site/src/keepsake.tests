@@ -1,29 +1,7 @@
 import random
-import ./dance { Dance }
 import ./geometry { Coordinate }
 import ./poster
-import ./rooms { awkward_room, picture_of, place }
-import ./vector { Vector }
-import ./wayfinding
-
-// A dot, a dash or a long curve, which may cross the furniture and leave the partner behind.
-fn random_line(edit dice: random.Rng, plan: Room) -> Frozen<Ribbon> {
-  var at = Vector { x: 9600.0 * dice.float(), y: 900.0 + 5500.0 * dice.float() }
-  var couple = Dance(wayfinding.through(plan), at.point()), drawn = Ribbon()
-  speed = [0.0, 40.0, 600.0][dice.below(3)]
-  for tick in 0..[1, 10, 150][dice.below(3)] {
-    at += Vector.polar(speed, F64(tick) / 9.0)
-    couple.tick(at.point(), true)
-    drawn.record(couple)
-  }
-
-  drawn.let_dry()
-  Frozen.of(drawn)
-}
-
-fn random_room(edit dice: random.Rng) -> Room {
-  if dice.below(2) == 0 { room.usual } else { awkward_room(edit dice) }
-}
+import ./rooms { picture_of, place, random_line, random_room }
 
 fn file_of(bundle: Bundle) -> List<u8> { bundle.keepsake("first", :darks).file() }
 

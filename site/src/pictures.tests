@@ -78,6 +78,24 @@ pub fn Paths.fault(self, plan: Room = room.usual) -> Fault? {
   if Set.of(strokes_of(@faces)) != swept { :wrong_faces } else { none }
 }
 
+fn flipped(path: Str) -> List<List<Spot>> {
+  strokes_of(path).map(stroke => stroke.map(spot => Spot { x: 9600 - spot.x, y: spot.y }))
+}
+
+// The lighter and darker faces may swap, so those may come in any order.
+pub fn are_mirror_images(these: [Paths], those: [Paths]) -> Bool {
+  if these.size != those.size or these.is_empty() { return false }
+  for i, this in these {
+    that = those[i]
+    if flipped(this.leader) != strokes_of(that.leader) { return false }
+    if flipped(this.partner) != strokes_of(that.partner) { return false }
+    if flipped(this.laces) != strokes_of(that.laces) { return false }
+    if Set.of(flipped(this.faces)) != Set.of(strokes_of(that.faces)) { return false }
+  }
+
+  true
+}
+
 fn fault_in(leader: Str, partner: Str, laces: Str, faces: Str) -> Fault? {
   Paths { leader, partner, laces, faces }.fault()
 }

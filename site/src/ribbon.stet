@@ -92,6 +92,27 @@ fn Pattern.crosses(self, area: Area) -> Bool {
   false
 }
 
+fn Pattern.reflection(self) -> Pattern {
+  Pattern {
+    ..self,
+    leader_x: @leader_x.map(x => Coordinate(room.width - x)),
+    partner_x: @partner_x.map(x => Coordinate(room.width - x)),
+  }
+}
+
+// Every step is there, at the same height and as far from the other wall, in the same color.
+spec fn Pattern.mirrors(self, other: Pattern) -> Bool {
+  @figure == other.figure
+    and are_opposite(@leader_x, other.leader_x)
+    and are_opposite(@partner_x, other.partner_x)
+    and @leader_y == other.leader_y
+    and @partner_y == other.partner_y
+}
+
+spec fn are_opposite(these: [Coordinate], those: [Coordinate]) -> Bool {
+  these.size == those.size and every i in 0..these.size { these[i] == 9600 - those[i] }
+}
+
 fn are_fair(rungs: [Rung]) -> Bool {
   proved require every rung in rungs { rung.is_joined == in_reach(rung.partner, rung.leader) }
   claim result == keeps_rules(rungs)
@@ -149,6 +170,33 @@ pub fn Ribbon.from_patterns(patterns: [Frozen<Pattern>], danced: [Figure]) -> Ri
   }
 
   Ribbon { dry, patterns, figures: danced }
+}
+
+// A finished ribbon's mirror image, left to right about the middle of the floor.
+pub fn Ribbon.reflection(self) -> Ribbon {
+  claim result.mirrors(self)
+
+  Ribbon.from_patterns(@patterns.map(pattern => Frozen.of(pattern.reflection())), @figures)
+    else never
+}
+
+pub spec fn Ribbon.mirrors(self, other: Ribbon) -> Bool {
+  @figures == other.figures
+    and @patterns.size == other.patterns.size
+    and every i in 0..@patterns.size { @patterns[i].mirrors(other.patterns[i]) }
+}
+
+// The points that the leader and the partner went through, however they were timed or colored.
+pub fn Ribbon.trails(self) -> (List<Point>, List<Point>) {
+  var led = @patterns.flat_map(pattern => points(pattern.leader_x, pattern.leader_y))
+  var followed = @patterns.flat_map(pattern => points(pattern.partner_x, pattern.partner_y))
+  led.dedup()
+  followed.dedup()
+  (led, followed)
+}
+
+fn points(xs: [Coordinate], ys: [Coordinate]) -> List<Point> {
+  List.filled_by(xs.size, i => Point { x: xs[i], y: ys[i] })
 }
 
 pub fn Ribbon.record(edit self, now: Dance) {

@@ -1,5 +1,6 @@
-// Rooms for the tests to dance in.
+// Rooms for the tests to dance in, and lines that are danced there.
 import random
+import ./dance { Dance }
 import ./easel { Picture }
 import ./geometry { Point }
 import ./ribbon { Ribbon }
@@ -61,4 +62,23 @@ pub fn by_furniture(edit dice: random.Rng, plan: Room) -> Vector {
     x: F64(area.left - 300) + F64(area.width() + 600) * dice.float(),
     y: F64(area.top - 300) + F64(area.height() + 600) * dice.float(),
   }
+}
+
+// A dot, a dash or a long curve, which may cross the furniture and leave the partner behind.
+pub fn random_line(edit dice: random.Rng, plan: Room) -> Frozen<Ribbon> {
+  var at = Vector { x: 9600.0 * dice.float(), y: 900.0 + 5500.0 * dice.float() }
+  var couple = Dance(wayfinding.through(plan), at.point()), drawn = Ribbon()
+  speed = [0.0, 40.0, 600.0][dice.below(3)]
+  for tick in 0..[1, 10, 150][dice.below(3)] {
+    at += Vector.polar(speed, F64(tick) / 9.0)
+    couple.tick(at.point(), true)
+    drawn.record(couple)
+  }
+
+  drawn.let_dry()
+  Frozen.of(drawn)
+}
+
+pub fn random_room(edit dice: random.Rng) -> Room {
+  if dice.below(2) == 0 { room.usual } else { awkward_room(edit dice) }
 }
