@@ -32,9 +32,10 @@ body { background: var(--night) }
   color: var(--cream);
 }
 
-.launderette > header { grid-area: header; display: flex; flex-wrap: wrap; align-items: center; gap: 0.6rem 1rem }
+.launderette > header { grid-area: header; container-type: inline-size; display: flex; flex-wrap: wrap; align-items: center; gap: 0.6rem 1rem }
 /* This gives way to the buttons, since a second row of them would push the floor out of the window. */
 .launderette > header p { flex: 1 1 7.5rem; margin: 0; color: var(--dim); line-height: 1.2 }
+@container (56rem <= width < 66rem) { .launderette > header p { display: none } }
 h1 { margin: 0; font: italic 600 2rem/1.1 var(--font-heading) }
 
 .tools { display: flex; flex-wrap: wrap; gap: 0.25rem; margin-inline-start: auto }
@@ -75,6 +76,7 @@ h1 { margin: 0; font: italic 600 2rem/1.1 var(--font-heading) }
 #notice p { display: grid; place-content: center; margin: 0; padding: 0.25rem 0.7rem; border-radius: 0; text-align: center }
 
 #caption { grid-area: caption; align-self: center; margin: 0; font: italic 1.3rem/1.25 var(--font-heading); text-align: center }
+#caption > :empty { position: absolute }
 
 .inkwell { grid-area: inks; display: flex; flex-flow: row; justify-content: center; gap: 0; margin: 0; padding: 0; border: 0 }
 .inkwell label { display: flex; flex-direction: column; align-items: center; gap: 0.3rem; width: 4.2rem; font-size: 0.78rem; color: var(--dim); cursor: pointer }
@@ -117,7 +119,8 @@ h1 { margin: 0; font: italic 600 2rem/1.1 var(--font-heading) }
   .tools { flex: 1 0 100%; justify-content: space-between; gap: 0.2rem 0 }
   .tools button:not(.icon) { padding-inline: 0.4rem }
   .tools > :nth-child(-n + 3) { width: 32% }
-  .tools > :nth-child(n + 4) { width: 24% }
+  .tools > :nth-child(n + 4) { width: 13% }
+  .tools > :nth-child(n + 6) { width: 24% }
   .sideways { display: block }
   #notice { font-size: 0.78rem; line-height: 1.2 }
 }
@@ -135,7 +138,7 @@ h1 { margin: 0; font: italic 600 2rem/1.1 var(--font-heading) }
   .launderette.arranging { grid-template-areas: "stage header" "stage caption" "stage card" "inks inks" }
 
   .launderette > header, .tools { justify-content: center }
-  .tools > :nth-child(-n + 2) { width: 45% }
-  .tools > :nth-child(n + 6) { width: 45% }
+  .tools > :nth-child(-n + 3) { width: 45% }
+  .tools > :nth-child(n + 6) { width: 32%; padding-inline: 0.2rem }
   h1 { font-size: 1.6rem }
 }

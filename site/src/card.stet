@@ -1,6 +1,8 @@
 // The dance card lists the figures, and the caption says what the partner is doing now.
+import ./easel { NoReflection }
 import ./figures { Figure, ticks_per_beat }
 import ./inkwell
+import ./reflector
 import ./studio
 
 pub view DanceCard() {
@@ -46,7 +48,21 @@ view Entry(figure: Figure, times: Int) {
 }
 
 pub view Caption() {
-  <p id="caption">{caption()}</p>
+  live refused = if studio.is_showing { none } else { reflector.refused }
+
+  // A screen reader announces a refusal, but not every figure.
+  <p id="caption">
+    <span role="status">
+      if @refused is some(reason) { {explain(reason)} }
+    </span>
+    if @refused is none { {caption()} }
+  </p>
+}
+
+table explain(reason: NoReflection) -> Str {
+  :no_line           => "There's no line to reflect."
+  :already_there     => "That line's reflection is already there."
+  :through_furniture => "Not reflected: your partner's trail would cross the furniture."
 }
 
 fn caption() -> Text {

@@ -1,5 +1,6 @@
 // Steps and questions that the page tests share.
 import test_tabs { BrowserTab, css, wait }
+import ./pictures { Paths }
 import ./room { Piece, Place, Room }
 import ./vector { Vector }
 
@@ -58,6 +59,27 @@ pub fn points_of(tab: BrowserTab, selector: Str) -> List<Vector> {
 pub fn is_near(spot: Vector, x: F64, y: F64) -> Bool { (spot - Vector { x, y }).length() < 20.0 }
 
 pub fn ribbon_count(tab: BrowserTab) -> Int { tab.count(css(".stage .ribbon")) }
+
+fn paths_at(tab: BrowserTab, swatch: Str) -> Paths {
+  parts = ["leader-trail", "partner-trail", "laces", "front", "back"]
+  paths = parts.map(part => tab.attribute(css("{swatch} > .{part}"), "d") else panic("no {part}"))
+  Paths { leader: paths[0], partner: paths[1], laces: paths[2], faces: paths[3] + paths[4] }
+}
+
+// All the ink on the floor, including the wet end of a line that's still being drawn.
+pub fn on_floor(tab: BrowserTab) -> List<List<Paths>> {
+  var lines = List.filled_by(ribbon_count(tab), i => {
+    line = ".ribbon:nth-of-type({i + 1})"
+    size = tab.count(css("{line} > .swatch"))
+    List.filled_by(size, j => paths_at(tab, "{line} > :nth-child({j + 1})"))
+  })
+
+  if tab.count(css("svg > .swatch")) == 1 {
+    lines[lines.size - 1].push(paths_at(tab, "svg > .swatch"))
+  }
+
+  lines
+}
 
 // This needs no layout, so it runs in the quick, simulated browser.
 pub fn draw_by_keys(tab: BrowserTab, arrow: Str) {

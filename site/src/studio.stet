@@ -41,6 +41,7 @@ pub live figures_danced = @ribbons.flat_map(drawn => drawn.figures) + (@unfinish
 
 // The person's picture can't be changed while the showpiece hides it.
 pub live has_picture = not @is_showing and (not @picture.lines.is_empty() or @is_drawing)
+pub live can_reflect = @has_picture and not @is_arranging
 pub live can_undo = not @is_showing and (@history.can_undo() or @is_drawing)
 pub live can_redo = not @is_showing and @history.can_redo() and not @is_drawing
 
@@ -214,6 +215,11 @@ pub fn go_back() {
 pub fn go_forward() {
   if @can_redo { @history.redo(edit @picture) }
   follow_room()
+}
+
+pub fn reflect() {
+  put_pen_aside()
+  @history.change(edit @picture, it => it.reflect())
 }
 
 pub fn mop() {

@@ -1,34 +1,13 @@
 // Mixes drawing with the toolbar, and compares the page with a plain model after each step.
 import random
 import test_tabs { BrowserTab, becomes_true, css, open_tab, wait }
-import ./helpers { floor, ribbon_count }
+import ./helpers { floor, on_floor, ribbon_count }
 import ./pictures { Paths, read_poster, spots_of }
 
 with test_tabs
 
 type Line = List<Paths>
 type Ink = List<Line>
-
-fn paths_at(tab: BrowserTab, swatch: Str) -> Paths {
-  parts = ["leader-trail", "partner-trail", "laces", "front", "back"]
-  paths = parts.map(part => tab.attribute(css("{swatch} > .{part}"), "d") else panic("no {part}"))
-  Paths { leader: paths[0], partner: paths[1], laces: paths[2], faces: paths[3] + paths[4] }
-}
-
-// All the ink on the floor, including the wet end of a line that's still being drawn.
-fn on_floor(tab: BrowserTab) -> Ink {
-  var lines = List.filled_by(ribbon_count(tab), i => {
-    line = ".ribbon:nth-of-type({i + 1})"
-    size = tab.count(css("{line} > .swatch"))
-    List.filled_by(size, j => paths_at(tab, "{line} > :nth-child({j + 1})"))
-  })
-
-  if tab.count(css("svg > .swatch")) == 1 {
-    lines[lines.size - 1].push(paths_at(tab, "svg > .swatch"))
-  }
-
-  lines
-}
 
 fn is_pen_down(tab: BrowserTab) -> Bool { tab.count(css(".couple.lifted")) == 0 }
 

@@ -7,6 +7,7 @@ import ./inkwell
 import ./keeper
 import ./poster
 import ./radio
+import ./reflector
 import ./steering
 import ./studio
 
@@ -98,6 +99,14 @@ pub view Toolbar() {
       on.click={studio.go_forward()}
     >
       <Icon name={icons.redo_2}/>
+    </button>
+    <button
+      class="ghost"
+      data-tip="Add your last line's mirror image"
+      disabled={not studio.can_reflect}
+      on.click={reflector.reflect()}
+    >
+      <Icon name={icons.flip_vertical_2}/><span>"Reflect"</span>
     </button>
     <button
       class="ghost"
