@@ -1,7 +1,7 @@
 import random
 import ./figures { Figure }
 import ./geometry { Coordinate }
-import ./pictures { Paths, Spot, are_mirror_images, hits_furniture, read_poster, spots_of }
+import ./pictures { Spot, are_mirror_images, hits_furniture, image_hits_furniture, read_poster }
 import ./poster
 import ./ribbon { Pattern }
 import ./rooms { awkward_room, picture_of, place, random_line, random_room }
@@ -140,23 +140,12 @@ test "any line with both trails counts, whatever its colors and pauses, and no o
   expect reflect_over([length_of(none, [a, b, (8200, 8101)])]) == none
 }
 
-fn would_hit_furniture(plan: Room, line: [Paths]) -> Bool {
-  for swatch in line {
-    spots = spots_of(swatch.partner).map(spot => Spot { x: 9600 - spot.x, y: spot.y })
-    for i in 1..spots.size {
-      if hits_furniture(plan, spots[i - 1], spots[i]) { return true }
-    }
-  }
-
-  false
-}
-
 test "a line's exact mirror image is saved, once, unless it would hit the furniture" (seed: u32) {
   var dice = random.new(seed)
   plan = random_room(edit dice)
   var picture = picture_of([random_line(edit dice, plan)], plan: plan)
   line = read_poster(poster.draw(picture, :brights))
-  if would_hit_furniture(plan, line) {
+  if image_hits_furniture(plan, line) {
     expect picture.reflect() fails :through_furniture
     return
   }

@@ -180,6 +180,19 @@ test "half an hour of drawing comes back exactly, and can be added to" {
   expect saved.size > 9_000_000 and is_exact
 }
 
+test "half an hour of drawing is searched for a reflection, right back to its first line" {
+  set_time_limit(240s)
+  picture = [Frozen.of(dot(1).reflection())] + List.filled_by(360, five_second_line)
+  tab = open_page()
+  tab.store_file(picture_key, file_of(picture + [dot(2), dot(1)]))
+  tab.reload()
+  tab.click("Reflect")
+  expect ribbon_count(tab) == 363 and says(tab, "already there")
+  for button in ["Undo", "Reflect"] { tab.click(button) }
+
+  expect ribbon_count(tab) == 363 and not says(tab, "already there")
+}
+
 fn notices(tab: BrowserTab) -> List<Text> { tab.texts(css("#notice p")) }
 
 const not_kept = "Your picture isn't being kept on this device. Use Save to download it."
@@ -298,6 +311,21 @@ test "a line from before the kept room opened never comes back under its furnitu
   expect ribbon_count(tab) == 1 and room_of(tab) == kept
   tab.click(back)
   expect ribbon_count(tab) == 2 and room_of(tab) == kept.moving(:island, none)
+}
+
+test "a reflection from before the kept room opened has its furniture put away too"
+    with Locker = StuckLocker {} {
+  set_time_limit(120s)
+  kept = room.usual.moving(:island, place(7000, 1980))
+  Locker.files[picture_key] = file_of([dot(1)], plan: kept)
+  tab = open_page()
+  start_line(tab, 1900.0, 2200.0)
+  end_line(tab)
+  line = lines_of(tab)[0]
+  Locker.is_stuck = false
+  tab.click("Reflect")
+  expect lines_of(tab) == [trails_of_dot(1), line, mirror_image(line)]
+  expect room_of(tab) == kept.moving(:island, none)
 }
 
 test "a kept picture with another room waits for the line that's in hand"
@@ -463,6 +491,11 @@ fn Scene.covers_trail(self) -> Bool {
   false
 }
 
+fn mirror_image(line: Str) -> Text {
+  strokes = line.split('M').list()[1..].map(spots_of)
+  strokes.map(spots => "M" + spots.map(spot => "{9600 - spot.x},{spot.y}").join(" ")).join("")
+}
+
 // Brings a piece to the pen, or near it, and returns the room that's asked for.
 fn bring_piece(tab: BrowserTab, piece: Piece, edit dice: random.Rng) -> Room {
   before = room_of(tab)
@@ -481,8 +514,11 @@ test "whatever is moved, undone or reopened, it's as a plain model has it, and n
   tab.click("My turn")
   var dice = random.new(u32(each(0..10))), now = scene_of(tab)
   var past = List<Scene>(), future = List<Scene>()
-  steps = ["draw", "draw", "move", "move", "store", "reload", "Undo", "Undo", "Redo", "Mop"]
-  for _ in 0..25 {
+  steps = [
+    "draw", "draw", "move", "move", "store", "reload", "Undo", "Undo", "Redo", "Mop", "Reflect",
+    "Reflect",
+  ]
+  for _ in 0..30 {
     (step, piece) = (steps[dice.below(steps.size)], Piece.all[dice.below(5)])
     before = copy now
     match step {
@@ -499,6 +535,11 @@ test "whatever is moved, undone or reopened, it's as a plain model has it, and n
         tab.click("Arrange")
         tab.press_in(handle(piece), "delete")
         if not says(tab, "shut") { now.plan = now.plan.moving(piece, none) }
+      }
+      "Reflect" => if now.lines.last() is some(newest) {
+        tab.click(step)
+        asked = Scene { ..now, lines: now.lines + [mirror_image(newest)] }
+        if not now.lines.has(mirror_image(newest)) and not asked.covers_trail() { now = asked }
       }
       "reload" => {
         expect not reload_asks(tab)

@@ -96,6 +96,17 @@ pub fn are_mirror_images(these: [Paths], those: [Paths]) -> Bool {
   true
 }
 
+pub fn image_hits_furniture(plan: Room, line: [Paths]) -> Bool {
+  for swatch in line {
+    spots = spots_of(swatch.partner).map(spot => Spot { x: 9600 - spot.x, y: spot.y })
+    for i in 1..spots.size {
+      if hits_furniture(plan, spots[i - 1], spots[i]) { return true }
+    }
+  }
+
+  false
+}
+
 fn fault_in(leader: Str, partner: Str, laces: Str, faces: Str) -> Fault? {
   Paths { leader, partner, laces, faces }.fault()
 }

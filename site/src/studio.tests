@@ -2,7 +2,7 @@
 import random
 import test_tabs { BrowserTab, becomes_true, css, open_tab, wait }
 import ./helpers { floor, on_floor, ribbon_count }
-import ./pictures { Paths, read_poster, spots_of }
+import ./pictures { Paths, Spot, are_mirror_images, image_hits_furniture, read_poster, spots_of }
 
 with test_tabs
 
@@ -12,7 +12,7 @@ type Ink = List<Line>
 fn is_pen_down(tab: BrowserTab) -> Bool { tab.count(css(".couple.lifted")) == 0 }
 
 data Move { arrow: Text, time: Duration, is_hurried: Bool = false }
-type Step = draw(List<Move>) | lift | undo | redo | mop | save | show_or_my_turn
+type Step = draw(List<Move>) | lift | undo | redo | reflect | mop | save | show_or_my_turn
 
 // The model's pictures hold positions in `lines`.
 type Model {
@@ -24,6 +24,8 @@ type Model {
   past: List<List<Int>> = [],
   future: List<List<Int>> = [],
   is_showing: Bool = true,
+  // Words of the caption, while it says why a reflection wasn't added.
+  excuse: Text? = none,
 }
 
 fn Model.is_drawing(self) -> Bool { @unfinished is not none }
@@ -40,6 +42,7 @@ fn Model.change_to(edit self, take changed: List<Int>) {
   if changed == @picture { return }
   @past.push(replace(edit @picture, changed))
   @future.clear()
+  @excuse = none
 }
 
 fn Model.finish_line(edit self) {
@@ -87,7 +90,32 @@ fn Model.draw(edit self, tab: BrowserTab, moves: [Move]) {
   }
 
   @is_showing = false
+  @excuse = none
   @unfinished = on_floor(tab).get(@picture.size) else panic("the line has no ink")
+}
+
+// The leader's trail and the partner's, with each x changed.
+fn trails(line: Line, new_x: fn(Int) -> Int) -> List<List<Spot>> {
+  [line.map(swatch => swatch.leader), line.map(swatch => swatch.partner)].map(paths => {
+    var spots = spots_of(paths.join("")).map(spot => Spot { x: new_x(spot.x), y: spot.y })
+    spots.dedup()
+    spots
+  })
+}
+
+fn Model.reflect(edit self, tab: BrowserTab) {
+  newest = @ink().last() else panic("there's no line")
+  mirrored = trails(newest, x => 9600 - x)
+  if @ink().any(line => trails(line, x => x) == mirrored) {
+    @excuse = "already there"
+  } else if image_hits_furniture(room.usual, newest) {
+    @excuse = "furniture"
+  } else {
+    image = on_floor(tab).get(@picture.size) else panic("nothing was added")
+    expect are_mirror_images(newest, image)
+    @lines.push(image)
+    @change_to(@picture + [@lines.size - 1])
+  }
 }
 
 // Undo and Redo go by their keys, which can be pressed even while their buttons are disabled.
@@ -105,11 +133,21 @@ fn Model.step(edit self, tab: BrowserTab, step: Step) {
       @finish_line()
       if @can_undo() and @past.pop() is some(before) {
         @future.push(replace(edit @picture, before))
+        @excuse = none
       }
     }
     :redo => {
       tab.press_in(floor(), "ctrl+shift+z")
-      if @can_redo() and @future.pop() is some(after) { @past.push(replace(edit @picture, after)) }
+      if @can_redo() and @future.pop() is some(after) {
+        @past.push(replace(edit @picture, after))
+        @excuse = none
+      }
+    }
+    :reflect => if @has_picture() {
+      tab.click("Reflect")
+      @finish_line()
+      @read_ends(tab)
+      @reflect(tab)
     }
     :mop => if @has_picture() {
       tab.click("Mop")
@@ -150,7 +188,12 @@ fn play(steps: [Step]) -> Bool {
     }
 
     expect tab.is_enabled("Undo") == model.can_undo() and tab.is_enabled("Redo") == model.can_redo()
-    expect ["Mop", "Save"].all(button => tab.is_enabled(button) == model.has_picture())
+    expect ["Reflect", "Mop", "Save"].all(button => tab.is_enabled(button) == model.has_picture())
+    caption = tab.texts(css("#caption"))[0]
+    for excuse in ["already there", "furniture"] {
+      expect caption.contains(excuse) == (model.excuse == excuse and not model.is_showing)
+    }
+
     for line in seen {
       for i, swatch in line {
         expect swatch.fault() == none
@@ -189,7 +232,18 @@ fn random_move(edit dice: random.Rng) -> Move {
 // Steps are drawn from a seed, since a generated list would seldom have a line in it to undo.
 test "any mix of drawing and buttons gives the picture that a plain model does" (seed: u32) {
   set_time_limit(240s)
-  others = [Step.lift, :undo, :undo, :redo, :redo, :mop, :save, :show_or_my_turn]
+  others = [
+    Step.lift,
+    :undo,
+    :undo,
+    :redo,
+    :redo,
+    :reflect,
+    :reflect,
+    :mop,
+    :save,
+    :show_or_my_turn,
+  ]
   var dice = random.new(seed), steps = List<Step>()
   for _ in 0..6 {
     steps.push(:draw(List.filled_by(dice.below(4), _ => random_move(edit dice))))
