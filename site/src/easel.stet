@@ -69,12 +69,23 @@ pub fn Picture.reflect(edit self) {
 
   claim @lines[..size] == old @lines and @plan == old @plan
 
+  // It's refused just when there's no line, or the mirror image is there already or is blocked.
+  claim if size == 0 { fails }
+  claim if size > 0 and (old @lines)[size - 1].reflection() returns mirrored {
+    fails == (old self).has_no_place_for(mirrored)
+  }
+
   newest = @lines.last() else fail NoReflection.no_line
   image = newest.reflection()
   trails = image.trails()
   if @lines.any(line => line.trails() == trails) { fail NoReflection.already_there }
   if @plan.furniture.any(area => image.crosses(area)) { fail NoReflection.through_furniture }
   @add(Frozen.of(image))
+}
+
+spec fn Picture.has_no_place_for(self, image: Ribbon) -> Bool {
+  is_there = any line in @lines { line.trails() == image.trails() }
+  is_there or any area in @plan.furniture { image.crosses(area) }
 }
 
 pub fn Picture.mop(edit self) { @lines.clear() }

@@ -1,7 +1,7 @@
 // Turns the two pens' trails into a ribbon, as SVG paths.
 import ./dance { Dance }
 import ./figures { Figure, Turn }
-import ./geometry { Area, Coordinate, Point }
+import ./geometry { Area, Coordinate, Point, furthest }
 import ./partner { can_step, in_reach }
 import ./room { Room }
 import ./vector { Vector, distance }
@@ -92,7 +92,16 @@ fn Pattern.crosses(self, area: Area) -> Bool {
   false
 }
 
+// A leader's pen stays on the floor, but a pattern's type would let it be too far off to reflect.
+fn Pattern.can_reflect(self) -> Bool { @leader_x.all(x => room.width - x <= furthest) }
+
 fn Pattern.reflection(self) -> Pattern {
+  require @can_reflect()
+  proved require @rungs() is not none
+  claim never panics
+  claim terminates
+  claim result.rungs() is not none and result.mirrors(self)
+
   Pattern {
     ..self,
     leader_x: @leader_x.map(x => Coordinate(room.width - x)),
@@ -174,6 +183,9 @@ pub fn Ribbon.from_patterns(patterns: [Frozen<Pattern>], danced: [Figure]) -> Ri
 
 // A finished ribbon's mirror image, left to right about the middle of the floor.
 pub fn Ribbon.reflection(self) -> Ribbon {
+  require @patterns.all(pattern => pattern.can_reflect())
+  claim never panics
+  claim terminates
   claim result.mirrors(self)
 
   Ribbon.from_patterns(@patterns.map(pattern => Frozen.of(pattern.reflection())), @figures)
