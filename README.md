@@ -9,6 +9,8 @@ It's a page of HTML and SVG, written in Stet. Stet's pages are experimental, and
     stet prove
     stet release        # writes the site to site/dist
 
+**A question for the owner:** the room isn't the same on both sides, so a reflection can put the partner's trail through furniture, which the spec forbids. Reflect refuses those, and says why. Is that what you want, or should it put the piece away? See "Reflecting a line".
+
 ## How to dance
 
 - **Press and draw** with a mouse, a finger or a stylus. Or Tab to the floor, where the arrow keys lead, Space lowers and lifts your pen, and Shift hurries.
@@ -36,9 +38,10 @@ These are **proved** for every tick of a dance, hurried or not, in any room, whe
 It's also proved that:
 
 - **No tick of the dance can crash or hang.** A dance can begin at any spot, and every tick returns, for the first half a million years. That limit is checked at run time. Working out the ways through a room, before a dance begins there, is only tested. Moving the leader's pen, adding to a ribbon and making the SVG always return too.
-- **A ribbon is only woven from steps that keep rules 1 and 2,** in which a released partner stands still, and a lace only joins hands that are in reach. One that's reopened is checked for the same, except that only its trail has to be clear of the furniture, which may have moved closer since. A line that's being drawn has ink from its first tick.
-- **No picture has furniture on any point of the partner's trail,** even between two steps, or a piece that's off the floor or overlaps another. That's every picture that's undone, redone, kept, reopened or saved. Each finished line is checked against the room as it's added, and it's only tested that the pens always dance in that room.
+- **A ribbon is only woven from steps that keep rules 1 and 2,** in which a released partner stands still, and a lace only joins hands that are in reach. One that's reopened or reflected is checked for the same, except that only its trail has to be clear of the furniture, which may be closer than it was in the dance. A line that's being drawn has ink from its first tick.
+- **No picture has furniture on any point of the partner's trail,** even between two steps, or a piece that's off the floor or overlaps another. That's every picture that's given a reflection, undone, redone, kept, reopened or saved. Each finished line is checked against the room as it's added, and it's only tested that the pens always dance in that room.
 - **Arranging never alters a line, and a refusal leaves the picture as it was.** A room is refused for the trail exactly when a piece fails that same check. That the check never refuses a piece that's clear of the trail is only tested.
+- **A reflection has every step of the newest line, exactly mirrored,** with the same figures. Reflect never alters or removes a line or changes the room, and a refusal leaves the picture as it was. It's refused exactly when there's no line, a line is found with the same trails, or a piece fails the check above. Comparing trails, and that the laces and the SVG come out mirrored too, are only tested.
 - **A line that's packed to be kept unpacks to exactly the same ink and figures,** a room unpacks to the same places, and a file of undamaged lines reads back with the same lines, room and inks. Getting the right file to and from the device is only tested.
 - **The code that opens the picture, or looks at another tab's, writes nothing.**
 
@@ -55,8 +58,9 @@ The proofs stop here, and these are **only tested**:
 | Each figure's shape, and that a twirl keeps its shape as it travels | Examples |
 | Your pen gets to the start of each line, with its partner | Generated lines, in rooms full of nooks and slits |
 | A room is refused just when floor is shut off | Examples, and generated rooms against walking to every patch of floor |
-| Arranging goes in order with Undo, Redo, Mop and reloading | Generated sessions against a plain model, and the ticket's cases by mouse, finger and keys |
+| Arranging and reflecting go in order with Undo, Redo, Mop and reloading | Generated sessions against a plain model, and the ticket's cases by mouse, finger and keys |
 | The SVG paths, on the page and in the saved file, show the steps that were danced and keep rules 1 to 3 | Generated doodles, read back by code that shares only the floor plan |
+| A reflection's trails, laces and faces are mirrored on the page and in Save, and it's refused just when the rules below say | Generated lines in generated rooms, generated sessions against a plain model that reads the caption too, and the ticket's cases |
 | Undo, Redo, Mop, Save and Show me | Generated sessions, drawn by keyboard, against a plain model, and against a second tab that waits for the pens |
 | When the picture is kept, which tab's it is, and when the browser asks | Generated sessions in two tabs against a plain model, and examples with a full device, a failed read and half an hour of drawing |
 | A damaged file never gives a different picture | Generated cuts and changed bytes |
@@ -96,14 +100,14 @@ With everything else:
 
 Nothing is added, Redo is left alone and the caption says why, if:
 
-1. **the picture already has a line with those two trails.** Trails are the same if they go through the same points in the same order, whatever their pauses, colors and figures. So a dot that's exactly on the middle of the floor, with the partner's, is its own reflection.
+1. **the picture already has a line with those two trails.** Trails are the same if they go through the same points in the same order, whatever their pauses, colors and figures. So a line that keeps both pens exactly on the middle of the floor is its own reflection.
 2. **the reflection would put your partner's trail through furniture.** The room isn't the same on both sides, and no picture ever has furniture on that trail. A reflection is never trimmed or bent to fit, and no piece is moved for it. Move the piece with Arrange, and press Reflect again. The washers on the back wall can't be moved, and are wider than the dryers. Your own trail and the laces may lie under furniture, as usual.
 
 The caption goes back to normal when you next draw, or change the picture's lines, room or inks.
 
 ## Keeping the picture
 
-- Each finished line, change of the room, Undo, Redo, Mop and choice of inks is kept within a second. A line that's still being drawn may be lost, and the opening dance is never kept.
+- Each finished line, reflection, change of the room, Undo, Redo, Mop and choice of inks is kept within a second. A line that's still being drawn may be lost, and the opening dance is never kept.
 - The picture that comes back is exactly the one that you left, with its room, its inks and its counts, and opening the page never harms it. One that was kept before rooms could be arranged has the usual room. The opening dance plays by itself only if that picture has no lines and the usual room.
 - No finished line is dropped. One that's drawn while the kept picture is still opening goes on top of it.
 - If you draw or arrange before the kept picture has opened, its room wins, except that any piece on your partner's new trail is put away. If that uncovers floor that's shut in, another piece is put away to open it. Undo and Redo likewise put away a piece that's on a line which they bring back from before the opening.
@@ -140,7 +144,7 @@ Half an hour of drawing is kept in 1 to 1.5 MB, and reopens in about a second.
 
 ## The code
 
-It's all in site/src, with each file's tests beside it. pictures.tests reads a picture back and judges it, and rooms.tests makes awkward rooms. golden/ has a picture that an earlier version kept.
+It's all in site/src, with each file's tests beside it. pictures.tests reads a picture back and judges it, and rooms.tests makes awkward rooms and random lines. golden/ has a picture that an earlier version kept.
 
 | Job | Files |
 |-|-|
@@ -150,6 +154,7 @@ It's all in site/src, with each file's tests beside it. pictures.tests reads a p
 | The picture and the music | ribbon, inks, poster, score, radio |
 | The page's state | studio |
 | Carrying the furniture | mover |
+| Reflect, and why it added nothing | reflector |
 | Keeping the picture | keepsake, keeper, locker |
 | Views | app, stage, scenery, dancers, card, toolbar, inkwell, arranging, storeroom |
 
