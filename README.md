@@ -27,25 +27,29 @@ It's a page of HTML and SVG, written in Stet. Stet's pages are experimental, and
 
 The dance moves in ticks, 32 to a beat, on a floor that's measured in whole millimeters. A step is *allowed* if it's at most 420 mm long, ends within a meter of the leader, and has clear floor in the whole rectangle between its two ends.
 
-These are **proved** for every tick of a dance, hurried or not, in any room, wherever the leader goes. They're about the two nibs, so a pen's body and the joined hands may pass over furniture. A dance never changes its room. Starting the opening dance, drawing during it, pressing Done or getting another room begins a new dance: both pens jump to a new place, and any figure is dropped.
+These five rules are **proved** for every tick of a dance, hurried or not, in any room, wherever the leader goes. They're about the two nibs, so a pen's body and the joined hands may pass over furniture.
 
 1. **The partner never goes beyond arm's length.** Every step that it takes ends within a meter of the leader. Their hands are joined exactly when they're that close.
 2. **It never goes through the furniture** or off the floor, at any point along a step.
 3. **It waits, with the hands released, if it can't follow.** It lets go exactly when there's no allowed step to any point at all. It then doesn't move until the leader is back in reach, and takes hold again as soon as they are.
-4. **Each figure lasts a whole number of beats.** It starts on a beat, and ends exactly when its beats are up, though a partner who has let go stands out the rest of them. If the hands are joined on a free beat, the figure that was chosen does begin, except that a sway stands in for a twirl whose planned steps don't fit. There's no other way to get a sway.
-5. **A twirl starts only where there's room to finish it.** All its steps are planned first, over clear floor and in reach of the leader. Until it's broken, exactly one step is left for each tick that it has left, and no other figure has any. The rest of the plan stays clear, even as the twirl travels with the leader. Only a leader who's out of reach of its next step can break it, so one who stands still from the start gets the whole twirl, as planned.
+4. **Each figure lasts a whole number of beats.** It starts on a beat, and ends exactly when its beats are up, even if the partner has let go. On a beat between figures, a couple with joined hands begin the figure that was chosen, if one was. They sway only when that's a twirl whose planned steps don't fit.
+5. **A twirl starts only where there's room to finish it.** A step is planned for each of its ticks, over clear floor and in reach of the leader. Those steps stay clear, even as the twirl travels with the leader. It's broken only if the leader is out of reach of its next step, so one who stands still gets the whole twirl.
+
+The rules hold because the footwork only suggests steps. A small proved module checks each one, and searches for itself if none will do.
+
+They don't cover the jump to a new dance, when both pens take a new place and any figure is dropped. That happens when the opening dance starts or you draw during it, when you press Done or get another room, and if the pens ever fail to reach a line (see "Keeping up").
 
 It's also proved that:
 
-- **No tick of the dance can crash or hang.** A dance can begin at any spot, and every tick returns, for the first half a million years. That limit is checked at run time. Working out the ways through a room, before a dance begins there, is only tested. Moving the leader's pen, adding to a ribbon and making the SVG always return too.
-- **A ribbon is only woven from steps that keep rules 1 and 2,** in which a released partner stands still, and a lace only joins hands that are in reach. One that's reopened or reflected is checked for the same, except that only its trail has to be clear of the furniture, which may be closer than it was in the dance. A line that's being drawn has ink from its first tick.
-- **No picture has furniture on any point of the partner's trail,** even between two steps, or a piece that's off the floor or overlaps another. That's every picture that's given a reflection, undone, redone, kept, reopened or saved. Each finished line is checked against the room as it's added, and it's only tested that the pens always dance in that room.
-- **Arranging never alters a line, and a refusal leaves the picture as it was.** A room is refused for the trail exactly when a piece fails that same check. That the check never refuses a piece that's clear of the trail is only tested.
-- **A reflection has every step of the newest line, exactly mirrored,** with the same figures. Reflect never alters or removes a line or changes the room, and a refusal leaves the picture as it was. It's refused exactly when there's no line, a line is found with the same trails, or a piece fails the check above. Comparing trails, and that the laces and the SVG come out mirrored too, are only tested.
-- **A line that's packed to be kept unpacks to exactly the same ink and figures,** a room unpacks to the same places, and a file of undamaged lines reads back with the same lines, room and inks. Getting the right file to and from the device is only tested.
-- **The code that opens the picture, or looks at another tab's, writes nothing.**
+- **The pens' steps can't crash or hang,** for the first half a million years of a dance. Nor can adding a step to a ribbon, or making the SVG. Working out the ways through a room, and putting a finished line in the picture, are only tested.
+- **A ribbon's partner stays on the floor, and only moves with the hands joined,** even in a line that's reopened or reflected. A lace only joins hands that are in reach. A line that's being drawn has ink from its first tick.
+- **Every picture has passed two checks:** no furniture is on the partner's trail, and no piece is off the floor or overlaps another. That holds whether it's arranged, reflected, undone, redone, reopened or saved. For a line that you've just drawn, the trail check is made as the page runs, each time that one is added.
+- **Arranging never alters a line, and a refusal leaves the picture as it was.** If the pieces fit on the floor, a room is refused for covering the trail exactly when it fails the trail check.
+- **A reflection has every step of the newest line, exactly mirrored,** with the same figures. Reflect never alters or removes a line or changes the room, and a refusal leaves the picture as it was. It's refused exactly when there's no line, a line is found with the same trails, or the reflection fails the trail check. Comparing trails, and that the laces and the SVG come out mirrored too, are only tested.
+- **Packing a picture to keep it loses nothing.** Each line unpacks to the same ink and figures, the room to the same places, and an undamaged file to what was put in it. That your picture comes back is only tested, since no proof covers what goes into the file, storing it, or accepting it when the page opens.
+- **Reading the kept picture writes nothing,** whether to open it or to look at another tab's. When the page does write is only tested.
 
-The rules hold because the footwork only suggests steps. A small proved module checks each one, and searches for itself if none will do.
+**The checks themselves are only tested.** The trail check is proved to miss no point of a step that it looks at. But it isn't proved to look along every step, or to pass furniture that's clear of the trail.
 
 The proofs stop here, and these are **only tested**:
 
@@ -57,6 +61,7 @@ The proofs stop here, and these are **only tested**:
 | Which figure a line gets | Examples, and generated wiggles and loops |
 | Each figure's shape, and that a twirl keeps its shape as it travels | Examples |
 | Your pen gets to the start of each line, with its partner | Generated lines, in rooms full of nooks and slits |
+| The checks find furniture on the trail, even between two steps, and pieces that overlap or are off the floor | Examples, and generated steps past corners against a separate check |
 | A room is refused just when floor is shut off | Examples, and generated rooms against walking to every patch of floor |
 | Arranging and reflecting go in order with Undo, Redo, Mop and reloading | Generated sessions against a plain model, and the ticket's cases by mouse, finger and keys |
 | The SVG paths, on the page and in the saved file, show the steps that were danced and keep rules 1 to 3 | Generated doodles, read back by code that shares only the floor plan |
