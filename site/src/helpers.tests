@@ -55,6 +55,25 @@ pub fn points_of(tab: BrowserTab, selector: Str) -> List<Vector> {
   points
 }
 
+// The leader's trail in a finished line. The first line is number 1.
+pub fn trail_of(tab: BrowserTab, number: Int) -> List<Vector> {
+  line = ".ribbon:nth-of-type({number})"
+  var trail = List<Vector>()
+  for swatch in 1..=tab.count(css("{line} > *")) {
+    trail.extend(points_of(tab, "{line} > :nth-child({swatch}) .leader-trail"))
+  }
+
+  trail
+}
+
+pub fn width_and_height(trail: [Vector]) -> (F64, F64) {
+  (spread(trail.map(spot => spot.x)), spread(trail.map(spot => spot.y)))
+}
+
+fn spread(numbers: [F64]) -> F64 {
+  (numbers.max() else panic("there's no trail")) - (numbers.min() else panic("there's no trail"))
+}
+
 // A pointer is only placed to the nearest pixel, which is about 10 mm.
 pub fn is_near(spot: Vector, x: F64, y: F64) -> Bool { (spot - Vector { x, y }).length() < 20.0 }
 

@@ -1,7 +1,10 @@
+import math { tau }
 import test_tabs { BrowserTab, css, open_tab, wait }
 import ./helpers {
   draw_line, end_line, floor, is_near, points_of, ribbon_count, spot_of, start_line, trace_path,
+  trail_of, width_and_height,
 }
+import ./vector { Vector }
 
 with test_tabs
 
@@ -92,6 +95,63 @@ test "the dance waits while the tab is hidden" {
   tab.show()
   wait(50ms)
   expect 0.0 < (spot_of(tab, "leader") - left_at).length() < 500.0
+}
+
+fn open_with_dot(x: F64, y: F64) -> BrowserTab {
+  tab = open_tab("/", browser: "dot at {x}")
+  tab.click("My turn")
+  tab.finger_down(floor(), x, y)
+  tab.finger_up()
+  wait(2s)
+  tab
+}
+
+fn times_danced(tab: BrowserTab, figure: Str) -> Text {
+  tab.texts(css(".times"))[tab.texts(css(".dance-card strong")).find(figure) else panic("{figure}")]
+}
+
+test "a slow finger gets every step and an orbit, and the pen catches up from afar" {
+  set_time_limit(240s)
+  (dot_x, dot_y) = each((9000.0, 5000.0), (1500.0, 2300.0))
+  tab = open_with_dot(dot_x, dot_y)
+  tab.finger_down(floor(), 1500.0, 2300.0)
+  for report in 1..=120 {
+    wait(1s / 60)
+    x = 1500.0 + 15.0 * F64(report)
+    tab.finger_move(floor(), x, 2300.0)
+    if report == 75 {
+      expect (spot_of(tab, "leader") - Vector { x, y: 2300.0 }).length() < 150.0
+    }
+  }
+
+  tab.finger_up()
+  wait(1s)
+  expect 120 <= trail_of(tab, 2).size <= 140
+  expect times_danced(tab, "Orbit") != "0" and times_danced(tab, "Side step") == "0"
+}
+
+fn size_of_loops(tab: BrowserTab) -> (F64, F64) {
+  tab.finger_down(floor(), 1750.0, 2400.0)
+  for report in 1..=40 {
+    wait(1s / 60)
+    spot = Vector { x: 1500.0, y: 2400.0 } + Vector.polar(250.0, tau * F64(report) / 20.0)
+    tab.finger_move(floor(), spot.x, spot.y)
+  }
+
+  tab.finger_up()
+  wait(1s)
+  size = width_and_height(trail_of(tab, 2))
+  tab.close()
+  size
+}
+
+test "small loops are as large when the pens come from afar" {
+  set_time_limit(240s)
+  (width, height) = size_of_loops(open_with_dot(1750.0, 2400.0))
+  (far_width, far_height) = size_of_loops(open_with_dot(9000.0, 5000.0))
+  expect height > 360.0
+    and (far_height - height).abs() <= 20.0
+    and (far_width - width).abs() <= 20.0
 }
 
 fn row_of(stroke: Int) -> F64 { 1500.0 + 50.0 * F64(stroke) }
