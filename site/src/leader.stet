@@ -105,6 +105,9 @@ pub fn Leader.tick(edit self, couple: Dance) {
   claim never panics
   claim terminates
 
+  // What the hand did is taken in order, and no two of its moves share a tick of the dance.
+  claim identical(@backlog, old @backlog) or identical(@backlog[..], (old @backlog)[1..])
+
   match @backlog.first()?.move {
     none => @walk(@pointer, eagerness, couple)
     some(:draw(spot)) if @is_down => @draw(spot)

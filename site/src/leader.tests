@@ -1,6 +1,6 @@
 import random
 import ./dance { Dance }
-import ./rooms { awkward_room, by_furniture, place, usual_ways }
+import ./rooms { awkward_room, by_furniture, place, random_room, usual_ways }
 import ./wayfinding
 
 type Couple {
@@ -119,6 +119,48 @@ test "however wild the strokes, each is inked to its end, in order, within a sec
 
   expect couple.line_ends.size == lifts.size and not couple.pen.is_hurrying
   for i, (_, spot) in lifts { expect (couple.line_ends[i] - spot).length() <= 5.0 }
+}
+
+test "wherever the pens were, a trail has one step for each pulse of the hand" (seed: u32) {
+  var dice = random.new(seed)
+  var couple = Couple.at(random_room(edit dice), anywhere(edit dice))
+  couple.pen.aim(anywhere(edit dice))
+  couple.pen.press()
+  var at = couple.dancing.ways().nearest_open(couple.pen.pointer), steps: List<Vector> = [at]
+  (speed, bend) = ([0.0, 15.0, 80.0, 400.0][dice.below(4)], dice.float() - 0.5)
+  for pulse in 0..dice.below(120) {
+    couple.pen.aim(couple.pen.pointer + Vector.polar(speed, bend * F64(pulse)))
+    couple.keep_up(1)
+    at = at.toward(couple.pen.pointer, 0.3)
+    steps.push(at)
+  }
+
+  couple.pen.release()
+  couple.keep_up(45)
+  loop {
+    at = at.toward(couple.pen.pointer, 0.3)
+    steps.push(at)
+    if (couple.pen.pointer - at).length() <= 5.0 { break }
+  }
+
+  expect couple.drawn == steps
+}
+
+test "the pen catches up in as long as it spent walking, or sooner in a hurry" (seed: u32) {
+  var dice = random.new(seed), walked = 0
+  var couple = Couple.at(random_room(edit dice), anywhere(edit dice))
+  couple.pen.aim(anywhere(edit dice))
+  couple.pen.press()
+  for pulse in 1..=90 {
+    couple.pen.aim(couple.pen.pointer + Vector { x: 15.0 })
+    couple.keep_up(1)
+    if not couple.pen.is_down { walked = pulse }
+
+    // The pen eases toward the hand, which takes a few pulses more, and leaves it 35 mm behind.
+    if pulse >= walked + (if walked > ticks_per_beat { 7 } else { walked }) + 10 {
+      expect (couple.pen.pointer - couple.pen.at).length() < 70.0
+    }
+  }
 }
 
 test "a hurried dance has the very same steps as a slow one" (seed: u32) {
