@@ -129,7 +129,9 @@ Half an hour of drawing is kept in 1 to 1.5 MB, and reopens in about a second.
 
 ## Keeping up
 
-- The pens are behind once they trail your hand by over a beat, which is about half a second. The whole dance then runs four times as fast, beat and all, or faster if it must, until they've caught up. Otherwise it has 60 ticks a second.
+- The pens are behind once they trail your hand by over a beat, which is about half a second. The whole dance then runs four times as fast, beat and all, or faster if it must, until they've caught up.
+- While your pen is down and trails your hand, as it does after walking to a touch, the dance runs twice as fast as it otherwise would. The rest of the time it has 60 ticks a second.
+- Your trail has a step for each sixtieth of a second that you drew. So it's the same wherever the pens were, and your partner reads your pace as you drew it.
 - Each stroke is fully inked within a second of its lift, in any room. Every line is danced in full and in order, and no step is skipped or lengthened.
 - If the pens ever spent 240 ticks walking to a line, a new dance would begin at its start. No generated room has needed that, and the longest walk took 86.
 - The music leaves out beats in a hurry, so that it never plays them closer together than usual.

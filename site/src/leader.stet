@@ -19,6 +19,10 @@ const longest_walk = 240
 const lag_when_caught_up = 2.0
 const lag_when_behind = F64(ticks_per_beat)
 
+// Once the pen is down, a much smaller lag shows. A hand's reports wobble by a little less.
+const lag_when_at_hand = 1.0
+const lag_when_trailing = 2.5
+
 // This leaves a quarter of a second in which to show a stroke and keep it.
 const longest_lag = 45.0
 
@@ -38,6 +42,7 @@ pub type Leader {
   // The hand's time, in pulses. A pulse is as long as a tick that isn't hurried.
   clock: F64 = 0.0,
   is_hurrying: Bool = false,
+  is_trailing: Bool = false,
   is_fetching: Bool = false,
   is_rescuing: Bool = false,
   // How much longer the pen may spend walking to its next line.
@@ -98,7 +103,8 @@ fn Leader.lag(self) -> F64 { @clock - (@backlog.first()?.given_at else @clock) }
 
 // Whether this pulse needs another tick, after those that it has had.
 pub fn Leader.needs_tick(self, ticks_so_far: Int) -> Bool {
-  @is_hurrying and (ticks_so_far < hurried_tempo or @lag() >= longest_lag)
+  tempo = (if @is_hurrying { hurried_tempo } else { 1 }) * (if @is_trailing { 2 } else { 1 })
+  ticks_so_far < tempo or @lag() >= longest_lag
 }
 
 pub fn Leader.tick(edit self, couple: Dance) {
@@ -112,9 +118,12 @@ pub fn Leader.tick(edit self, couple: Dance) {
     none => @walk(@pointer, eagerness, couple)
     some(:draw(spot)) if @is_down => @draw(spot)
     some(:draw(spot)) => {
-      has_arrived = (couple.ways().nearest_open(spot) - @at).length() < 1.0
-      if has_arrived and couple.partner.is_holding {
+      start = couple.ways().nearest_open(spot)
+      if (start - @at).length() < 1.0 and couple.partner.is_holding {
+        @at = start
+        _ = @backlog.remove(0)
         @is_down = true
+        @is_trailing = true
         @is_rescuing = false
         @ticks_to_arrive = longest_walk
       } else {
@@ -129,6 +138,13 @@ pub fn Leader.tick(edit self, couple: Dance) {
   }
 
   @is_hurrying = @lag() > if @is_hurrying { lag_when_caught_up } else { lag_when_behind }
+  @is_trailing = @is_down
+    and not @is_ending_line()
+    and @lag() > if @is_trailing { lag_when_at_hand } else { lag_when_trailing }
+}
+
+fn Leader.is_ending_line(self) -> Bool {
+  @backlog[..min(@backlog.size, 2)].any(cue => cue.move is :lift)
 }
 
 // It's only tested that the pens find their way, and a line that they never reached would hold up
@@ -146,15 +162,10 @@ pub fn Leader.leap_if_lost(edit self, edit couple: Dance) {
 
 fn Leader.draw(edit self, spot: Vector) {
   @at = @at.toward(spot, eagerness)
-  gap = (spot - @at).length()
-  next_moves = @backlog[..min(@backlog.size, 3)].map(cue => cue.move)
-  cues_done = match next_moves {
-    [_, :lift, ..] if gap > 5.0 => 0                 // The pen finishes its line before it lifts.
-    [_, :draw(_), :draw(_), ..] if gap < 250.0 => 2  // It catches up where the line is slow.
-    else => 1
-  }
 
-  @backlog.remove_range(0, cues_done)
+  // The pen finishes its line before it lifts.
+  if @is_ending_line() and (spot - @at).length() > 5.0 { return }
+  _ = @backlog.remove(0)
 }
 
 // If the partner was left waiting, the pen goes back for it first.

@@ -9,6 +9,7 @@ type Couple {
   drawn: List<Vector> = [],
   followed: List<Vector> = [],
   line_ends: List<Vector> = [],
+  ticks_to_lines: Int = 0,
 }
 
 fn Couple.new(x: F64, y: F64) -> Couple {
@@ -24,6 +25,8 @@ fn Couple.tick(edit self) {
     @followed.push(Vector.at(@dancing.partner.at))
   } else if was_down {
     @line_ends.push(@pen.at)
+  } else if @pen.is_busy() {
+    @ticks_to_lines += 1
   }
 }
 
@@ -185,11 +188,12 @@ test "a hurried dance has the very same steps as a slow one" (seed: u32) {
   expect hurried.drawn == slow.drawn and hurried.followed == slow.followed
 }
 
-test "strokes that the pens can keep up with aren't hurried" {
-  var couple = Couple(5000.0, 2000.0)
-  pulses = each(12, 60, 240)
+test "strokes that the pens can keep up with are only hurried to make up for the walk" {
+  var couple = Couple(1000.0, 1500.0)
+  (pulses, is_hovering) = (each(12, 60, 240), each(false, true))
   for stroke in 0..5 {
     couple.pen.aim(Vector { x: 1000.0, y: 1500.0 + 50.0 * F64(stroke) })
+    if is_hovering { couple.keep_up(40) }
     couple.pen.press()
     for _ in 0..pulses {
       couple.pen.aim(couple.pen.pointer + Vector { x: 4000.0 / F64(pulses) })
@@ -200,7 +204,12 @@ test "strokes that the pens can keep up with aren't hurried" {
     couple.keep_up(40)
   }
 
-  expect couple.line_ends.size == 5 and couple.dancing.count.tick == 5 * (pulses + 40)
+  expect couple.line_ends.size == 5
+  if is_hovering {
+    expect couple.dancing.count.tick == 5 * (40 + pulses + 40)
+  } else {
+    expect 0 <= couple.dancing.count.tick - 5 * (pulses + 40) <= couple.ticks_to_lines
+  }
 }
 
 fn Couple.at(plan: room.Room, spot: Vector) -> Couple {
