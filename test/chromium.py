@@ -112,6 +112,10 @@ class Page:
 
     def point(self, event, spot, at, device="mouse"):
         time.sleep(max(at - time.time(), 0))
+        if device == "finger":
+            phase = {"Pressed": "touchStart", "Moved": "touchMove", "Released": "touchEnd"}[event]
+            fingers = [] if event == "Released" else [self.pixel(spot)]
+            return self.send("Input.dispatchTouchEvent", type=phase, timestamp=at, touchPoints=fingers)
         self.send("Input.dispatchMouseEvent", type=f"mouse{event}", timestamp=at, pointerType=device,
                   button="left", buttons=int(event != "Released"), clickCount=1, **self.pixel(spot))
 
