@@ -6,6 +6,7 @@ It's a page of HTML and SVG, written in Stet. Stet's pages are experimental, and
 
     stet run --watch    # serves it at http://127.0.0.1:8080
     stet test           # needs Node 22.15 or later, and Chromium
+    stet test --scripts # also runs test/, which needs Python 3
     stet prove
     stet release        # writes the site to site/dist
 
@@ -132,9 +133,17 @@ Half an hour of drawing is kept in 1 to 1.5 MB, and reopens in about a second.
 - The pens are behind once they trail your hand by over a beat, which is about half a second. The whole dance then runs four times as fast, beat and all, or faster if it must, until they've caught up.
 - While your pen is down and trails your hand, as it does after walking to a touch, the dance runs twice as fast as it otherwise would. The rest of the time it has 60 ticks a second.
 - Your trail has a step for each sixtieth of a second that you drew. So it's the same wherever the pens were, and your partner reads your pace as you drew it.
-- Each stroke is fully inked within a second of its lift, in any room. Every line is danced in full and in order, and no step is skipped or lengthened.
+- Each stroke is fully inked within a second of its lift, in any room, or of when a busy page is free again. Every line is danced in full and in order, and no step is skipped or lengthened.
 - If the pens ever spent 240 ticks walking to a line, a new dance would begin at its start. No generated room has needed that, and the longest walk took 86.
 - The music leaves out beats in a hurry, so that it never plays them closer together than usual.
+
+A line that's drawn while the page is busy, as it is when it opens or recolors a large picture, may be inked late. But it has the whole path that the browser reports, danced at the pace at which you drew it. These are the limits:
+
+- A press that comes before the page has started, while the window is still blank, begins no line.
+- A browser that doesn't keep the moves that a busy page missed gives a straight cut in their place. Chromium keeps them only for a site on https or localhost.
+- If the browser holds reports back while the page is free, the line has a pause there, and then goes on in full.
+- Space begins a line where your pen stands, or where the keys have led it if it still has a line to ink. A lifted pen doesn't walk while the page is busy.
+- The time that the tab is hidden is no part of a line. Nor is a spell of over a minute with no frame and no report, as when the device sleeps.
 
 ## Other rules
 
@@ -151,13 +160,13 @@ Half an hour of drawing is kept in 1 to 1.5 MB, and reopens in about a second.
 
 ## The code
 
-It's all in site/src, with each file's tests beside it. pictures.tests reads a picture back and judges it, and rooms.tests makes awkward rooms and random lines. golden/ has a picture that an earlier version kept.
+It's all in site/src, with each file's tests beside it. pictures.tests reads a picture back and judges it, and rooms.tests makes awkward rooms and random lines. golden/ has a picture that an earlier version kept. The Python scripts in test/ and slow/ drive the built site in Chromium, in real time, for what a page test can't do.
 
 | Job | Files |
 |-|-|
 | The proved rules | geometry, room, partner, figures, dance, easel |
 | Choosing steps | reading, choreography, footwork, wayfinding, vector |
-| Leading | leader, steering, showpiece |
+| Leading | steering, hand, leader, showpiece |
 | The picture and the music | ribbon, inks, poster, score, radio |
 | The page's state | studio |
 | Carrying the furniture | mover |

@@ -1,9 +1,164 @@
-// A page with one frame a second stands in for a busy one. A test's page also has a frame after
-// each wait, which is too often for a pointer's moves to pile up, so test/freeze.py tries those.
 import random
 import test_tabs { BrowserTab, open_tab, wait }
-import ./helpers { floor, is_near, ribbon_count, trail_of, width_and_height }
+import ./dance { Dance }
+import ./helpers { floor, is_near, ribbon_count, spot_of, trail_of, width_and_height }
+import ./rooms { usual_ways }
 
+const start = Vector { x: 4800.0, y: 2200.0 }
+
+// This runs the frames as the studio does.
+type Session {
+  hand: Hand = Hand(0.0),
+  pen: Leader = Leader(start),
+  couple: Dance = Dance(usual_ways, start.point()),
+  now: F64 = 0.0,
+  owed: F64 = 0.0,
+  trail: List<Vector> = [],
+  has_hurried: Bool = false,
+}
+
+fn Session.frame(edit self, length: F64) {
+  @now += length
+  @hand.begin_frame(edit @pen, @now)
+  @owed += min(length, 100.0) / milliseconds_per_pulse
+  @pen.pass_time(max(length - 100.0, 0.0) / milliseconds_per_pulse)
+  while @owed >= 0.5 {
+    @owed -= 1.0
+    @pen.pass_time(1.0)
+    var ticks = 0
+    while not @pen.is_waiting() and (ticks == 0 or @pen.needs_tick(ticks)) {
+      @pen.tick(@couple)
+      @couple.tick(@pen.at.point(), @pen.is_down)
+      if @pen.is_down { @trail.push(@pen.at) }
+      ticks += 1
+    }
+
+    if ticks > 1 { @has_hurried = true }
+  }
+}
+
+// The first report is the press, and the last is the lift.
+data Report { spot: Vector, time: F64 }
+
+fn Session.hear(edit self, reports: [Report], i: Int) {
+  (spot, time) = (reports[i].spot, reports[i].time)
+  if i == 0 { return @hand.press(edit @pen, spot, time) }
+  @hand.move(edit @pen, spot, time)
+  if i == reports.size - 1 { @hand.release(edit @pen, time) }
+}
+
+// Runs frames until three quarters of a second after the lift was heard. Before each, the page
+// hears the reports up to the time that `heard_by` gives for the times of that frame and the
+// earlier.
+fn play(reports: [Report], frames: [F64], heard_by: fn([F64]) -> F64) -> Session {
+  var session = Session {}, heard = 0, times: List<F64> = [0.0]
+  while heard < reports.size {
+    length = frames[times.size % frames.size]
+    times.push(session.now + length)
+    while heard < reports.size and reports[heard].time <= heard_by(times) {
+      session.hear(reports, heard)
+      heard += 1
+    }
+
+    session.frame(length)
+  }
+
+  for _ in 0..46 { session.frame(milliseconds_per_pulse) }
+
+  expect not session.pen.is_busy()
+  session
+}
+
+// Where a hand is at each sixtieth of a second. It stops now and then.
+fn random_path(edit dice: random.Rng) -> List<Vector> {
+  var path: List<Vector> = [start], at = start
+  for _ in 0..=dice.below(6) {
+    goal = start + Vector.polar(900.0 * dice.float(), 6.3 * dice.float())
+    for _ in 0..[0, 0, 3, 40][dice.below(4)] { path.push(at) }
+
+    (from, pulses) = (copy at, 2 + dice.below(30))
+    for pulse in 1..=pulses { path.push(from.toward(goal, F64(pulse) / F64(pulses))) }
+
+    at = path[path.size - 1]
+  }
+
+  path
+}
+
+// Nothing is reported in the middle of a rest. Each report is a hair after its pulse, so that
+// rounding can't put it before.
+fn reports_of(path: [Vector], pressed_at: F64) -> List<Report> {
+  var reports = List<Report>()
+  for i, spot in path {
+    is_resting = 0 < i < path.size - 1 and path[i - 1] == spot and path[i + 1] == spot
+    time = pressed_at + F64(i) * milliseconds_per_pulse + (if i == 0 { 0.0 } else { 0.0001 })
+    if not is_resting { reports.push(Report { spot, time }) }
+  }
+
+  reports
+}
+
+fn eased(path: [Vector]) -> List<Vector> {
+  var trail: List<Vector> = [path[0]]
+  for spot in path[1..] { trail.push(trail[trail.size - 1].toward(spot, 0.3)) }
+
+  trail
+}
+
+test "however long the frames, a trail is the hand's path at the hand's pace" (seed: u32) {
+  var dice = random.new(seed)
+  path = random_path(edit dice)
+  frames = List.filled_by(20, _ => [4.0, 16.0, 17.0, 17.0, 90.0, 300.0, 1500.0][dice.below(7)])
+
+  // After a long frame, the browser may run a few more before it hands over the reports.
+  frames_first = each(0, 1, 3)
+  session = play(reports_of(path, 200.0 * dice.float()), frames, times => {
+    for i in max(times.size - frames_first, 1)..times.size {
+      if times[i] - times[i - 1] > 200.0 { return times[i - 1] }
+    }
+
+    times[times.size - 1]
+  })
+
+  for i, step in eased(path) { expect (session.trail[i] - step).length() < 0.1 }
+
+  expect session.trail[path.size..].all(step => {
+    (step - path[path.size - 1]).length()
+      <= (session.trail[path.size - 1] - path[path.size - 1]).length()
+  })
+}
+
+test "reports that come late while frames go on cost a pause, and none of the line" {
+  path = List.filled_by(91, i => start + Vector { x: 15.0 * F64(i) })
+  (delay, delayed_from) = (each(50.0, 200.0, 1500.0), each(0.0, 500.0))
+  session = play(reports_of(path, 100.0), [milliseconds_per_pulse], times => {
+    now = times[times.size - 1]
+    if now < delayed_from { now } else { max(now - delay, delayed_from) }
+  })
+
+  trail = session.trail
+  for i in 1..trail.size { expect 0.0 <= trail[i].x - trail[i - 1].x < 15.1 }
+
+  expect 97 <= trail.size <= 98 + (delay / milliseconds_per_pulse).to_int_clamped(0, 100)
+}
+
+test "on a free page, a hand that stops and starts never hurries the music" (seed: u32) {
+  var dice = random.new(seed)
+  frame = 1000.0 / each(30.0, 60.0, 75.0, 120.0, 144.0)
+  reports = reports_of(random_path(edit dice), 200.0 * dice.float())
+  expect not play(reports, [frame], times => times[times.size - 1] - 3.0).has_hurried
+}
+
+test "a line that's in hand while the device sleeps doesn't make up for the time" {
+  var session = Session {}
+  session.hand.press(edit session.pen, start, 0.0)
+  for length in [16.0, 8.0 * 3600.0 * 1000.0] + List.filled(10, 16.0) { session.frame(length) }
+
+  expect session.pen.is_down and 1 < session.trail.size < 20
+}
+
+// A page with one frame a second stands in for a busy one. A test's page also has a frame after
+// each wait, which is too often for a pointer's moves to pile up, so test/freeze.py tries those.
 fn open_busy_page() -> BrowserTab {
   tab = open_tab("/")
   tab.click("My turn")
@@ -50,4 +205,17 @@ test "whatever the keys draw, a busy page has the same trail as a free one" with
 
   wait(2s)
   expect trail_of(tabs[1], 1) == trail_of(tabs[0], 1)
+}
+
+test "the time that a tab is hidden is no part of a line" with test_tabs {
+  tab = open_tab("/")
+  tab.press_in(floor(), "space")
+  tab.key_down("left")
+  wait(200ms)
+  left_at = spot_of(tab, "leader")
+  tab.hide()
+  wait(10s)
+  tab.show()
+  wait(200ms)
+  expect 200.0 < left_at.x - spot_of(tab, "leader").x < 12.0 * 45.0
 }

@@ -21,7 +21,7 @@ const lag_when_behind = F64(ticks_per_beat)
 
 // Once the pen is down, a much smaller lag shows. A hand's reports wobble by a little less.
 const lag_when_at_hand = 1.0
-const lag_when_trailing = 2.5
+const lag_when_trailing = 3.0
 
 // This leaves a quarter of a second in which to show a stroke and keep it.
 const longest_lag = 45.0
@@ -39,7 +39,7 @@ pub type Leader {
   pub readonly is_pressed: Bool = false,
   // What the person has drawn and the pen hasn't yet, as when it's still walking to a touch.
   backlog: List<Cue> = [],
-  // The hand's time, in pulses. A pulse is as long as a tick that isn't hurried.
+  // The page's time, in pulses. A pulse is as long as a tick that isn't hurried.
   clock: F64 = 0.0,
   is_hurrying: Bool = false,
   is_trailing: Bool = false,
@@ -61,7 +61,9 @@ pub fn Leader.aim(edit self, spot: Vector) {
   }
 }
 
-fn Leader.cue(edit self, move: Move) { @backlog.push(Cue { move, given_at: @clock }) }
+fn Leader.cue(edit self, move: Move, after: F64 = 0.0) {
+  @backlog.push(Cue { move, given_at: @clock + after })
+}
 
 pub fn Leader.press(edit self) {
   @is_pressed = true
@@ -78,6 +80,9 @@ pub fn Leader.release(edit self) {
 // Whether the pen is drawing a line, or has one still to draw.
 pub fn Leader.is_busy(self) -> Bool { @is_down or not @backlog.is_empty() }
 
+// Whether it has drawn all that's known of the line so far.
+pub fn Leader.is_waiting(self) -> Bool { @is_down and @backlog.is_empty() }
+
 // Whether the hand has finished a line that the pen hasn't.
 pub fn Leader.owes_line(self) -> Bool { @backlog.any(cue => cue.move is :lift) }
 
@@ -86,15 +91,14 @@ pub fn Leader.most_ticks_to_finish(self) -> Int { @backlog.size * longest_walk }
 // Lifts the pen at once, and forgets what it had left to draw.
 pub fn Leader.stop(edit self) { self = Leader(@at) }
 
-// Takes in one pulse of the hand's movement.
-pub fn Leader.follow_hand(edit self) {
+// Takes in one pulse of the hand's movement, which may have come before or after the clock's time.
+pub fn Leader.follow_hand(edit self, after: F64 = 0.0) {
   claim never panics
   claim terminates
 
-  @pass_time(1.0)
   @glide = @glide.toward(@course, 0.1)
   @aim(@pointer + @glide)
-  if @is_pressed { @cue(:draw(@pointer)) }
+  if @is_pressed { @cue(:draw(@pointer), after: after) }
 }
 
 pub fn Leader.pass_time(edit self, pulses: F64) { @clock += pulses }
@@ -123,7 +127,7 @@ pub fn Leader.tick(edit self, couple: Dance) {
         @at = start
         _ = @backlog.remove(0)
         @is_down = true
-        @is_trailing = true
+        @is_trailing = longest_walk - @ticks_to_arrive > 1  // A hovering pen takes one step.
         @is_rescuing = false
         @ticks_to_arrive = longest_walk
       } else {

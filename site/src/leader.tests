@@ -33,6 +33,7 @@ fn Couple.tick(edit self) {
 // This never hurries.
 fn Couple.run(edit self, ticks: Int) {
   for _ in 0..ticks {
+    @pen.pass_time(1.0)
     @pen.follow_hand()
     @tick()
   }
@@ -174,6 +175,7 @@ test "a hurried dance has the very same steps as a slow one" (seed: u32) {
     stride = Vector.polar(300.0 * dice.float(), 6.3 * dice.float())
     for _ in 0..6 + dice.below(30) {
       slow.pen.aim(slow.pen.pointer + stride)
+      slow.pen.pass_time(1.0)
       slow.pen.follow_hand()
     }
 

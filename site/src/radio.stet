@@ -1,10 +1,11 @@
 // Plays the score in time with the dance.
 import browser
 import ./figures { ticks_per_beat }
+import ./hand
 import ./score { Note }
 import ./studio
 
-const seconds_per_beat = F64(ticks_per_beat) * studio.milliseconds_per_tick / 1000.0
+const seconds_per_beat = F64(ticks_per_beat) * hand.milliseconds_per_pulse / 1000.0
 
 pub var is_on = false
 

@@ -47,7 +47,7 @@ view DanceFloor() {
     on.pointerdown={steering.pointer_down(event)}
     on.pointermove={steering.pointer_move(event)}
     on.pointerup={steering.pointer_up(event)}
-    on.pointercancel={steering.pointer_up(event)}
+    on.pointercancel={steering.end_line(event)}
   >
     <dancers.Couple couple={studio.couple} is_down={studio.pen.is_down}/>
   </svg>

@@ -1,4 +1,5 @@
 // Leading by pointer and by keyboard.
+import browser
 import ./room
 import ./studio
 import ./vector { Vector }
@@ -26,18 +27,39 @@ pub fn is_plain_press(event: PointerEvent) -> Bool {
 pub fn pointer_down(event: PointerEvent) {
   if not is_plain_press(event) or is_intruder(event) { return }
   @drawing_pointer = event.id
-  studio.press(on_floor(event))
+  studio.press(on_floor(event), event.time_stamp)
 }
 
 pub fn pointer_move(event: PointerEvent) {
   are_keys_drawing = studio.pen.is_pressed and @drawing_pointer is none
-  if not is_intruder(event) and not are_keys_drawing { studio.aim(on_floor(event)) }
+  if is_intruder(event) or are_keys_drawing { return }
+  for move in moves_in(event) { studio.aim(on_floor(move), move.time_stamp) }
 }
 
+// A busy page gets one event for all the moves that it missed.
+fn moves_in(event: PointerEvent) -> List<PointerEvent> {
+  whole = browser.event_of(event.handle)?.as<browser.PointerEvent>() else return [event]
+  if not whole.supports("getCoalescedEvents") { return [event] }
+  moves = whole.get_coalesced_events().map(move => PointerEvent {
+    ..event,
+    x: event.x + move.client_x - whole.client_x,
+    y: event.y + move.client_y - whole.client_y,
+    time_stamp: event.time_stamp + (move.time_stamp - whole.time_stamp),
+  })
+
+  if moves.is_empty() { [event] } else { moves }
+}
+
+// The last of a line may only be reported as it's lifted.
 pub fn pointer_up(event: PointerEvent) {
+  if @drawing_pointer == event.id { pointer_move(event) }
+  end_line(event)
+}
+
+pub fn end_line(event: PointerEvent) {
   if @drawing_pointer != event.id { return }
   @drawing_pointer = none
-  studio.release()
+  studio.release(event.time_stamp)
 }
 
 pub table direction_of(key: Str) -> Vector? {
@@ -52,12 +74,12 @@ pub table direction_of(key: Str) -> Vector? {
 const command_key = "Meta"
 
 pub fn key_down(event: KeyEvent) {
-  if event.key == command_key { return let_go_of_arrows() }
+  if event.key == command_key { return let_go_of_arrows(event.time_stamp) }
   if event.ctrl or event.alt or event.meta { return }
   if event.key == " " {
     event.prevent_default()
     if event.repeat { return }
-    studio.toggle_pen()
+    studio.toggle_pen(event.time_stamp)
   } else if direction_of(event.key) is not none {
     event.prevent_default()
     studio.end_show()
@@ -68,7 +90,7 @@ pub fn key_down(event: KeyEvent) {
 }
 
 pub fn key_up(event: KeyEvent) {
-  if event.key == command_key { return let_go_of_arrows() }
+  if event.key == command_key { return let_go_of_arrows(event.time_stamp) }
   @held_arrows.swap_remove(event.key)
   steer(event)
 }
@@ -77,17 +99,18 @@ fn steer(event: KeyEvent) {
   var direction = Vector {}
   for arrow in @held_arrows { direction += direction_of(arrow) else Vector {} }
 
-  studio.steer(direction.at_most(1.0) * (if event.shift { shifted_speed } else { arrow_speed }))
+  speed = if event.shift { shifted_speed } else { arrow_speed }
+  studio.steer(direction.at_most(1.0) * speed, event.time_stamp)
 }
 
-fn let_go_of_arrows() {
+fn let_go_of_arrows(time: F64) {
   @held_arrows = Set<Text>()
-  studio.steer(Vector {})
+  studio.steer(Vector {}, time)
 }
 
 // Once the floor has lost the focus, it may never hear that a key or a button was let go.
 pub fn let_go() {
   @drawing_pointer = none
-  let_go_of_arrows()
-  studio.release()
+  let_go_of_arrows(studio.time_now())
+  studio.release(studio.time_now())
 }

@@ -1,8 +1,10 @@
 // The page's state: the two pens, and the picture that they've drawn.
+import browser
 import extra/undo
 import ./dance { Dance }
 import ./easel { Picture }
 import ./figures { ticks_per_beat }
+import ./hand { Hand, milliseconds_per_pulse }
 import ./leader { Leader }
 import ./ribbon { Ribbon }
 import ./room { Room }
@@ -10,8 +12,6 @@ import ./score { Metronome }
 import ./showpiece
 import ./vector { Vector }
 import ./wayfinding
-
-pub const milliseconds_per_tick = 1000.0 / 60.0
 
 // A hidden tab gets no frames, and the dance shouldn't race to make up for them. The rest of a
 // longer frame only counts toward how long the person's lines have been waiting.
@@ -21,6 +21,7 @@ const longest_frame = 100.0
 const head_start = 13 * ticks_per_beat
 
 pub var pen = Leader(showpiece.start)
+var reports = Hand(time_now())
 pub var couple = Dance(wayfinding.through(room.usual), showpiece.start.point())
 pub var metronome = Metronome()
 pub var picture = Picture()
@@ -55,12 +56,15 @@ pub fn greet() {
   }
 }
 
+pub fn time_now() -> F64 { window.performance.now() }
+
 task keep_time {
   var last_frame = await Window.next_frame(), owed = 0.0
   loop {
     now = await Window.next_frame()
-    owed += min(now - last_frame, longest_frame) / milliseconds_per_tick
-    @pen.pass_time(max(now - last_frame - longest_frame, 0.0) / milliseconds_per_tick)
+    if @is_showing { @reports = Hand(now) } else { @reports.begin_frame(edit @pen, now) }
+    owed += min(now - last_frame, longest_frame) / milliseconds_per_pulse
+    @pen.pass_time(max(now - last_frame - longest_frame, 0.0) / milliseconds_per_pulse)
     last_frame = now
 
     // Rounding gives a 60 Hz screen one pulse in every frame, even though its timing wobbles.
@@ -73,9 +77,10 @@ task keep_time {
 
 // A sixtieth of a second, which has one tick of the dance, or several if the pens are behind.
 fn pulse() {
+  @pen.pass_time(1.0)
   if @is_showing and @pen.is_pressed { lead_show() }
-  @pen.follow_hand()
   @metronome.pulse()
+  if @pen.is_waiting() { return }  // A step that the hand didn't lead would change the line's pace.
   tick()
   for ticks_so_far in 1..=@pen.most_ticks_to_finish() {
     if not @pen.needs_tick(ticks_so_far) { return }
@@ -105,13 +110,14 @@ fn finish_ribbon() {
 
 // Lifts the pen, and dances at once through whatever it has left to draw.
 pub fn put_pen_aside() {
-  @pen.release()
+  @reports.release(edit @pen, time_now())
   finish_lifted_lines()
 }
 
 task notice_hiding {
   loop {
     await Window.wait_for(["visibilitychange"])
+    @reports = Hand(time_now())  // The time that a tab is hidden is no part of a line.
     finish_if_hidden()
   }
 }
@@ -152,6 +158,7 @@ pub fn start_show() {
 fn lead_show() {
   edit playing = @show else return
   if playing.path_left.pop() is some(spot) { @pen.aim(spot) } else { @pen.release() }
+  @pen.follow_hand()
 }
 
 pub fn end_show() {
@@ -178,31 +185,34 @@ pub fn arrange(changed: Room) {
   follow_room()
 }
 
-pub fn aim(spot: Vector) {
-  if not @is_showing { @pen.aim(spot) }
+pub fn aim(spot: Vector, time: F64) {
+  if not @is_showing { @reports.move(edit @pen, spot, time) }
 }
 
-pub fn press(spot: Vector) {
+pub fn press(spot: Vector, time: F64) {
   if @is_showing {
     end_show()
     begin_dance_at(spot)
   }
 
-  @pen.release()  // The keys may have left a line in hand.
-  @pen.aim(spot)
-  @pen.press()
+  @reports.press(edit @pen, spot, time)
 }
 
-pub fn release() {
-  if not @is_showing { @pen.release() }
+pub fn release(time: F64) {
+  if not @is_showing { @reports.release(edit @pen, time) }
   finish_if_hidden()
 }
 
-pub fn toggle_pen() {
-  if @pen.is_pressed and not @is_showing { release() } else { press(@pen.at) }
+// While the pen has a line still to ink, it isn't yet where the keys have led.
+pub fn toggle_pen(time: F64) {
+  if @is_mid_line { return release(time) }
+  press(if @is_drawing { @pen.pointer } else { @pen.at }, time)
 }
 
-pub fn steer(course: Vector) { @pen.course = course }
+pub fn steer(course: Vector, time: F64) {
+  if course != @pen.course and not @is_showing { @reports.catch_up(edit @pen, time) }
+  @pen.course = course
+}
 
 // A line that's still being drawn counts as the last one.
 pub fn go_back() {
