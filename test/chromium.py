@@ -63,6 +63,7 @@ class Page:
             preexec_fn=give_pipes, close_fds=False, stderr=subprocess.DEVNULL)
         os.close(answers)
         self.replies, self.unread, self.sent, self.session = replies, b"", 0, {}
+        self.unanswered = set()
         target = self.call("Target.createTarget", url="about:blank")
         self.session = self.call("Target.attachToTarget", flatten=True, **target)
 
@@ -71,19 +72,29 @@ class Page:
         self.sent += 1
         message = {"id": self.sent, "method": method, "params": params, **self.session}
         os.write(self.commands, json.dumps(message).encode() + b"\0")
+        self.unanswered.add(self.sent)
+
+    def next_reply(self):
+        while b"\0" not in self.unread:
+            more = os.read(self.replies, 1 << 20)
+            assert more, "Chromium has gone"
+            self.unread += more
+        text, self.unread = self.unread.split(b"\0", 1)
+        reply = json.loads(text)
+        assert "error" not in reply, reply
+        self.unanswered.discard(reply.get("id"))
+        return reply
 
     def call(self, method, **params):
         self.send(method, **params)
-        while True:
-            while b"\0" not in self.unread:
-                more = os.read(self.replies, 1 << 20)
-                assert more, "Chromium has gone"
-                self.unread += more
-            text, self.unread = self.unread.split(b"\0", 1)
-            reply = json.loads(text)
-            assert "error" not in reply, reply
-            if reply.get("id") == self.sent:
-                return reply["result"]
+        while (reply := self.next_reply()).get("id") != self.sent:
+            pass
+        return reply["result"]
+
+    def wait_for_input(self):
+        """Waits until the page has heard all that was sent. Two devices' events may cross otherwise."""
+        while self.unanswered:
+            self.next_reply()
 
     def run(self, script):
         reply = self.call("Runtime.evaluate", expression=script, returnByValue=True, awaitPromise=True)
