@@ -155,6 +155,8 @@ A line that's drawn while the page is busy, as it is when it opens or recolors a
 - Where there's no room to twirl, the couple sway.
 - The partner doesn't shave past a corner on a slant. So it can let go where only such a step would have kept hold, which was 13 of 535 releases in random doodles.
 - A pointer only moves a line that it began. So while the keys are drawing, a hover does nothing, and a press starts a new line.
+- While one pointer is drawing, another's press is ignored, except that a stylus takes the lead from a finger. The finger's line ends as if it had been lifted.
+- A finger that isn't drawing is ignored until it lifts. It never interrupts a stylus, even by tapping beside the floor, though the buttons still work.
 - Every press is a line, and one that doesn't move leaves a dot.
 - A line that's begun on furniture, or within 11 cm of it or of a wall, is inked from the nearest open floor.
 

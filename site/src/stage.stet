@@ -43,7 +43,7 @@ view DanceFloor() {
     tabindex="0"
     on.keydown={steering.key_down(event)}
     on.keyup={steering.key_up(event)}
-    on.blur={steering.let_go()}
+    on.blur={steering.lose_focus()}
     on.pointerdown={steering.pointer_down(event)}
     on.pointermove={steering.pointer_move(event)}
     on.pointerup={steering.pointer_up(event)}

@@ -8,11 +8,17 @@ import ./vector { Vector }
 const arrow_speed = 45.0
 const shifted_speed = 140.0
 
-// The pointer that's drawing. Any other, such as a second finger, is ignored until it lifts.
-var drawing_pointer: Int? = none
+type Device = mouse | finger | stylus
+data Pointer { id: Int, device: Device }
+
+var drawing_pointer: Pointer? = none
 var held_arrows = Set<Text>()
 
-fn is_intruder(event: PointerEvent) -> Bool { @drawing_pointer is some(id) and id != event.id }
+fn is_drawing(event: PointerEvent) -> Bool { @drawing_pointer?.id == event.id }
+
+fn is_intruder(event: PointerEvent) -> Bool {
+  @drawing_pointer is not none and not is_drawing(event)
+}
 
 fn on_floor(event: PointerEvent) -> Vector {
   Vector { x: event.x, y: event.y } * (F64(room.width) / event.width)
@@ -25,14 +31,19 @@ pub fn is_plain_press(event: PointerEvent) -> Bool {
 }
 
 pub fn pointer_down(event: PointerEvent) {
-  if not is_plain_press(event) or is_intruder(event) { return }
-  @drawing_pointer = event.id
+  device = if event.pen { Device.stylus } else if event.touch { :finger } else { :mouse }
+
+  // A hand often comes to rest on the floor just before its stylus lands.
+  takes_lead = device == :stylus and @drawing_pointer?.device == :finger
+  if not is_plain_press(event) or (is_intruder(event) and not takes_lead) { return }
+  @drawing_pointer = Pointer { id: event.id, device }
   studio.press(on_floor(event), event.time_stamp)
 }
 
 pub fn pointer_move(event: PointerEvent) {
   are_keys_drawing = studio.pen.is_pressed and @drawing_pointer is none
-  if is_intruder(event) or are_keys_drawing { return }
+  is_resting = event.touch and not is_drawing(event)  // A finger can't hover.
+  if is_intruder(event) or are_keys_drawing or is_resting { return }
   for move in moves_in(event) { studio.aim(on_floor(move), move.time_stamp) }
 }
 
@@ -52,12 +63,12 @@ fn moves_in(event: PointerEvent) -> List<PointerEvent> {
 
 // The last of a line may only be reported as it's lifted.
 pub fn pointer_up(event: PointerEvent) {
-  if @drawing_pointer == event.id { pointer_move(event) }
+  if is_drawing(event) { pointer_move(event) }
   end_line(event)
 }
 
 pub fn end_line(event: PointerEvent) {
-  if @drawing_pointer != event.id { return }
+  if not is_drawing(event) { return }
   @drawing_pointer = none
   studio.release(event.time_stamp)
 }
@@ -108,7 +119,13 @@ fn let_go_of_arrows(time: F64) {
   studio.steer(Vector {}, time)
 }
 
-// Once the floor has lost the focus, it may never hear that a key or a button was let go.
+// Once the floor has lost the focus, it may never hear that a key or a button was let go. But a
+// resting hand can move the focus within the page, and that mustn't interrupt its stylus.
+pub fn lose_focus() {
+  is_stylus_heard = @drawing_pointer?.device == :stylus and document.has_focus()
+  if is_stylus_heard { let_go_of_arrows(studio.time_now()) } else { let_go() }
+}
+
 pub fn let_go() {
   @drawing_pointer = none
   let_go_of_arrows(studio.time_now())
