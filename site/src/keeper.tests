@@ -388,6 +388,59 @@ test "each tab shows its own picture, and the one whose lines changed last is ke
   expect second.stored_file(picture_key) == file
 }
 
+const newer = "A newer picture is kept from another tab. Drawing or arranging here will replace it, and reloading opens it."
+
+test "an old tab says that a newer picture is kept, until it's reloaded or replaces that" {
+  first = open_page()
+  draw_by_keys(first, "left")
+  (line, is_hidden) = (lines_of(first), each(false, true))
+  if is_hidden { first.hide() }
+  second = open_page()
+  for arrow in ["up", "right", "down", "left", "up"] { draw_by_keys(second, arrow) }
+
+  second.close()
+  if is_hidden { first.show() }
+  wait(1s)
+  expect notices(first) == [newer] and lines_of(first) == line
+  if each("reload", "dot") == "reload" {
+    expect reload_asks(first) and ribbon_count(first) == 6 and notices(first) == []
+    return
+  }
+
+  for _ in 0..2 { first.press("space") }
+
+  wait(1s)
+  expect notices(first) == [] and not reload_asks(first) and ribbon_count(first) == 2
+}
+
+test "another room is a newer picture, but other inks aren't, and nor is a look" {
+  first = open_page()
+  draw_by_keys(first, "left")
+  second = open_page()
+  wait(1s)
+  second.click("Darks")
+  wait(1s)
+  expect notices(first) == []
+  second.click("Arrange")
+  second.press_in(handle(:plant), "delete")
+  wait(1s)
+  expect notices(first) == [newer] and notices(second) == []
+  second.click("Undo")
+  wait(1s)
+  expect notices(first) == [] and notices(second) == []
+}
+
+test "trouble with storage comes first, but doesn't hide a picture that's newer than it" {
+  (first, second) = (open_page(), open_page())
+  draw_by_keys(second, "up")
+  first.set_storage_full(true)
+  draw_by_keys(first, "left")
+  expect notices(first) == [not_kept]
+  first.set_storage_full(false)
+  draw_by_keys(second, "left")
+  expect notices(first) == [not_kept, newer]
+}
+
 test "choosing inks in a tab whose picture was replaced leaves the kept one as it is" {
   (first, second) = (open_page(), open_page())
   draw_by_keys(first, "left")
