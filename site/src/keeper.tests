@@ -522,6 +522,69 @@ test "whatever two tabs do, a reload gives what a plain model does" {
     }
 
     expect lines_of(tabs[1 - which]) == shown[1 - which].lines
+    for i, other in tabs {
+      expect notices(other) == if shown[i].lines == kept.lines { [] } else { [newer] }
+    }
+  }
+}
+
+type Mishap = damaged | failed
+
+// The picture's file is whole, but its next few reads go wrong.
+type FlakyLocker { files: Map<Text, List<u8>> = Map(), mishaps: List<Mishap> = [] }
+
+FlakyLocker is Locker {
+  fn read(edit self, key: Str) -> Locker.read {
+    match if key == picture_key { @mishaps.pop() } else { none } {
+      some(:damaged) => :damaged
+      some(:failed) => :failed
+      none => :found(@files.get(key) else return :missing)
+    }
+  }
+
+  fn write(edit self, key: Str, contents: [u8]) -> Locker.write {
+    @files[key] = contents
+    :written
+  }
+}
+
+fn lines_in(file: [u8]) -> List<Text> {
+  kept = Keepsake.read(file) else panic("the file is damaged")
+  found = Bundle.unpack(kept) else panic("the picture is damaged")
+  found.picture.lines.map(line => line.dry.map(it => it.leader_trail + it.partner_trail).join(""))
+}
+
+fn random_mishaps(edit dice: random.Rng) -> List<Mishap> {
+  List.filled_by([0, 0, 1, 2, 3][dice.below(5)], _ => Mishap.all[dice.below(2)])
+}
+
+test "however reads fail, a tab only replaces a picture that it has shown or warned of"
+    with Locker = FlakyLocker {} {
+  set_time_limit(240s)
+  Locker.files[picture_key] = file_of([dot(1)])
+  tabs = [open_page(), open_page()]
+  var dice = random.new(u32(each(0..12)))
+  for _ in 0..14 {
+    tab = tabs[dice.below(2)]
+    for other in tabs { other.hide() }
+
+    Locker.mishaps = random_mishaps(edit dice)
+    tab.show()
+    wait(1s)
+    if is_showing(tab) { tab.click("My turn") }
+    kept = lines_in(Locker.files[picture_key])
+    (is_shown, is_warned) =
+      (lines_of(tab) == kept, notices(tab).any(it => it.contains("will replace")))
+    step = ["draw", "draw", "Undo", "Darks", "Denim"][dice.below(5)]
+    if step == "draw" {
+      draw_by_keys(tab, ["left", "right", "up", "down"][dice.below(4)])
+    } else if tab.is_enabled(step) {
+      tab.click(step)
+      wait(1s)
+    }
+
+    is_replaced = not lines_in(Locker.files[picture_key]).starts_with(kept)
+    if is_replaced { expect (is_shown or is_warned) and step is "draw" | "Undo" }
   }
 }
 
