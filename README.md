@@ -120,6 +120,8 @@ The caption goes back to normal when you next draw, or change the picture's line
 - A line is finished in the room that it began in, so a kept picture with another room waits for your pen to lift.
 - After reopening, Undo takes back up to 200 kept lines, newest first. Redo starts empty, and an earlier mopping or change of the room can't be undone.
 - Each tab shows its own picture. What's kept is the whole picture of the tab that changed its lines or its room last. Opening or closing a tab changes nothing.
+- While what's kept is another tab's picture, with other lines or another room, a notice says so within a second of your seeing the tab. Drawing or arranging then replaces that picture, and reloading opens it. If the tab can't read what's kept to compare it, the notice says that it may be newer.
+- A notice of trouble with storage comes first. The notice of a newer picture is shown under it if the other tab changed last, and otherwise gives way to it.
 - Inks belong to their picture. So those chosen in a tab whose picture has been replaced are kept only when its lines or its room next change.
 - A tab that's hidden inks its lifted lines at once, so that they're kept.
 - If the device won't keep the picture, the page says so and suggests Save, and tries again at the next change.

@@ -17,6 +17,11 @@ table Trouble | notice: Str {
   refused     | "Your picture isn't being kept on this device. Use Save to download it."
 }
 
+table Risk  | notice: Str {
+  newer     | "A newer picture is kept from another tab. Drawing or arranging here will replace it, and reloading opens it."
+  unchecked | "The picture that's kept couldn't be checked, and may be newer. Drawing or arranging here will replace it."
+}
+
 var trouble: Trouble? = none
 
 // This tab's picture, as it was last read or packed, and what the device was last seen to have.
@@ -26,8 +31,23 @@ var on_device: Keepsake? = none
 // Whether this is the tab that changed its lines or its room last.
 var changed_last = false
 
-live is_bundle_kept =
-  @bundle.lines == (@on_device?.lines else []) and @bundle.plan == @on_device?.plan
+// A picture that can't be read back doesn't count as kept, and may be another tab's.
+var has_look_failed = false
+
+live is_bundle_kept = not @has_look_failed
+  and @bundle.lines == (@on_device?.lines else [])
+  and @bundle.plan == @on_device?.plan
+
+live is_superseded = @on_device is not none and not @changed_last and not @is_bundle_kept
+
+// What the next change would write over, if that isn't this tab's own picture.
+live risk: Risk? = if @has_look_failed {
+  :unchecked
+} else if @is_superseded {
+  :newer
+} else {
+  none
+}
 
 live has_changed = studio.picture != @bundle.picture
 pub live is_kept = @is_bundle_kept and not @has_changed
@@ -101,12 +121,16 @@ fn open_lines() {
   @trouble = none
 }
 
-// A picture that can't be read back doesn't count as kept.
 fn look() {
   claim never uses Locker.write
 
   @must_look = false
-  found = await read_picture() catch _ { none }
+  found = await read_picture() catch _ {
+    @has_look_failed = true
+    return
+  }
+
+  @has_look_failed = false
   if found is some(kept) and kept.edition != @on_device?.edition { @changed_last = false }
   @on_device = found
 }
@@ -132,7 +156,7 @@ fn write_inks() {
   if @is_bundle_kept {
     choice = InkChoice { edition: @on_device?.edition, inks: inkwell.chosen }
     _ = await write(inks_key, bytes.encode(choice))
-  } else if @changed_last {
+  } else if @changed_last and not @has_look_failed {
     await write_picture()  // The device refused these lines, and may have room by now.
   }
 }
@@ -142,7 +166,10 @@ fn write_picture() {
   @changed_last = true
   @bundle.pack(studio.picture)
   kept = @bundle.keepsake(page.uuid(), inkwell.chosen)
-  if await write(picture_key, kept.file()) { @on_device = kept }
+  if await write(picture_key, kept.file()) {
+    @on_device = kept
+    @has_look_failed = false
+  }
 }
 
 fn write(key: Str, contents: [u8]) -> Bool {
@@ -155,5 +182,6 @@ fn write(key: Str, contents: [u8]) -> Bool {
 pub view Notice() {
   <div id="notice" role="alert">
     if @trouble is some(trouble) { <p class="alert warning">{trouble.notice}</p> }
+    if @risk is some(risk) { <p class="alert warning">{risk.notice}</p> }
   </div>
 }

@@ -441,6 +441,22 @@ test "trouble with storage comes first, but doesn't hide a picture that's newer 
   expect notices(first) == [not_kept, newer]
 }
 
+test "a tab that can't check what's kept says so, and inks don't replace it"
+    with Locker = FlakyLocker {} {
+  (first, second) = (open_page(), open_page())
+  draw_by_keys(first, "left")
+  first.hide()
+  draw_by_keys(second, "up")
+  Locker.mishaps = List.filled(2, each(Mishap.damaged, :failed))
+  first.show()
+  wait(1s)
+  first.click("Darks")
+  expect notices(first) is [notice] and notice.contains("couldn't be checked, and may be newer")
+  expect lines_in(Locker.files[picture_key]) == lines_of(second)
+  draw_by_keys(first, "up")
+  expect notices(first) == [] and lines_in(Locker.files[picture_key]) == lines_of(first)
+}
+
 test "choosing inks in a tab whose picture was replaced leaves the kept one as it is" {
   (first, second) = (open_page(), open_page())
   draw_by_keys(first, "left")
