@@ -4,8 +4,8 @@ import test_tabs { BrowserTab, css, open_tab, wait }
 import ./dance { Dance }
 import ./geometry { Point }
 import ./helpers {
-  draw_by_keys, end_line, floor, handle, move_by_keys, ribbon_count, room_of, says, spot_of,
-  start_line,
+  draw_by_keys, end_line, floor, handle, is_near, move_by_keys, ribbon_count, room_of, says,
+  spot_of, start_line, trail_of,
 }
 import ./pictures { hits_furniture, spots_of }
 import ./poster
@@ -216,13 +216,35 @@ test "a full device is owned up to, and the next line keeps everything once ther
   expect not reload_asks(tab) and lines_of(tab) == lines
 }
 
+const unreadable = "The picture that was kept couldn't be read. Drawing or arranging will replace it if it still can't be read."
+
+test "a picture that read as damaged is tried again, and only replaced if it still does"
+    with Locker = FlakyLocker {} {
+  set_time_limit(120s)
+  (file, is_whole) = (file_of([1, 2, 3].map(dot)), each(true, false))
+  Locker.files[picture_key] = if is_whole { file } else { file[..file.size - 9].list() }
+  Locker.mishaps = if is_whole { [:damaged] } else { [] }
+  tab = open_page()
+  wait(1s)
+  warning = notices(tab)
+  tab.click("My turn")
+  start_line(tab, 4200.0, 5100.0)
+  end_line(tab)
+  wait(1s)
+  lines = lines_of(tab)
+  expect lines[..lines.size - 1] == if is_whole { [1, 2, 3].map(trails_of_dot) } else { [] }
+  expect trail_of(tab, lines.size).all(spot => is_near(spot, 4200.0, 5100.0))
+  expect warning == [unreadable] and notices(tab) == []
+  expect not reload_asks(tab) and lines_of(tab) == lines and notices(tab) == []
+}
+
 test "nonsense gives a notice and a first visit, and is left alone until a line is drawn" {
   tab = open_page()
   nonsense: List<u8> = each(concat(["nonsense"]), [], file_of([dot(1), dot(2)])[..90].list())
   tab.store_file(picture_key, nonsense)
   tab.reload()
   wait(1s)
-  expect notices(tab) == ["The picture that was kept couldn't be read."]
+  expect notices(tab) == [unreadable]
   expect is_showing(tab) and tab.is_checked("Brights")
   expect tab.stored_file(picture_key)?.body == nonsense
 
