@@ -626,6 +626,38 @@ test "however reads fail, a tab only replaces a picture that it has shown or war
   }
 }
 
+test "however its opening fails, a picture is only replaced after a warning and another try"
+    with Locker = FlakyLocker {} {
+  Locker.files[picture_key] = file_of([dot(1), dot(2)])
+  mishaps = List.filled_by(each(1..=3), _ => each(Mishap.damaged, :failed))
+  Locker.mishaps = mishaps.reversed()
+  tab = open_page()
+  has_chosen_inks = each(false, true)
+  if has_chosen_inks { tab.click("Darks") }
+  wait(1s)
+
+  // The opening has the first mishap, and each dot has the next.
+  for tries in 1..=mishaps.size {
+    is_warned = tab.has_text(css("#notice"), "The picture that was kept couldn't be read.")
+    expect is_warned == (mishaps[tries - 1] == :damaged)
+    Locker.mishaps = mishaps[tries..].reversed()
+    tab.press_in(floor(), "space")
+    tab.press("space")
+    wait(1s)
+    in_file = lines_in(Locker.files[picture_key])
+    if is_warned and mishaps.get(tries) == :damaged {
+      expect in_file == lines_of(tab) and in_file.size == tries and notices(tab) == []
+      return
+    }
+
+    expect in_file.starts_with([1, 2].map(trails_of_dot))
+  }
+
+  expect ribbon_count(tab) == 2 + mishaps.size and notices(tab) == []
+  expect lines_in(Locker.files[picture_key]) == lines_of(tab)
+  expect tab.is_checked(if has_chosen_inks { "Darks" } else { "Denim" })
+}
+
 data Scene { lines: List<Text>, plan: Room }
 
 fn scene_of(tab: BrowserTab) -> Scene { Scene { lines: lines_of(tab), plan: room_of(tab) } }
