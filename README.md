@@ -125,7 +125,8 @@ The caption goes back to normal when you next draw, or change the picture's line
 - Inks belong to their picture. So those chosen in a tab whose picture has been replaced are kept only when its lines or its room next change.
 - A tab that's hidden inks its lifted lines at once, so that they're kept.
 - If the device won't keep the picture, the page says so and suggests Save, and tries again at the next change.
-- If what was kept can't be read, the page says so, and opens as on a first visit. The next line or change of the room replaces a damaged picture. But if the storage itself couldn't be reached, nothing is written over it. Each change to the lines or the room tries it again, and once it opens, the new lines go on top.
+- If what was kept can't be read, the page says so, and opens as on a first visit. Each change to the lines or the room tries it again, and once it opens, the new lines go on top.
+- A picture that's still damaged is replaced by that change, but only if the notice had already said that it would be. So a line that you finished before then waits for your next change to be kept. If the storage itself couldn't be reached, nothing is written over it.
 - The browser asks before you leave only while a line is being drawn, or the picture is neither kept nor saved. A difference in inks alone doesn't count, and a picture with no lines never makes it ask.
 
 Half an hour of drawing is kept in 1 to 1.5 MB, and reopens in about a second.

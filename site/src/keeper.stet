@@ -12,17 +12,20 @@ const picture_key = "picture"
 const inks_key = "inks"
 
 table Trouble | notice: Str {
-  unreadable  | "The picture that was kept couldn't be read."
+  unreadable  | "The picture that was kept couldn't be read. Drawing or arranging will replace it if it still can't be read."
   unreachable | "This device's storage couldn't be read, so your picture isn't being kept. Use Save."
-  refused     | "Your picture isn't being kept on this device. Use Save to download it."
 }
+
+const refusal = "Your picture isn't being kept on this device. Use Save to download it."
 
 table Risk  | notice: Str {
   newer     | "A newer picture is kept from another tab. Drawing or arranging here will replace it, and reloading opens it."
   unchecked | "The picture that's kept couldn't be checked, and may be newer. Drawing or arranging here will replace it."
 }
 
+// Why the kept picture hasn't opened.
 var trouble: Trouble? = none
+var is_refused = false
 
 // This tab's picture, as it was last read or packed, and what the device was last seen to have.
 var bundle = Bundle()
@@ -76,11 +79,13 @@ task keep_picture {
   await open()
   studio.greet()
 
-  // A picture that's out of reach may still be there, so nothing is written until it has opened.
-  while @trouble == :unreachable {
-    tried_with = studio.picture
-    await until studio.picture != tried_with
+  // A picture that didn't open may still be whole, so each change tries it again. It's only
+  // replaced by a change that was made after the notice said so.
+  while @trouble is not none {
+    is_warned = @trouble == :unreadable
+    await next_change()
     await open()
+    if is_warned and @trouble == :unreadable { await write_picture() }
   }
 
   loop {
@@ -91,6 +96,22 @@ task keep_picture {
       await write_inks()
     } else {
       await look()
+    }
+  }
+}
+
+// Waits for the lines or the room to change. Inks that are chosen meanwhile are kept by themselves,
+// as on a first visit, but they stay new so as to win over those of a picture that opens.
+fn next_change() {
+  before = studio.picture
+  var colors = inkwell.chosen
+  loop {
+    await until studio.picture != before or inkwell.chosen != colors
+    if studio.picture != before { return }
+    colors = inkwell.chosen
+    _ = await read_picture() catch problem {
+      if problem == :unreadable { await write_ink_choice() }
+      none
     }
   }
 }
@@ -154,11 +175,15 @@ fn write_inks() {
   await look()
   @inks_dealt_with = inkwell.chosen
   if @is_bundle_kept {
-    choice = InkChoice { edition: @on_device?.edition, inks: inkwell.chosen }
-    _ = await write(inks_key, bytes.encode(choice))
+    await write_ink_choice()
   } else if @changed_last and not @has_look_failed {
     await write_picture()  // The device refused these lines, and may have room by now.
   }
+}
+
+fn write_ink_choice() {
+  choice = InkChoice { edition: @on_device?.edition, inks: inkwell.chosen }
+  _ = await write(inks_key, bytes.encode(choice))
 }
 
 fn write_picture() {
@@ -169,18 +194,20 @@ fn write_picture() {
   if await write(picture_key, kept.file()) {
     @on_device = kept
     @has_look_failed = false
+    @trouble = none
   }
 }
 
 fn write(key: Str, contents: [u8]) -> Bool {
   is_written = await Locker.write(key, contents) is :written
-  @trouble = if is_written { none } else { :refused }
+  @is_refused = not is_written
   is_written
 }
 
 // This lies over the back wall, since moving the floor would bend a line that's being drawn.
 pub view Notice() {
   <div id="notice" role="alert">
+    if @is_refused { <p class="alert warning">{refusal}</p> }
     if @trouble is some(trouble) { <p class="alert warning">{trouble.notice}</p> }
     if @risk is some(risk) { <p class="alert warning">{risk.notice}</p> }
   </div>

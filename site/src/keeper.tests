@@ -238,6 +238,31 @@ test "a picture that read as damaged is tried again, and only replaced if it sti
   expect not reload_asks(tab) and lines_of(tab) == lines and notices(tab) == []
 }
 
+test "inks are kept beside a damaged picture, and leave its notice up" {
+  tab = open_page()
+  tab.store_file(picture_key, "nonsense")
+  tab.reload()
+  tab.click("Darks")
+  wait(1s)
+  expect notices(tab) == [unreadable]
+  tab.reload()
+  expect notices(tab) == [unreadable] and tab.is_checked("Darks")
+}
+
+test "a picture that a full device wouldn't replace is tried again too"
+    with Locker = FlakyLocker {} {
+  Locker.files[picture_key] = file_of([dot(1)])
+  Locker.mishaps = [:damaged, :damaged]
+  Locker.is_full = true
+  tab = open_page()
+  draw_by_keys(tab, "left")
+  expect notices(tab) == [not_kept, unreadable]
+  Locker.is_full = false
+  draw_by_keys(tab, "up")
+  expect notices(tab) == [] and ribbon_count(tab) == 3
+  expect lines_in(Locker.files[picture_key]) == lines_of(tab)
+}
+
 test "nonsense gives a notice and a first visit, and is left alone until a line is drawn" {
   tab = open_page()
   nonsense: List<u8> = each(concat(["nonsense"]), [], file_of([dot(1), dot(2)])[..90].list())
@@ -569,7 +594,11 @@ test "whatever two tabs do, a reload gives what a plain model does" {
 type Mishap = damaged | failed
 
 // The picture's file is whole, but its next few reads go wrong.
-type FlakyLocker { files: Map<Text, List<u8>> = Map(), mishaps: List<Mishap> = [] }
+type FlakyLocker {
+  files: Map<Text, List<u8>> = Map(),
+  mishaps: List<Mishap> = [],
+  is_full: Bool = false,
+}
 
 FlakyLocker is Locker {
   fn read(edit self, key: Str) -> Locker.read {
@@ -581,6 +610,7 @@ FlakyLocker is Locker {
   }
 
   fn write(edit self, key: Str, contents: [u8]) -> Locker.write {
+    if @is_full { return :failed }
     @files[key] = contents
     :written
   }
