@@ -127,7 +127,7 @@ pub fn Leader.tick(edit self, couple: Dance) {
         @at = start
         _ = @backlog.remove(0)
         @is_down = true
-        @is_trailing = longest_walk - @ticks_to_arrive > 1  // A hovering pen takes one step.
+        @is_trailing = @ticks_to_arrive < longest_walk - 1  // Even a hovering pen takes one step.
         @is_rescuing = false
         @ticks_to_arrive = longest_walk
       } else {
@@ -165,6 +165,8 @@ pub fn Leader.leap_if_lost(edit self, edit couple: Dance) {
 }
 
 fn Leader.draw(edit self, spot: Vector) {
+  proved require not @backlog.is_empty()
+
   @at = @at.toward(spot, eagerness)
 
   // The pen finishes its line before it lifts.
