@@ -10,8 +10,6 @@ It's a page of HTML and SVG, written in Stet. Stet's pages are experimental, and
     stet prove
     stet release        # writes the site to site/dist
 
-**A question for the owner:** the room isn't the same on both sides, so a reflection can put the partner's trail through furniture, which the spec forbids. Reflect refuses those, and says why. Is that what you want, or should it put the piece away? See "Reflecting a line".
-
 ## How to dance
 
 - **Press and draw** with a mouse, a finger or a stylus. Or Tab to the floor, where the arrow keys lead, Space lowers and lifts your pen, and Shift hurries.
@@ -42,7 +40,8 @@ They don't cover the jump to a new dance, when both pens take a new place and an
 
 It's also proved that:
 
-- **The pens' steps can't crash or hang,** for the first half a million years of a dance. Nor can adding a step to a ribbon, or making the SVG. Working out the ways through a room, and putting a finished line in the picture, are only tested.
+- **The pens' steps can't crash or hang,** for the first half a million years of a dance. Nor can adding a step to a ribbon, or making the SVG. Following the browser's reports of your hand, working out the ways through a room, and putting a finished line in the picture, are only tested.
+- **Your pen takes your hand's moves in order, and never two in one tick.** That the moves are the line that you drew, and that each one is inked, are only tested.
 - **A ribbon's partner stays on the floor, and only moves with the hands joined,** even in a line that's reopened or reflected. A lace only joins hands that are in reach. A line that's being drawn has ink from its first tick.
 - **Every picture has passed two checks:** no furniture is on the partner's trail, and no piece is off the floor or overlaps another. That holds whether it's arranged, reflected, undone, redone, reopened or saved. For a line that you've just drawn, the trail check is made as the page runs, each time that one is added.
 - **Arranging never alters a line, and a refusal leaves the picture as it was.** If the pieces fit on the floor, a room is refused for covering the trail exactly when it fails the trail check.
@@ -59,6 +58,8 @@ The proofs stop here, and these are **only tested**:
 | The suggestions are good ones, so that the partner finds its way round things, and isn't led to where no step is allowed | Generated walks round the furniture |
 | A step that the partner finds for itself is the shortest | Against trying every point |
 | A twirl's plan fits wherever there's 77 cm of room, and a dance begins hand in hand | On a grid over the usual floor. The beginning is tried in generated rooms too |
+| Your trail has a step for each sixtieth of a second of your line, wherever the pens were and however busy the page is, and your pen catches up | Generated lines and frames against a plain model, generated freezes of a real browser, and a circle on half an hour of drawing |
+| A stylus takes the lead from a finger | Every order in which the two can land, move and lift, in Chromium. No real stylus has been tried |
 | Which figure a line gets | Examples, and generated wiggles and loops |
 | Each figure's shape, and that a twirl keeps its shape as it travels | Examples |
 | Your pen gets to the start of each line, with its partner | Generated lines, in rooms full of nooks and slits |
@@ -69,6 +70,7 @@ The proofs stop here, and these are **only tested**:
 | A reflection's trails, laces and faces are mirrored on the page and in Save, and it's refused just when the rules below say | Generated lines in generated rooms, generated sessions against a plain model that reads the caption too, and the ticket's cases |
 | Undo, Redo, Mop, Save and Show me | Generated sessions, drawn by keyboard, against a plain model, and against a second tab that waits for the pens |
 | When the picture is kept, which tab's it is, and when the browser asks | Generated sessions in two tabs against a plain model, and examples with a full device, a failed read and half an hour of drawing |
+| The page warns before it replaces a picture that it hasn't shown, and tries again one that didn't open | Generated sessions in two tabs with failing reads, and every way for the first three reads to fail |
 | A damaged file never gives a different picture | Generated cuts and changed bytes |
 | A hurry inks each stroke within a second, changes no step, and doesn't crowd the music's beats | Generated strokes and tempos, and thirty strokes on the page |
 | The furniture is drawn where the rules have it, and the rest of the page, with its pointer and touch controls | Examples |
@@ -113,7 +115,7 @@ The caption goes back to normal when you next draw, or change the picture's line
 
 ## Keeping the picture
 
-- Each finished line, reflection, change of the room, Undo, Redo, Mop and choice of inks is kept within a second. A line that's still being drawn may be lost, and the opening dance is never kept.
+- Each finished line, reflection, change of the room, Undo, Redo, Mop and choice of inks is kept within a second, unless a notice says what's in the way. A line that's still being drawn may be lost, and the opening dance is never kept.
 - The picture that comes back is exactly the one that you left, with its room, its inks and its counts, and opening the page never harms it. One that was kept before rooms could be arranged has the usual room. The opening dance plays by itself only if that picture has no lines and the usual room.
 - No finished line is dropped. One that's drawn while the kept picture is still opening goes on top of it.
 - If you draw or arrange before the kept picture has opened, its room wins, except that any piece on your partner's new trail is put away. If that uncovers floor that's shut in, another piece is put away to open it. Undo and Redo likewise put away a piece that's on a line which they bring back from before the opening.
