@@ -48,6 +48,16 @@ def reload(page):
 
 with open_page() as page:
     page.wait_until("!document.querySelector('.swatch')")
+
+    # This is timed, so it needs a quiet machine.
+    start = time.time()
+    page.draw(CIRCLE, after_report=lambda number: number == 0 and page.freeze(1.5))
+    check_circle(page.trails(1)[0])
+    wait = time.time() - start - 1.5
+    print(f"inked {wait:.2f} s after a freeze")
+    assert wait < 1
+    page.click("Undo")
+
     for number in range(LINES):
         page.run(TEN_SECOND_LINE % number)
         page.trails(number + 1, first=number)
