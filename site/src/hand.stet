@@ -41,13 +41,13 @@ fn Hand.last_frame(self) -> F64 { @frames[@frames.size - 1] }
 
 pub fn Hand.begin_frame(edit self, edit pen: Leader, now: F64) {
   times = @frames[max(@frames.size - frames_to_hand_over, 0)..] + [now]
-  var heard_to = min(@last_frame(), now - patience)
+  var rested_to = min(@last_frame(), now - patience)
   for i in 1..times.size {
-    if times[i] - times[i - 1] > long_frame { heard_to = min(heard_to, times[i - 1]) }
+    if times[i] - times[i - 1] > long_frame { rested_to = min(rested_to, times[i - 1] - patience) }
   }
 
   // While reports keep coming, more are on their way, however late they run.
-  if now - @heard_after > patience + milliseconds_per_pulse / 2.0 { @rest(edit pen, heard_to) }
+  if now - @heard_after > patience + milliseconds_per_pulse / 2.0 { @rest(edit pen, rested_to) }
   @frames = times
 }
 

@@ -105,7 +105,7 @@ fn eased(path: [Vector]) -> List<Vector> {
   trail
 }
 
-test "however long the frames, a trail is the hand's path at the hand's pace" (seed: u32) {
+fn draw_on_busy_page(seed: u32) {
   var dice = random.new(seed)
   path = random_path(edit dice)
   frames = List.filled_by(20, _ => [4.0, 16.0, 17.0, 17.0, 90.0, 300.0, 1500.0][dice.below(7)])
@@ -126,6 +126,14 @@ test "however long the frames, a trail is the hand's path at the hand's pace" (s
     (step - path[path.size - 1]).length()
       <= (session.trail[path.size - 1] - path[path.size - 1]).length()
   })
+}
+
+test "however long the frames, a trail is the hand's path at the hand's pace" (seed: u32) {
+  draw_on_busy_page(seed)
+}
+
+test "a hand that's between two reports as a long frame begins isn't taken to be resting" {
+  draw_on_busy_page(3789724330)
 }
 
 test "reports that come late while frames go on cost a pause, and none of the line" {
