@@ -165,6 +165,13 @@ A line that's drawn while the page is busy, as it is when it opens or recolors a
 - Every press is a line, and one that doesn't move leaves a dot.
 - A line that's begun on furniture, or within 11 cm of it or of a wall, is inked from the nearest open floor.
 
+## Known limits
+
+- In high-contrast mode the four inks look alike, and nothing shows which is chosen. The Music button is also nearly invisible while it's on.
+- R doesn't turn a bench on a Russian keyboard.
+- Chromium can ignore a tap just after a fast finger stroke.
+- Mop doesn't ask, and can't be undone after a reload.
+
 ## The code
 
 It's all in site/src, with each file's tests beside it. pictures.tests reads a picture back and judges it, and rooms.tests makes awkward rooms and random lines. golden/ has a picture that an earlier version kept. The Python scripts in test/ and slow/ drive the built site in Chromium, in real time, for what a page test can't do.
