@@ -1,20 +1,14 @@
 // Arranging by pointer, and how the room goes with the rest of the page.
 import test_tabs { BrowserTab, css, open_tab, wait }
 import ./helpers {
-  end_line, floor, handle, is_near, place_of, points_of, ribbon_count, room_of, says, spot_of,
-  start_line,
+  end_line, floor, handle, hold_still, is_near, open_page, place_of, points_of, ribbon_count,
+  room_of, says, spot_of,
 }
 import ./vector { Vector }
 
 with test_tabs
 
 fn handles() -> Text { css("#handles") }
-
-fn open_page() -> BrowserTab {
-  tab = open_tab("/")
-  tab.set_frame_rate(20)
-  tab
-}
 
 // Holds a piece just inside its top left corner, and takes that corner to a place.
 fn carry(tab: BrowserTab, piece: Piece, x: F64, y: F64) {
@@ -35,16 +29,10 @@ fn drags(tab: BrowserTab, piece: Piece, x: F64, y: F64) -> Bool {
   stands_at(tab, piece, x, y)
 }
 
-fn twirl(tab: BrowserTab, x: F64, y: F64) {
-  start_line(tab, x, y)
-  wait(4s)
-  end_line(tab)
-}
-
 test "the island can't be dragged onto a flower until that's mopped" {
   set_time_limit(120s)
-  tab = open_page()
-  twirl(tab, 4800.0, 2400.0)
+  tab = open_page(frame_rate: 20)
+  hold_still(tab, 4800.0, 2400.0, 4s)
   tab.click("Arrange")
   expect not drags(tab, :island, 4120.0, 1980.0) and says(tab, "cover your partner's trail")
   tab.click("Mop")
@@ -86,7 +74,7 @@ test "a corner can't be shut off, and with a way in, quick strokes on both sides
 
 test "undoing the island back onto the pens begins a new dance beside it" {
   set_time_limit(120s)
-  tab = open_page()
+  tab = open_page(frame_rate: 20)
   tab.click("Arrange")
   tab.press_in(handle(:island), "delete")
   tab.click("Done")
@@ -106,12 +94,12 @@ test "undoing the island back onto the pens begins a new dance beside it" {
 
 test "the room and the storeroom are kept, and after reopening Undo takes back only lines" {
   set_time_limit(120s)
-  tab = open_page()
+  tab = open_page(frame_rate: 20)
   for button in ["Arrange", "Put away"] { tab.click(button) }
 
   expect drags(tab, :island, 4000.0, 4400.0)
   tab.click("Done")
-  twirl(tab, 2750.0, 3740.0)
+  hold_still(tab, 2750.0, 3740.0, 4s)
   tab.click("Save")
   arranged = room_of(tab)
   wait(1s)
@@ -129,7 +117,7 @@ test "the room and the storeroom are kept, and after reopening Undo takes back o
 
 test "Show me plays in the usual room, and mine returns when I take the lead" {
   set_time_limit(120s)
-  (tab, plain) = (open_page(), open_tab("/", browser: "plain"))
+  (tab, plain) = (open_page(frame_rate: 20), open_tab("/", browser: "plain"))
   plain.set_frame_rate(20)
   for button in ["My turn", "Show me"] { plain.click(button) }
 
@@ -150,7 +138,7 @@ test "Show me plays in the usual room, and mine returns when I take the lead" {
 
 test "a drag that's escaped, or that ends where it began, changes nothing" {
   set_time_limit(120s)
-  tab = open_page()
+  tab = open_page(frame_rate: 20)
   tab.click("Arrange")
   carry(tab, :island, 4000.0, 2000.0)
   expect tab.count(css("#carried .tick")) == 1
@@ -161,7 +149,7 @@ test "a drag that's escaped, or that ends where it began, changes nothing" {
 
 test "on a phone, one finger carries a piece to the storeroom and out, unless it's interrupted" {
   set_time_limit(120s)
-  tab = open_page()
+  tab = open_page(frame_rate: 20)
   tab.resize(390, 800)
   tab.click("Arrange")
 

@@ -1,8 +1,15 @@
 // Steps and questions that the page tests share.
-import test_tabs { BrowserTab, css, wait }
+import test_tabs { BrowserTab, css, open_tab, wait }
 import ./pictures { Paths }
 import ./room { Piece, Place, Room }
 import ./vector { Vector }
+
+// A test is quicker with fewer frames. Below ten a second, the dance would slow down.
+pub fn open_page(frame_rate: Int = 10) -> BrowserTab {
+  tab = open_tab("/")
+  tab.set_frame_rate(frame_rate)
+  tab
+}
 
 pub fn floor() -> Text { css("#floor") }
 
@@ -25,6 +32,13 @@ pub fn trace_path(tab: BrowserTab, ticks: Int, path: fn(F64) -> Vector) {
 pub fn end_line(tab: BrowserTab) {
   tab.pointer_up()
   wait(500ms)
+}
+
+// Draws a line that doesn't move. Four seconds is time for two twirls.
+pub fn hold_still(tab: BrowserTab, x: F64, y: F64, time: Duration) {
+  start_line(tab, x, y)
+  wait(time)
+  end_line(tab)
 }
 
 // Draws from x = 1000 to x = 4000, in a second.
@@ -55,15 +69,28 @@ pub fn points_of(tab: BrowserTab, selector: Str) -> List<Vector> {
   points
 }
 
-// The leader's trail in a finished line. The first line is number 1.
-pub fn trail_of(tab: BrowserTab, number: Int) -> List<Vector> {
+// A selector for each swatch of a line, in order. The first line is number 1.
+pub fn swatches_of(tab: BrowserTab, number: Int) -> List<Text> {
   line = ".ribbon:nth-of-type({number})"
-  var trail = List<Vector>()
-  for swatch in 1..=tab.count(css("{line} > *")) {
-    trail.extend(points_of(tab, "{line} > :nth-child({swatch}) .leader-trail"))
-  }
+  List.filled_by(tab.count(css("{line} > .swatch")), i => "{line} > :nth-child({i + 1})")
+}
 
-  trail
+// The leader's trail in a finished line.
+pub fn trail_of(tab: BrowserTab, number: Int) -> List<Vector> {
+  swatches_of(tab, number).flat_map(swatch => points_of(tab, "{swatch} > .leader-trail"))
+}
+
+// Each line on the floor as one path, in which the leader's trail and the partner's take turns.
+pub fn lines_of(tab: BrowserTab) -> List<Text> {
+  List.filled_by(ribbon_count(tab), i => {
+    swatches_of(tab, i + 1)
+      .map(swatch => path_of(tab, swatch, "leader-trail") + path_of(tab, swatch, "partner-trail"))
+      .join("")
+  })
+}
+
+pub fn lace_color(tab: BrowserTab, swatch: Str) -> Text {
+  tab.attribute(css("{swatch} > .laces"), "stroke") else panic("the laces have no color")
 }
 
 pub fn width_and_height(trail: [Vector]) -> (F64, F64) {
@@ -79,18 +106,20 @@ pub fn is_near(spot: Vector, x: F64, y: F64) -> Bool { (spot - Vector { x, y }).
 
 pub fn ribbon_count(tab: BrowserTab) -> Int { tab.count(css(".stage .ribbon")) }
 
+fn path_of(tab: BrowserTab, swatch: Str, part: Str) -> Text {
+  tab.attribute(css("{swatch} > .{part}"), "d") else panic("no {part}")
+}
+
 fn paths_at(tab: BrowserTab, swatch: Str) -> Paths {
   parts = ["leader-trail", "partner-trail", "laces", "front", "back"]
-  paths = parts.map(part => tab.attribute(css("{swatch} > .{part}"), "d") else panic("no {part}"))
+  paths = parts.map(part => path_of(tab, swatch, part))
   Paths { leader: paths[0], partner: paths[1], laces: paths[2], faces: paths[3] + paths[4] }
 }
 
 // All the ink on the floor, including the wet end of a line that's still being drawn.
-pub fn on_floor(tab: BrowserTab) -> List<List<Paths>> {
+pub fn ink_of(tab: BrowserTab) -> List<List<Paths>> {
   var lines = List.filled_by(ribbon_count(tab), i => {
-    line = ".ribbon:nth-of-type({i + 1})"
-    size = tab.count(css("{line} > .swatch"))
-    List.filled_by(size, j => paths_at(tab, "{line} > :nth-child({j + 1})"))
+    swatches_of(tab, i + 1).map(swatch => paths_at(tab, swatch))
   })
 
   if tab.count(css("svg > .swatch")) == 1 {
@@ -98,6 +127,12 @@ pub fn on_floor(tab: BrowserTab) -> List<List<Paths>> {
   }
 
   lines
+}
+
+// What the dance card counts for a figure.
+pub fn times_danced(tab: BrowserTab, figure: Str) -> Int {
+  row = tab.texts(css(".dance-card strong")).find(figure) else panic("the card has no {figure}")
+  tab.texts(css(".times"))[row].to_int() else panic("that isn't a count")
 }
 
 // This needs no layout, so it runs in the quick, simulated browser.

@@ -4,8 +4,8 @@ import test_tabs { BrowserTab, css, open_tab, wait }
 import ./dance { Dance }
 import ./geometry { Point }
 import ./helpers {
-  draw_by_keys, end_line, floor, handle, is_near, move_by_keys, ribbon_count, room_of, says,
-  spot_of, start_line, trail_of,
+  draw_by_keys, end_line, floor, handle, hold_still, is_near, lines_of, move_by_keys, open_page,
+  ribbon_count, room_of, says, spot_of, start_line, trail_of,
 }
 import ./pictures { hits_furniture, spots_of }
 import ./poster
@@ -17,29 +17,7 @@ import ./wayfinding
 
 with test_tabs
 
-fn open_page() -> BrowserTab {
-  tab = open_tab("/")
-  tab.set_frame_rate(10)
-  tab
-}
-
 fn is_showing(tab: BrowserTab) -> Bool { tab.is_visible("My turn") }
-
-// The leader's trail and the partner's, for each line on the floor.
-fn lines_of(tab: BrowserTab) -> List<Text> {
-  List.filled_by(ribbon_count(tab), i => {
-    line = ".ribbon:nth-of-type({i + 1})"
-    var trails = ""
-    for swatch in 1..=tab.count(css("{line} > *")) {
-      for who in ["leader", "partner"] {
-        trail = css("{line} > :nth-child({swatch}) .{who}-trail")
-        trails += tab.attribute(trail, "d") else panic("that isn't a path")
-      }
-    }
-
-    trails
-  })
-}
 
 fn reload_asks(tab: BrowserTab) -> Bool {
   asked = tab.browser_messages().size
@@ -331,9 +309,7 @@ test "the kept room wins, except for a piece on a trail that was drawn before it
   line.let_dry()
   Locker.files[picture_key] = file_of([Frozen.of(line)], plan: kept)
   tab = open_page()
-  start_line(tab, 4800.0, 2400.0)
-  wait(4s)
-  end_line(tab)
+  hold_still(tab, 4800.0, 2400.0, 4s)
   expect room_of(tab) == room.usual
   Locker.is_stuck = false
   start_line(tab, 1500.0, 2300.0)

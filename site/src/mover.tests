@@ -1,21 +1,15 @@
 import test_tabs { BrowserTab, css, open_tab, wait }
 import ./helpers {
-  carry_by_keys, draw_by_keys, floor, handle, move_by_keys, place_of, ribbon_count, room_of, says,
-  spot_of,
+  carry_by_keys, draw_by_keys, floor, handle, move_by_keys, open_page, place_of, ribbon_count,
+  room_of, says, spot_of,
 }
 import ./rooms { place }
 
 with test_tabs
 
-fn arranging_tab() -> BrowserTab {
-  tab = open_tab("/")
-  tab.set_frame_rate(10)
-  tab.click("Arrange")
-  tab
-}
-
 test "Arrange ends the opening dance, finishes every line, and takes the pens away until Done" {
-  tab = arranging_tab()
+  tab = open_page()
+  tab.click("Arrange")
   expect ribbon_count(tab) == 0 and tab.is_visible("Show me")
   tab.click("Done")
   for _ in 0..5 { tab.press_in(floor(), "space") }
@@ -52,7 +46,8 @@ test "the keys move and turn a bench, each is one step, and a refusal leaves Red
 }
 
 test "a carried piece stays on the floor, and shows whether it may stand" {
-  tab = arranging_tab()
+  tab = open_page()
+  tab.click("Arrange")
   carry_by_keys(tab, :plant, -3, -44)
   expect tab.attribute(css("#carried .plant"), "transform") == "translate(0 1320)"
   expect says(tab, "The plant may stand here.") and tab.count(css(".tick")) == 1
@@ -63,7 +58,8 @@ test "a carried piece stays on the floor, and shows whether it may stand" {
 }
 
 test "a piece that's put back, or set down where it was, is no change" {
-  tab = arranging_tab()
+  tab = open_page()
+  tab.click("Arrange")
   move_by_keys(tab, :plant, 1, 0)
   tab.click("Undo")
   carry_by_keys(tab, :middle_bench, 1, 0)
@@ -76,7 +72,8 @@ test "a piece that's put back, or set down where it was, is no change" {
 }
 
 test "a bench by the wall can only be turned while it's carried, and nothing else turns" {
-  tab = arranging_tab()
+  tab = open_page()
+  tab.click("Arrange")
   tab.press_in(handle(:island), "r")
   tab.press_in(handle(:other_bench), "r")
   expect says(tab, "partly off the floor") and room_of(tab) == room.usual
@@ -86,7 +83,8 @@ test "a bench by the wall can only be turned while it's carried, and nothing els
 }
 
 test "Undo takes a piece out of my hands" {
-  tab = arranging_tab()
+  tab = open_page()
+  tab.click("Arrange")
   move_by_keys(tab, :plant, 1, 0)
   carry_by_keys(tab, :plant, 1, 0)
   tab.press("ctrl+z")
@@ -94,7 +92,8 @@ test "Undo takes a piece out of my hands" {
 }
 
 test "changes of the room are undone in order with lines and moppings" {
-  tab = arranging_tab()
+  tab = open_page()
+  tab.click("Arrange")
   move_by_keys(tab, :plant, 0, -1)
   tab.click("Done")
   draw_by_keys(tab, "right")
@@ -108,7 +107,8 @@ test "changes of the room are undone in order with lines and moppings" {
 }
 
 test "My turn brings my room back, with the pens beside what they were dancing over" {
-  tab = arranging_tab()
+  tab = open_page()
+  tab.click("Arrange")
   move_by_keys(tab, :island, -53, -12)
   tab.click("Show me")
   wait(1s)

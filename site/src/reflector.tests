@@ -1,7 +1,7 @@
 import test_tabs { BrowserTab, css, open_tab, wait }
 import ./helpers {
-  draw_by_keys, draw_line, end_line, floor, handle, is_near, on_floor, ribbon_count, room_of, says,
-  start_line, trace_path,
+  draw_by_keys, draw_line, end_line, floor, handle, hold_still, ink_of, is_near, lace_color,
+  open_page, ribbon_count, room_of, says, start_line, swatches_of, times_danced, trace_path,
 }
 import ./pictures { Paths, Spot, are_mirror_images, read_poster, spots_of }
 import ./room { Piece }
@@ -13,19 +13,7 @@ const already_there = "That line's reflection is already there."
 const in_the_way = "Not reflected: your partner's trail would cross the furniture."
 const as_usual = "Press and draw to lead. Hold still for a twirl."
 
-fn open_page() -> BrowserTab {
-  tab = open_tab("/")
-  tab.set_frame_rate(20)
-  tab
-}
-
 fn caption(tab: BrowserTab) -> Text { tab.texts(css("#caption"))[0] }
-
-fn hold(tab: BrowserTab, x: F64, y: F64, time: Duration) {
-  start_line(tab, x, y)
-  wait(time)
-  end_line(tab)
-}
 
 fn saved(tab: BrowserTab) -> Text {
   tab.click("Save")
@@ -40,21 +28,17 @@ fn runs(line: [Paths], from: (F64, F64), to: (F64, F64)) -> Bool {
 
 fn as_vector(spot: Spot) -> Vector { Vector { x: F64(spot.x), y: F64(spot.y) } }
 
-fn lace_colors(tab: BrowserTab, line: Int) -> List<Text?> {
-  swatches = ".ribbon:nth-of-type({line}) >"
-  List.filled_by(
-    tab.count(css("{swatches} *")),
-    i => tab.attribute(css("{swatches} :nth-child({i + 1}) .laces"), "stroke"),
-  )
+fn lace_colors(tab: BrowserTab, line: Int) -> List<Text> {
+  swatches_of(tab, line).map(swatch => lace_color(tab, swatch))
 }
 
 test "the reflection is the line's exact mirror image, on the page and in Save" {
   set_time_limit(120s)
-  tab = open_page()
+  tab = open_page(frame_rate: 20)
   draw_line(tab, 2150.0)
-  before = on_floor(tab)
+  before = ink_of(tab)
   tab.click("Reflect")
-  [line, image] = on_floor(tab) else panic("there should be two lines")
+  [line, image] = ink_of(tab) else panic("there should be two lines")
   expect before == [line] and are_mirror_images(line, image)
   expect runs(image, (8600.0, 2150.0), (5600.0, 2150.0))
   expect lace_colors(tab, 1) == lace_colors(tab, 2)
@@ -62,74 +46,72 @@ test "the reflection is the line's exact mirror image, on the page and in Save" 
   expect room_of(tab) == room.usual and tab.is_checked("Brights") and caption(tab) == as_usual
 }
 
-fn twirls(tab: BrowserTab) -> Text { tab.texts(css(".times"))[2] }
-
 test "a reflected flower counts again, and is one step for Undo and Redo" {
   set_time_limit(120s)
-  tab = open_page()
-  hold(tab, 4200.0, 5100.0, 4s)
-  expect twirls(tab) == "2"
+  tab = open_page(frame_rate: 20)
+  hold_still(tab, 4200.0, 5100.0, 4s)
+  expect times_danced(tab, "Twirl") == 2
   tab.click("Reflect")
-  both = on_floor(tab)
+  both = ink_of(tab)
   expect both.size == 2 and runs(both[1], (5400.0, 5100.0), (5400.0, 5100.0))
-  expect twirls(tab) == "4" and saved(tab).contains("Twirl × 4")
+  expect times_danced(tab, "Twirl") == 4 and saved(tab).contains("Twirl × 4")
   tab.click("Undo")
-  expect on_floor(tab) == both[..1] and twirls(tab) == "2"
+  expect ink_of(tab) == both[..1] and times_danced(tab, "Twirl") == 2
   tab.click("Redo")
-  expect on_floor(tab) == both and twirls(tab) == "4"
+  expect ink_of(tab) == both and times_danced(tab, "Twirl") == 4
 }
 
 test "only the newest line is reflected, which after an Undo is an earlier one" {
   set_time_limit(120s)
-  tab = open_page()
+  tab = open_page(frame_rate: 20)
   draw_line(tab, 2150.0)
-  hold(tab, 4200.0, 5100.0, 0s)
+  hold_still(tab, 4200.0, 5100.0, 0s)
   tab.click("Reflect")
-  [line, dot, image] = on_floor(tab) else panic("there should be three lines")
+  [line, dot, image] = ink_of(tab) else panic("there should be three lines")
   expect are_mirror_images(dot, image) and runs(image, (5400.0, 5100.0), (5400.0, 5100.0))
   for button in ["Undo", "Undo", "Reflect"] { tab.click(button) }
 
-  expect on_floor(tab) is [first, second] and first == line and are_mirror_images(line, second)
+  expect ink_of(tab) is [first, second] and first == line and are_mirror_images(line, second)
   expect tab.is_disabled("Redo")
 }
 
 test "a reflection that's already there isn't added, and Redo is left alone" {
   set_time_limit(120s)
-  tab = open_page()
+  tab = open_page(frame_rate: 20)
   draw_line(tab, 2150.0)
   tab.click("Reflect")
-  hold(tab, 4200.0, 5100.0, 0s)
-  all = on_floor(tab)
+  hold_still(tab, 4200.0, 5100.0, 0s)
+  all = ink_of(tab)
   for button in ["Undo", "Reflect"] { tab.click(button) }
 
-  expect all.size == 3 and on_floor(tab) == all[..2] and caption(tab) == already_there
+  expect all.size == 3 and ink_of(tab) == all[..2] and caption(tab) == already_there
   expect tab.texts(css("#caption [role='status']")) == [already_there]
   tab.click("Redo")
-  expect on_floor(tab) == all and caption(tab) == as_usual
+  expect ink_of(tab) == all and caption(tab) == as_usual
   tab.click("Undo")
   expect caption(tab) == as_usual
 }
 
 test "a reflection is kept, and after reopening it's a line like any other" {
   set_time_limit(120s)
-  tab = open_page()
+  tab = open_page(frame_rate: 20)
   draw_line(tab, 2150.0)
   tab.click("Reflect")
-  (both, svg) = (on_floor(tab), saved(tab))
+  (both, svg) = (ink_of(tab), saved(tab))
   wait(1s)
   tab.reload()
   expect saved(tab) == svg
   tab.click("Reflect")
-  expect on_floor(tab) == both and caption(tab) == already_there
+  expect ink_of(tab) == both and caption(tab) == already_there
   tab.click("Undo")
-  expect on_floor(tab) == both[..1]
+  expect ink_of(tab) == both[..1]
   tab.click("Reflect")
   expect saved(tab) == svg
 }
 
 test "a stroke that the pens haven't caught up with is finished first" {
   set_time_limit(120s)
-  tab = open_page()
+  tab = open_page(frame_rate: 20)
   tab.finger_down(floor(), 1000.0, 2150.0)
   for x in [2500.0, 4000.0] {
     wait(100ms)
@@ -140,13 +122,13 @@ test "a stroke that the pens haven't caught up with is finished first" {
   expect tab.count(css(".lifted")) == 0
   tab.click("Reflect")
   wait(1s)
-  [line, image] = on_floor(tab) else panic("there should be two lines")
+  [line, image] = ink_of(tab) else panic("there should be two lines")
   expect runs(line, (1000.0, 2150.0), (4000.0, 2150.0)) and are_mirror_images(line, image)
 }
 
 test "on a bare floor a reflection crosses its line, and both are mopped together" {
   set_time_limit(120s)
-  tab = open_page()
+  tab = open_page(frame_rate: 20)
   tab.click("Arrange")
   for piece in Piece.all { tab.press_in(handle(piece), "delete") }
 
@@ -159,18 +141,18 @@ test "on a bare floor a reflection crosses its line, and both are mopped togethe
 
   end_line(tab)
   tab.click("Reflect")
-  both = on_floor(tab)
+  both = ink_of(tab)
   expect both.size == 2 and runs(both[1], (1600.0, 2600.0), (6600.0, 5000.0))
   for button in ["Arrange", "Mop"] { tab.click(button) }
 
   expect tab.count(css(".stored")) == 5 and ribbon_count(tab) == 0
   tab.click("Undo")
-  expect on_floor(tab) == both
+  expect ink_of(tab) == both
 }
 
 test "Reflect needs a line, and waits for arranging and the opening dance" {
   set_time_limit(120s)
-  tab = open_page()
+  tab = open_page(frame_rate: 20)
   expect tab.is_disabled("Reflect")
   tab.click("My turn")
   expect tab.is_disabled("Reflect")
@@ -185,7 +167,7 @@ test "Reflect needs a line, and waits for arranging and the opening dance" {
 
 test "every button is wholly in view, in no more rows than the window has room for" {
   set_time_limit(120s)
-  tab = open_page()
+  tab = open_page(frame_rate: 20)
   for (width, height, rows) in [(390, 800, 2), (360, 740, 2), (844, 390, 3), (1366, 620, 1)] {
     tab.resize(width, height)
     expect tab.count(css(".tools button")) == 8
@@ -201,24 +183,24 @@ test "every button is wholly in view, in no more rows than the window has room f
 
 test "a reflection that would cross the island is refused, until that's put away" {
   set_time_limit(120s)
-  tab = open_page()
+  tab = open_page(frame_rate: 20)
   start_line(tab, 3000.0, 2900.0)
   trace_path(tab, 60, tick => Vector { x: 3000.0 + 15.0 * tick, y: 2900.0 + 15.0 * tick })
   end_line(tab)
-  hold(tab, 4200.0, 5100.0, 0s)
-  both = on_floor(tab)
+  hold_still(tab, 4200.0, 5100.0, 0s)
+  both = ink_of(tab)
   for button in ["Undo", "Reflect"] { tab.click(button) }
 
-  expect on_floor(tab) == both[..1] and room_of(tab) == room.usual and caption(tab) == in_the_way
+  expect ink_of(tab) == both[..1] and room_of(tab) == room.usual and caption(tab) == in_the_way
   tab.click("Redo")
-  expect on_floor(tab) == both
+  expect ink_of(tab) == both
   for button in ["Undo", "Reflect", "Arrange"] { tab.click(button) }
 
   tab.press_in(handle(:island), "delete")
   tab.click("Done")
   expect caption(tab) == as_usual
   tab.click("Reflect")
-  expect on_floor(tab) is [line, image] and are_mirror_images(line, image)
+  expect ink_of(tab) is [line, image] and are_mirror_images(line, image)
 
   // The reflection is now in the island's way, as any line would be.
   for button in ["Arrange", "Usual room"] { tab.click(button) }
@@ -228,7 +210,7 @@ test "a reflection that would cross the island is refused, until that's put away
 
 test "a line that's finished by Reflect stays if its reflection is refused, and the caption says so" {
   set_time_limit(120s)
-  tab = open_page()
+  tab = open_page(frame_rate: 20)
   start_line(tab, 3000.0, 3200.0)
   wait(2s)
   tab.press_in("Reflect", "enter")
@@ -238,7 +220,7 @@ test "a line that's finished by Reflect stays if its reflection is refused, and 
 
 test "by keyboard too, the caption says why until I draw or change the picture" {
   set_time_limit(120s)
-  tab = open_page()
+  tab = open_page(frame_rate: 20)
   draw_by_keys(tab, "up")
   tab.focus("Undo")
   for key in ["tab", "enter", "space"] { tab.press(key) }

@@ -1,8 +1,8 @@
 import math { tau }
 import test_tabs { BrowserTab, css, open_tab, wait }
 import ./helpers {
-  draw_line, end_line, floor, is_near, points_of, ribbon_count, spot_of, start_line, trace_path,
-  trail_of, width_and_height,
+  draw_line, floor, is_near, lace_color, open_page, points_of, ribbon_count, spot_of, start_line,
+  swatches_of, times_danced, trail_of, width_and_height,
 }
 import ./vector { Vector }
 
@@ -106,10 +106,6 @@ fn open_with_dot(x: F64, y: F64) -> BrowserTab {
   tab
 }
 
-fn times_danced(tab: BrowserTab, figure: Str) -> Text {
-  tab.texts(css(".times"))[tab.texts(css(".dance-card strong")).find(figure) else panic("{figure}")]
-}
-
 test "a slow finger gets every step and an orbit, and the pen catches up from afar" {
   set_time_limit(240s)
   (dot_x, dot_y) = each((9000.0, 5000.0), (1500.0, 2300.0))
@@ -127,7 +123,7 @@ test "a slow finger gets every step and an orbit, and the pen catches up from af
   tab.finger_up()
   wait(1s)
   expect 120 <= trail_of(tab, 2).size <= 140
-  expect times_danced(tab, "Orbit") != "0" and times_danced(tab, "Side step") == "0"
+  expect times_danced(tab, "Orbit") > 0 and times_danced(tab, "Side step") == 0
 }
 
 fn size_of_loops(tab: BrowserTab) -> (F64, F64) {
@@ -173,8 +169,7 @@ fn hatch(tab: BrowserTab, strokes: Int) {
 test "a second after hatching, every stroke is inked in order and kept, even if frames are slow" {
   set_time_limit(240s)
   (strokes, frame_rate) = each((30, 60), (8, 4))
-  tab = open_tab("/")
-  tab.set_frame_rate(frame_rate)
+  tab = open_page(frame_rate: frame_rate)
   hatch(tab, strokes)
   wait(1s)
   expect ribbon_count(tab) == strokes and tab.count(css(".lifted")) == 1
@@ -208,9 +203,7 @@ test "a finger held still after hatching gets a whole twirl, and the usual tempo
   for i in 1..changes.size { expect 500ms <= changes[i] - changes[i - 1] <= 550ms }
 
   // A twirl has 96 steps, and this tint.
-  line = ".ribbon:nth-of-type(31)"
-  swatches = List.filled_by(tab.count(css("{line} > *")), i => "{line} > :nth-child({i + 1})")
-  twirl = swatches.last_where(it => tab.attribute(css("{it} .laces"), "stroke") == "#e8438b")
+  twirl = swatches_of(tab, 31).last_where(swatch => lace_color(tab, swatch) == "#e8438b")
     else panic("there's no twirl")
   expect points_of(tab, "{twirl} .partner-trail").size == 1 + 96
   expect points_of(tab, "{twirl} .leader-trail").all(spot => is_near(spot, 4800.0, 2400.0))

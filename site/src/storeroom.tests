@@ -1,5 +1,7 @@
 import test_tabs { BrowserTab, css, open_tab, wait }
-import ./helpers { end_line, handle, move_by_keys, place_of, room_of, says, start_line }
+import ./helpers {
+  handle, hold_still, move_by_keys, open_page, place_of, room_of, says, times_danced,
+}
 import ./room
 import ./rooms { place }
 
@@ -41,23 +43,15 @@ test "the buttons act on the piece that was touched last, and Usual room is one 
   expect room_of(tab) == arranged
 }
 
-// Returns how many twirls and sways the picture then has.
-fn hold_by_bench(tab: BrowserTab) -> (Text, Text) {
-  start_line(tab, 2750.0, 3200.0)
-  wait(4s)
-  end_line(tab)
-  times = tab.texts(css(".times"))
-  (times[2], times[7])
-}
-
 test "putting the bench away makes room for a twirl, whose trail then keeps it away" {
   set_time_limit(120s)
-  tab = open_tab("/")
-  tab.set_frame_rate(10)
-  expect hold_by_bench(tab) == ("0", "4")
+  tab = open_page()
+  hold_still(tab, 2750.0, 3200.0, 4s)
+  expect times_danced(tab, "Twirl") == 0 and times_danced(tab, "Sway") == 4
   for button in ["Mop", "Arrange", "Put away", "Done"] { tab.click(button) }
 
-  expect hold_by_bench(tab) == ("2", "0")
+  hold_still(tab, 2750.0, 3200.0, 4s)
+  expect times_danced(tab, "Twirl") == 2 and times_danced(tab, "Sway") == 0
   tab.click("Save")
   expect tab.downloads()[0].text().split_text("<rect x=").list().size - 1 == 6
 

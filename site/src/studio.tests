@@ -1,7 +1,7 @@
 // Mixes drawing with the toolbar, and compares the page with a plain model after each step.
 import random
 import test_tabs { BrowserTab, becomes_true, css, open_tab, wait }
-import ./helpers { floor, on_floor, ribbon_count }
+import ./helpers { floor, ink_of, open_page, ribbon_count }
 import ./pictures { Paths, Spot, are_mirror_images, image_hits_furniture, read_poster, spots_of }
 
 with test_tabs
@@ -63,7 +63,7 @@ fn goes_on(begun: Str, whole: Str) -> Bool {
 fn Model.read_ends(edit self, tab: BrowserTab) {
   for place, number in @picture {
     if not @unseen_ends.has(number) { continue }
-    (begun, whole) = (@lines[number], on_floor(tab)[place])
+    (begun, whole) = (@lines[number], ink_of(tab)[place])
     wet = begun.size - 1
     expect whole[..wet] == begun[..wet]
     expect goes_on(begun[wet].leader, whole[wet].leader)
@@ -91,7 +91,7 @@ fn Model.draw(edit self, tab: BrowserTab, moves: [Move]) {
 
   @is_showing = false
   @excuse = none
-  @unfinished = on_floor(tab).get(@picture.size) else panic("the line has no ink")
+  @unfinished = ink_of(tab).get(@picture.size) else panic("the line has no ink")
 }
 
 // The leader's trail and the partner's, with each x changed.
@@ -111,7 +111,7 @@ fn Model.reflect(edit self, tab: BrowserTab) {
   } else if image_hits_furniture(room.usual, newest) {
     @excuse = "furniture"
   } else {
-    image = on_floor(tab).get(@picture.size) else panic("nothing was added")
+    image = ink_of(tab).get(@picture.size) else panic("nothing was added")
     expect are_mirror_images(newest, image)
     @lines.push(image)
     @change_to(@picture + [@lines.size - 1])
@@ -175,12 +175,11 @@ fn Model.step(edit self, tab: BrowserTab, step: Step) {
 
 // Returns whether the partner was ever left waiting.
 fn play(steps: [Step]) -> Bool {
-  tab = open_tab("/")
-  tab.set_frame_rate(10)
+  tab = open_page()
   var model = Model {}, has_waited = false
   for step in steps {
     model.step(tab, step)
-    seen = on_floor(tab)
+    seen = ink_of(tab)
     if model.is_showing {
       expect seen.size == 1 and seen[0][0].leader.starts_with("M1050,2400 ")
     } else {

@@ -1,5 +1,5 @@
 import test_tabs { BrowserTab, css, open_tab, wait }
-import ./helpers { draw_by_keys, floor, ribbon_count }
+import ./helpers { draw_by_keys, floor, open_page, ribbon_count }
 import ./pictures { read_poster }
 
 with test_tabs
@@ -40,8 +40,7 @@ test "undoing in the middle of a line takes back just that line" {
 }
 
 test "a press that doesn't move leaves a dot, and Undo takes back just that" {
-  tab = open_tab("/")
-  tab.set_frame_rate(10)
+  tab = open_page()
   draw_by_keys(tab, "left")
   laces = first_laces(tab)
   wait(4s)  // The partner comes to rest.
@@ -123,9 +122,8 @@ test "saving at once keeps the quick strokes that the pens haven't got to yet" {
 // The device is full, so only Save can make a picture safe. keeper.tests has pictures that are
 // kept.
 fn asks_before_reload(steps: Str) -> Bool {
-  tab = open_tab("/")
+  tab = open_page()
   tab.set_storage_full(true)
-  tab.set_frame_rate(10)
   for step in steps.split_text(", ") {
     match step {
       "draw" => draw_by_keys(tab, "left")
