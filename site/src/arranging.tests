@@ -1,9 +1,13 @@
 // Arranging by pointer, and how the room goes with the rest of the page.
+import random
 import test_tabs { BrowserTab, css, open_tab, wait }
 import ./helpers {
-  end_line, floor, handle, hold_still, is_near, open_page, place_of, points_of, ribbon_count,
-  room_of, says, spot_of,
+  draw_by_keys, end_line, floor, handle, hold_still, is_near, is_showing, lines_of, mirror_image,
+  move_by_keys, open_page, place_of, points_of, reload_asks, ribbon_count, room_of, says, spot_of,
 }
+import ./pictures { hits_furniture, spots_of }
+import ./room { Room }
+import ./rooms { place }
 import ./vector { Vector }
 
 with test_tabs
@@ -175,4 +179,92 @@ test "on a phone, one finger carries a piece to the storeroom and out, unless it
   tab.finger_move(handles(), 4800.0, 2400.0)
   tab.finger_up()
   expect stands_at(tab, :plant, 4520.0, 2060.0)
+}
+
+data Scene { lines: List<Text>, plan: Room }
+
+fn scene_of(tab: BrowserTab) -> Scene { Scene { lines: lines_of(tab), plan: room_of(tab) } }
+
+// Every second stroke of a line is the partner's.
+fn Scene.covers_trail(self) -> Bool {
+  for line in @lines {
+    strokes = line.split('M').list()
+    for i in 2..strokes.size by 2 {
+      spots = spots_of(strokes[i])
+      for j in 1..spots.size {
+        if hits_furniture(@plan, spots[j - 1], spots[j]) { return true }
+      }
+    }
+  }
+
+  false
+}
+
+// Brings a piece to the pen, or near it, and returns the room that's asked for.
+fn bring_piece(tab: BrowserTab, piece: Piece, edit dice: random.Rng) -> Room {
+  before = room_of(tab)
+  goal = (spot_of(tab, "leader") + Vector.polar(1500.0 * dice.float(), 6.3 * dice.float())).point()
+  from = (before.place_of(piece) else piece.usual_place()).corner
+  right = (goal.x.clamp(100, 8000) - from.x) / 100
+  down = (goal.y.clamp(1000, 5400) - from.y) / 100
+  tab.click("Arrange")
+  move_by_keys(tab, piece, right, down)
+  before.moving(piece, place(from.x + 100 * right, from.y + 100 * down))
+}
+
+test "whatever is moved, undone or reopened, it's as a plain model has it, and no trail is covered" {
+  set_time_limit(240s)
+  tab = open_page()
+  tab.click("My turn")
+  var dice = random.new(u32(each(0..10))), now = scene_of(tab)
+  var past = List<Scene>(), future = List<Scene>()
+  steps = [
+    "draw", "draw", "move", "move", "store", "reload", "Undo", "Undo", "Redo", "Mop", "Reflect",
+    "Reflect",
+  ]
+  for _ in 0..30 {
+    (step, piece) = (steps[dice.below(steps.size)], Piece.all[dice.below(5)])
+    before = copy now
+    match step {
+      "draw" => {
+        draw_by_keys(tab, ["left", "right", "up", "down"][dice.below(4)])
+        now.lines.push(lines_of(tab)[now.lines.size])
+      }
+      "move" => {
+        asked = Scene { ..now, plan: bring_piece(tab, piece, edit dice) }
+        if says(tab, "trail") { expect asked.covers_trail() }
+        if not says(tab, "Nothing moved") { now = asked }
+      }
+      "store" => {
+        tab.click("Arrange")
+        tab.press_in(handle(piece), "delete")
+        if not says(tab, "shut") { now.plan = now.plan.moving(piece, none) }
+      }
+      "Reflect" => if now.lines.last() is some(newest) {
+        tab.click(step)
+        asked = Scene { ..now, lines: now.lines + [mirror_image(newest)] }
+        if not now.lines.has(mirror_image(newest)) and not asked.covers_trail() { now = asked }
+      }
+      "reload" => {
+        expect not reload_asks(tab)
+        expect is_showing(tab) == (now.lines == [] and now.plan == room.usual)
+        past = List.filled_by(now.lines.size, size => Scene { ..now, lines: now.lines[..size] })
+        future.clear()
+      }
+      "Undo" => if past.pop() is some(earlier) { future.push(replace(edit now, earlier)) }
+      "Redo" => if future.pop() is some(later) { past.push(replace(edit now, later)) }
+      else => now.lines.clear()
+    }
+
+    if step is "Undo" | "Redo" | "Mop" and now != before { tab.click(step) }
+    if step is not "Undo" | "Redo" and now != before {
+      past.push(before)
+      future.clear()
+    }
+
+    if step is "move" | "store" { tab.click("Done") }
+    if is_showing(tab) { tab.click("My turn") }
+    expect scene_of(tab) == now and not now.covers_trail()
+    expect tab.is_enabled("Undo") == (past != []) and tab.is_enabled("Redo") == (future != [])
+  }
 }

@@ -1,6 +1,6 @@
 // Steps and questions that the page tests share.
 import test_tabs { BrowserTab, css, open_tab, wait }
-import ./pictures { Paths }
+import ./pictures { Paths, spots_of }
 import ./room { Piece, Place, Room }
 import ./vector { Vector }
 
@@ -87,6 +87,12 @@ pub fn lines_of(tab: BrowserTab) -> List<Text> {
       .map(swatch => path_of(tab, swatch, "leader-trail") + path_of(tab, swatch, "partner-trail"))
       .join("")
   })
+}
+
+// One of those paths, flipped from left to right.
+pub fn mirror_image(line: Str) -> Text {
+  strokes = line.split('M').list()[1..].map(spots_of)
+  strokes.map(spots => "M" + spots.map(spot => "{9600 - spot.x},{spot.y}").join(" ")).join("")
 }
 
 pub fn lace_color(tab: BrowserTab, swatch: Str) -> Text {
@@ -181,3 +187,11 @@ pub fn move_by_keys(tab: BrowserTab, piece: Piece, right: Int, down: Int) {
 
 pub fn handle(piece: Piece) -> Text { css("#handle-{piece.name}") }
 pub fn says(tab: BrowserTab, words: Str) -> Bool { tab.has_text(css("#caption"), words) }
+
+pub fn is_showing(tab: BrowserTab) -> Bool { tab.is_visible("My turn") }
+
+pub fn reload_asks(tab: BrowserTab) -> Bool {
+  asked = tab.browser_messages().size
+  tab.reload()
+  tab.browser_messages()[asked..] == ["Leave site?"]
+}

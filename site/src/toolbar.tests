@@ -1,5 +1,5 @@
 import test_tabs { BrowserTab, css, open_tab, wait }
-import ./helpers { draw_by_keys, floor, open_page, ribbon_count }
+import ./helpers { draw_by_keys, floor, open_page, reload_asks, ribbon_count }
 import ./pictures { read_poster }
 
 with test_tabs
@@ -132,8 +132,7 @@ fn asks_before_reload(steps: Str) -> Bool {
     }
   }
 
-  tab.reload()
-  tab.browser_messages() == ["Leave site?"]
+  reload_asks(tab)
 }
 
 test "the browser asks before a picture that's neither kept nor saved is lost" {
