@@ -130,6 +130,9 @@ class Page:
         self.send("Input.dispatchMouseEvent", type=f"mouse{event}", timestamp=at, pointerType=device,
                   button="left", buttons=int(event != "Released"), clickCount=1, **self.pixel(spot))
 
+    def hover(self, spot, device):
+        self.send("Input.dispatchMouseEvent", type="mouseMoved", pointerType=device, **self.pixel(spot))
+
     def draw(self, path, device="mouse", after_report=lambda number: None):
         start = time.time()
         for number, spot in enumerate(path):

@@ -78,3 +78,10 @@ with open_page() as page:
         do(page, *event)
         time.sleep(0.1)
     check_ends(page.trails(count + 1, first=count)[0], (1000, 2150), (1400, 2150))
+
+    # A stylus that only hovers leaves a finger's line alone.
+    stroke, hover = straight((1000, 2150), (4000, 2150), 60), straight((8000, 5000), (8000, 2000), 60)
+    page.draw(stroke, "finger", lambda number: page.hover(hover[number], "pen"))
+    trail = page.trails(count + 2, first=count + 1)[0]
+    check_ends(trail, stroke[0], stroke[-1])
+    assert trail == sorted(trail) and all(abs(y - 2150) < 20 for _, y in trail), trail

@@ -1,5 +1,9 @@
+import crc
 import test_tabs { css, open_tab, wait }
-import ./helpers { floor, is_near, ribbon_count, spot_of }
+import ./helpers {
+  figures_counted, floor, is_near, lines_of, ribbon_count, spot_of, swatches_of, trail_of,
+}
+import ./vector { Vector }
 
 with test_tabs
 
@@ -30,6 +34,20 @@ test "someone who wants less motion gets the opening dance already finished" {
   ended_at = spot_of(tab, "leader")
   wait(1s)
   expect tab.count(css(".swatch")) > 10 and spot_of(tab, "leader") == ended_at
+}
+
+test "the finished opening dance has its figures, and every step that it has always had" {
+  set_time_limit(120s)
+  tab = open_tab("/")
+  tab.set_reduced_motion(true)
+  tab.reload()
+  expect ribbon_count(tab) == 1 and swatches_of(tab, 1).size == 13
+  trail = trail_of(tab, 1)
+  expect trail[0] == Vector { x: 1050.0, y: 2400.0 }
+  expect trail.last() == Vector { x: 1243.0, y: 5591.0 }
+  expect figures_counted(tab)
+    == ["Side step 2", "Orbit 2", "Twirl 2", "Mirror 2", "Under the arm 1", "Swing out 2"]
+  expect crc.crc32(0, lines_of(tab)[0]) == 2426726183
 }
 
 test "the whole floor fits the window, on a phone or a laptop" {

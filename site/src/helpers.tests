@@ -11,6 +11,14 @@ pub fn open_page(frame_rate: Int = 10) -> BrowserTab {
   tab
 }
 
+// The opening dance has ended, and the pens have come to rest.
+pub fn open_empty_floor() -> BrowserTab {
+  tab = open_tab("/")
+  tab.click("My turn")
+  wait(2s)
+  tab
+}
+
 pub fn floor() -> Text { css("#floor") }
 
 // Moves to a spot, gives the pens time to walk there, and presses.
@@ -26,6 +34,15 @@ pub fn trace_path(tab: BrowserTab, ticks: Int, path: fn(F64) -> Vector) {
     spot = path(F64(tick))
     tab.point_at(floor(), spot.x, spot.y)
     wait(50ms)
+  }
+}
+
+// Moves the pointer in a straight line, with reports that are evenly spaced in time.
+pub fn glide(tab: BrowserTab, from: Vector, to: Vector, time: Duration, reports: Int) {
+  for report in 1..=reports {
+    wait(time / reports)
+    spot = from.toward(to, F64(report) / F64(reports))
+    tab.point_at(floor(), spot.x, spot.y)
   }
 }
 
@@ -139,6 +156,13 @@ pub fn ink_of(tab: BrowserTab) -> List<List<Paths>> {
 pub fn times_danced(tab: BrowserTab, figure: Str) -> Int {
   row = tab.texts(css(".dance-card strong")).find(figure) else panic("the card has no {figure}")
   tab.texts(css(".times"))[row].to_int() else panic("that isn't a count")
+}
+
+// Each figure that the card counts, in its order, as in "Orbit 2".
+pub fn figures_counted(tab: BrowserTab) -> List<Text> {
+  tab.texts(css(".dance-card strong"))
+    .filter(figure => times_danced(tab, figure) > 0)
+    .map(figure => "{figure} {times_danced(tab, figure)}")
 }
 
 // This needs no layout, so it runs in the quick, simulated browser.

@@ -3,12 +3,13 @@ import crc
 import test_tabs { css, wait }
 import ./dance { Dance }
 import ./helpers {
-  draw_by_keys, floor, is_showing, lines_of, open_page, reload_asks, ribbon_count, says,
+  draw_by_keys, floor, is_showing, lines_of, open_page, reload_asks, ribbon_count, room_of, says,
 }
-import ./lockers { dot, file_of, trails_of_dot }
+import ./lockers { dot, file_of, notices, trails_of_dot }
 import ./poster
 import ./ribbon { Ribbon }
-import ./rooms { picture_of, usual_ways }
+import ./room
+import ./rooms { picture_of, place, usual_ways }
 import ./vector { Vector }
 
 with test_tabs
@@ -99,6 +100,24 @@ test "a picture from before rooms were arranged opens in the usual room, and sav
   expect crc.crc32(0, tab.downloads()[0].body) == 4214747175
   wait(1s)
   expect tab.stored_file(picture_key)?.body == early_picture.list()
+}
+
+// An earlier version kept these, and gave this checksum. The inks were chosen after the last line,
+// so they have a file of their own.
+const arranged_picture: [u8] = embed "golden/arranged.picture"
+const arranged_inks: [u8] = embed "golden/arranged.inks"
+
+test "a picture that an earlier version kept has its room and inks, and saves as it did" {
+  tab = open_page()
+  tab.store_file(picture_key, arranged_picture)
+  tab.store_file(inks_key, arranged_inks)
+  tab.reload()
+  arranged =
+    room.usual.moving(:plant, none).moving(:middle_bench, place(2510, 2990, is_turned: true))
+  expect ribbon_count(tab) == 2 and room_of(tab) == arranged
+  expect tab.is_checked("Darks") and notices(tab) == []
+  tab.click("Save")
+  expect crc.crc32(0, tab.downloads()[0].body) == 3973849110
 }
 
 fn five_second_line(number: Int) -> Frozen<Ribbon> {

@@ -1,7 +1,7 @@
 import test_tabs { BrowserTab, css, open_tab, wait }
 import ./helpers {
-  carry_by_keys, draw_by_keys, floor, handle, move_by_keys, open_page, place_of, ribbon_count,
-  room_of, says, spot_of,
+  carry_by_keys, draw_by_keys, floor, handle, move_by_keys, open_empty_floor, open_page, place_of,
+  ribbon_count, room_of, says, spot_of,
 }
 import ./rooms { place }
 
@@ -43,6 +43,31 @@ test "the keys move and turn a bench, each is one step, and a refusal leaves Red
     and room_of(tab) == room.usual
   tab.press("ctrl+shift+z")
   expect place_of(tab, :middle_bench) == place(2000, 4500) and says(tab, "Drag the furniture")
+}
+
+test "Enter carries and Backspace puts away, and a bench comes back out unturned" {
+  tab = open_empty_floor()
+  tab.press_in("Arrange", "enter")
+  while not tab.is_focused(handle(:middle_bench)) { tab.press("tab") }
+
+  (moved, turned) = (place(2000, 3400), place(2510, 2890, is_turned: true))
+  steps: List<(Str, Place?)> = [
+    ("enter up enter", moved),
+    ("r", turned),
+    ("backspace", none),
+    ("enter enter", place(2000, 3500)),
+    ("ctrl+z", none),
+    ("ctrl+z", turned),
+    ("ctrl+z", moved),
+    ("ctrl+z", place(2000, 3500)),
+  ]
+  for (keys, expected) in steps {
+    for key in keys.words() { tab.press(key) }
+
+    expect room_of(tab) == room.usual.moving(:middle_bench, expected)
+  }
+
+  expect tab.is_disabled("Undo")
 }
 
 test "a carried piece stays on the floor, and shows whether it may stand" {

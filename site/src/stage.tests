@@ -1,8 +1,9 @@
 import math { tau }
 import test_tabs { BrowserTab, css, open_tab, wait }
 import ./helpers {
-  draw_line, floor, is_near, lace_color, open_page, points_of, ribbon_count, spot_of, start_line,
-  swatches_of, times_danced, trail_of, width_and_height,
+  draw_line, end_line, figures_counted, floor, glide, is_near, lace_color, open_empty_floor,
+  open_page, points_of, ribbon_count, spot_of, start_line, swatches_of, times_danced, trail_of,
+  width_and_height,
 }
 import ./vector { Vector }
 
@@ -23,6 +24,33 @@ test "a line is drawn where the pointer went, and is laced to the partner's trai
     expect led.has(lace[0]) and followed.has(lace[1])
     expect 200.0 < (lace[0] - lace[1]).length() <= 1000.0
   }
+}
+
+test "a line has the same steps and figures, however often the mouse is reported" {
+  set_time_limit(240s)
+  tab = open_empty_floor()
+  (from, to) = (Vector { x: 1000.0, y: 2300.0 }, Vector { x: 5000.0, y: 2300.0 })
+  start_line(tab, from.x, from.y)
+  glide(tab, from, to, 2s, 2 * each(15, 125))
+  end_line(tab)
+  trail = trail_of(tab, 1)
+  expect is_near(trail[0], from.x, from.y) and is_near(trail[trail.size - 1], to.x, to.y)
+  expect 125 <= trail.size <= 140 and figures_counted(tab) == ["Side step 2"]
+}
+
+test "a line that's dragged off the top of the room runs along the wall, and comes back" {
+  set_time_limit(120s)
+  tab = open_empty_floor()
+  corners = [(5000.0, 2300.0), (5000.0, -500.0), (5600.0, -500.0), (5600.0, 2300.0)].map(
+    ((x, y)) => Vector { x, y }
+  )
+  start_line(tab, 5000.0, 2300.0)
+  for i, time in [500ms, 250ms, 500ms] { glide(tab, corners[i], corners[i + 1], time, 15) }
+
+  end_line(tab)
+  trail = trail_of(tab, 1)
+  expect ribbon_count(tab) == 1 and trail.map(spot => spot.y).min() == 900.0
+  expect is_near(trail[trail.size - 1], 5600.0, 2300.0)
 }
 
 test "moving without pressing walks the couple along, and leaves no ink" {

@@ -1,5 +1,8 @@
 import test_tabs { BrowserTab, css, open_tab, wait }
-import ./helpers { draw_by_keys, floor, points_of, ribbon_count, spot_of }
+import ./helpers {
+  draw_by_keys, floor, open_empty_floor, points_of, ribbon_count, spot_of, trail_of,
+}
+import ./vector { Vector }
 
 with test_tabs
 
@@ -23,6 +26,30 @@ test "the arrow keys lead, Shift hurries, and Space lowers and lifts the pen" {
   wait(1s)
   expect (spot_of(tab, "leader").x - stop.x - 30.0 * 140.0).abs() < 300.0
   expect ribbon_count(tab) == 1 and tab.count(css(".lifted")) == 1
+}
+
+test "two arrows lead as fast as one, and opposite ones cancel" {
+  set_time_limit(120s)
+  (arrows, end, leeway) = each(
+    ("left up", Vector { x: 3290.0, y: 2890.0 }, 150.0),
+    ("left", Vector { x: 2500.0, y: 4800.0 }, 150.0),
+    ("left right", Vector { x: 5200.0, y: 4800.0 }, 20.0),
+  )
+  tab = open_empty_floor()
+  tab.point_at(floor(), 5200.0, 4800.0)
+  wait(2s)
+  tab.press_in(floor(), "space")
+  for arrow in arrows.words() { tab.key_down(arrow) }
+
+  wait(1s)
+  for arrow in arrows.words() { tab.key_up(arrow) }
+
+  wait(1s)
+  tab.press("space")
+  wait(500ms)
+  trail = trail_of(tab, 1)
+  expect (trail[trail.size - 1] - end).length() < leeway
+  if arrows == "left right" { expect trail.all(spot => spot == trail[0]) }
 }
 
 test "holding Space down doesn't make the pen stutter" {
