@@ -1,42 +1,36 @@
 // The page's state: the two pens, and the picture that they've drawn.
 import browser
 import extra/undo
-import ./dance { Dance }
+import ./duet { Duet }
 import ./easel { Picture }
 import ./figures { ticks_per_beat }
-import ./hand { Hand, milliseconds_per_pulse }
-import ./leader { Leader }
 import ./ribbon { Ribbon }
 import ./room { Room }
-import ./score { Metronome }
 import ./showpiece
 import ./vector { Vector }
 import ./wayfinding
 
-// A hidden tab gets no frames, and the dance shouldn't race to make up for them. The rest of a
-// longer frame only counts toward how long the person's lines have been waiting.
-const longest_frame = 100.0
-
 // The page opens partway through the showpiece, so that there's a ribbon to see at once.
 const head_start = 13 * ticks_per_beat
 
-pub var pen = Leader(showpiece.start)
-var reports = Hand(time_now())
-pub var couple = Dance(wayfinding.through(room.usual), showpiece.start.point())
-pub var metronome = Metronome()
+var duet = Duet(wayfinding.through(room.usual), showpiece.start, time_now())
 pub var picture = Picture()
-pub var unfinished: Ribbon? = none
-pub var is_arranging = false
 var history = undo.History<Picture>.new(max_steps: 200)
 
-// While the showpiece is on the floor, it's shown in place of the person's own picture.
-data Show { path_left: List<Vector>, ribbons: List<Frozen<Ribbon>> = [] }
-var show: Show? = none
+// The duet changes at every frame, so the ink is kept apart from it.
+pub var unfinished: Ribbon? = none
 
-pub live is_showing = @show is not none
+// While the showpiece is on the floor, its ink is shown in place of the person's own picture.
+var show_ribbons = List<Frozen<Ribbon>>()
+
+pub live pen = @duet.pen
+pub live couple = @duet.couple
+pub live metronome = @duet.metronome
+pub live is_arranging = @duet.is_off_floor()
+pub live is_showing = @duet.is_showing()
 pub live is_drawing = not @is_showing and @pen.is_busy()
 pub live is_mid_line = not @is_showing and @pen.is_pressed
-pub live ribbons = if @show is some(show) { show.ribbons } else { @picture.lines }
+pub live ribbons = if @is_showing { @show_ribbons } else { @picture.lines }
 pub live plan = if @is_showing { Frozen.of(room.usual) } else { @picture.plan }
 pub live figures_danced = @ribbons.flat_map(drawn => drawn.figures) + (@unfinished?.figures else [])
 
@@ -52,95 +46,58 @@ pub fn greet() {
   start_show()
   is_calm = Window.matches_media("(prefers-reduced-motion: reduce)")
   for _ in 0..if is_calm { showpiece.path().size + 6 * ticks_per_beat } else { head_start } {
-    pulse()
+    @duet.pulse(ink)
   }
 }
 
 pub fn time_now() -> F64 { window.performance.now() }
 
 task keep_time {
-  var last_frame = await Window.next_frame(), owed = 0.0
+  var last_frame = await Window.next_frame()
   loop {
     now = await Window.next_frame()
-    if @is_showing { @reports = Hand(now) } else { @reports.begin_frame(edit @pen, now) }
-    owed += min(now - last_frame, longest_frame) / milliseconds_per_pulse
-    @pen.pass_time(max(now - last_frame - longest_frame, 0.0) / milliseconds_per_pulse)
+    @duet.frame(now, now - last_frame, ink)
     last_frame = now
-
-    // Rounding gives a 60 Hz screen one pulse in every frame, even though its timing wobbles.
-    while owed >= 0.5 {
-      pulse()
-      owed -= 1.0
-    }
   }
 }
 
-// A sixtieth of a second, which has one tick of the dance, or several if the pens are behind.
-fn pulse() {
-  @pen.pass_time(1.0)
-  if @is_showing and @pen.is_pressed { lead_show() }
-  @metronome.pulse()
-  if @pen.is_waiting() { return }  // A step that the hand didn't lead would change the line's pace.
-  tick()
-  for ticks_so_far in 1..=@pen.most_ticks_to_finish() {
-    if not @pen.needs_tick(ticks_so_far) { return }
-    tick()
-  }
-}
-
-fn tick() {
-  @pen.leap_if_lost(edit @couple)
-  if not @is_arranging { @pen.tick(@couple) }  // The beat goes on while the pens are away.
-  @couple.tick(@pen.at.point(), @pen.is_down)
-  @metronome.follow(@couple.count)
-  if not @pen.is_down { return finish_ribbon() }
+// Puts the tick that has just been danced on the floor.
+fn ink(danced: Duet) {
+  if not danced.pen.is_down { return finish_ribbon(danced.is_showing()) }
   if @unfinished is none { @unfinished = Ribbon() }
-  if edit @unfinished is some(unfinished) { unfinished.record(@couple) }
+  if edit @unfinished is some(unfinished) { unfinished.record(danced.couple) }
 }
 
-fn finish_ribbon() {
+fn finish_ribbon(is_showpiece: Bool) {
   // Taking counts as a write, which would wake the var's readers at every idle tick.
   if @unfinished is none { return }
   var finished = @unfinished.take() else return
   finished.let_dry()
-  if edit @show is some(show) { return show.ribbons.push(Frozen.of(finished)) }
+  if is_showpiece { return @show_ribbons.push(Frozen.of(finished)) }
   @history.record(@picture)
   @picture.add(Frozen.of(finished))
 }
 
 // Lifts the pen, and dances at once through whatever it has left to draw.
 pub fn put_pen_aside() {
-  @reports.release(edit @pen, time_now())
-  finish_lifted_lines()
+  @duet.release(time_now())
+  @duet.finish_lifted_lines(ink)
 }
 
 task notice_hiding {
   loop {
     await Window.wait_for(["visibilitychange"])
-    @reports = Hand(time_now())  // The time that a tab is hidden is no part of a line.
+    @duet.follow_hand_from(time_now())  // The time that a tab is hidden is no part of a line.
     finish_if_hidden()
   }
 }
 
 // A phone may close a hidden tab before it has another frame, and only inked lines are kept.
 fn finish_if_hidden() {
-  if not Window.is_visible() { finish_lifted_lines() }
+  if not Window.is_visible() { @duet.finish_lifted_lines(ink) }
 }
 
-fn finish_lifted_lines() {
-  // It's only tested that the pen always arrives, and a hang here would cost the whole picture.
-  for _ in 0..@pen.most_ticks_to_finish() {
-    if not @pen.owes_line() { return }
-    tick()
-  }
-}
-
-fn begin_dance_at(spot: Vector) {
-  ways = wayfinding.through(@plan)
-  @pen = Leader(ways.nearest_open(spot))
-  @couple = Dance(ways, @pen.at.point())
-  @metronome = Metronome()
-}
+fn begin_dance_at(spot: Vector) { @duet.begin_new_dance(wayfinding.through(@plan), spot) }
 
 // A dance belongs to one room.
 fn follow_room() {
@@ -149,34 +106,25 @@ fn follow_room() {
 
 pub fn start_show() {
   put_pen_aside()
-  @is_arranging = false
-  @show = Show { path_left: showpiece.path().reversed() }
-  begin_dance_at(showpiece.start)
-  @pen.press()
-}
-
-fn lead_show() {
-  edit playing = @show else return
-  if playing.path_left.pop() is some(spot) { @pen.aim(spot) } else { @pen.release() }
-  @pen.follow_hand()
+  @duet.begin_showpiece()
 }
 
 pub fn end_show() {
   if not @is_showing { return }
-  @pen.stop()
+  @duet.end_showpiece()
   @unfinished = none
-  @show = none
+  @show_ribbons.clear()
   follow_room()
 }
 
 pub fn start_arranging() {
   end_show()
   put_pen_aside()
-  @is_arranging = true
+  @duet.leave_floor()
 }
 
 pub fn end_arranging() {
-  @is_arranging = false
+  @duet.return_to_floor()
   begin_dance_at(@pen.at)
 }
 
@@ -185,9 +133,7 @@ pub fn arrange(changed: Room) {
   follow_room()
 }
 
-pub fn aim(spot: Vector, time: F64) {
-  if not @is_showing { @reports.move(edit @pen, spot, time) }
-}
+pub fn aim(spot: Vector, time: F64) { @duet.aim(spot, time) }
 
 pub fn press(spot: Vector, time: F64) {
   if @is_showing {
@@ -195,11 +141,11 @@ pub fn press(spot: Vector, time: F64) {
     begin_dance_at(spot)
   }
 
-  @reports.press(edit @pen, spot, time)
+  @duet.press(spot, time)
 }
 
 pub fn release(time: F64) {
-  if not @is_showing { @reports.release(edit @pen, time) }
+  @duet.release(time)
   finish_if_hidden()
 }
 
@@ -209,10 +155,7 @@ pub fn toggle_pen(time: F64) {
   press(if @is_drawing { @pen.pointer } else { @pen.at }, time)
 }
 
-pub fn steer(course: Vector, time: F64) {
-  if course != @pen.course and not @is_showing { @reports.catch_up(edit @pen, time) }
-  @pen.course = course
-}
+pub fn steer(course: Vector, time: F64) { @duet.steer(course, time) }
 
 // A line that's still being drawn counts as the last one.
 pub fn go_back() {
