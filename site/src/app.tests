@@ -1,8 +1,6 @@
 import crc
 import test_tabs { css, open_tab, wait }
-import ./helpers {
-  figures_counted, floor, is_near, lines_of, ribbon_count, spot_of, swatches_of, trail_of,
-}
+import ./helpers { figures_counted, floor, is_near, lines_of, opening_checksum, ribbon_count, spot_of, swatches_of, trail_of }
 import ./vector { Vector }
 
 with test_tabs
@@ -47,7 +45,7 @@ test "the finished opening dance has its figures, and every step that it has alw
   expect trail.last() == Vector { x: 1243.0, y: 5591.0 }
   expect figures_counted(tab)
     == ["Side step 2", "Orbit 2", "Twirl 2", "Mirror 2", "Under the arm 1", "Swing out 2"]
-  expect crc.crc32(0, lines_of(tab)[0]) == 2426726183
+  expect crc.crc32(0, lines_of(tab)[0]) == opening_checksum
 }
 
 test "the whole floor fits the window, on a phone or a laptop" {

@@ -1,62 +1,31 @@
 import random
 import test_tabs { BrowserTab, open_tab, wait }
-import ./dance { Dance }
 import ./helpers { floor, is_near, ribbon_count, spot_of, trail_of, width_and_height }
+import ./rehearsal { Notes, Rehearsal }
 import ./rooms { usual_ways }
 
 const start = Vector { x: 4800.0, y: 2200.0 }
 
-// This runs the frames as the studio does.
-type Session {
-  hand: Hand = Hand(0.0),
-  pen: Leader = Leader(start),
-  couple: Dance = Dance(usual_ways, start.point()),
-  now: F64 = 0.0,
-  owed: F64 = 0.0,
-  trail: List<Vector> = [],
-  has_hurried: Bool = false,
-}
-
-fn Session.frame(edit self, length: F64) {
-  @now += length
-  @hand.begin_frame(edit @pen, @now)
-  @owed += min(length, 100.0) / milliseconds_per_pulse
-  @pen.pass_time(max(length - 100.0, 0.0) / milliseconds_per_pulse)
-  while @owed >= 0.5 {
-    @owed -= 1.0
-    @pen.pass_time(1.0)
-    var ticks = 0
-    while not @pen.is_waiting() and (ticks == 0 or @pen.needs_tick(ticks)) {
-      @pen.tick(@couple)
-      @couple.tick(@pen.at.point(), @pen.is_down)
-      if @pen.is_down { @trail.push(@pen.at) }
-      ticks += 1
-    }
-
-    if ticks > 1 { @has_hurried = true }
-  }
-}
-
 // The first report is the press, and the last is the lift.
 data Report { spot: Vector, time: F64 }
 
-fn Session.hear(edit self, reports: [Report], i: Int) {
+fn hear(edit session: Rehearsal, reports: [Report], i: Int) {
   (spot, time) = (reports[i].spot, reports[i].time)
-  if i == 0 { return @hand.press(edit @pen, spot, time) }
-  @hand.move(edit @pen, spot, time)
-  if i == reports.size - 1 { @hand.release(edit @pen, time) }
+  if i == 0 { return session.duet.press(spot, time) }
+  session.duet.aim(spot, time)
+  if i == reports.size - 1 { session.duet.release(time) }
 }
 
 // Runs frames until three quarters of a second after the lift was heard. Before each, the page
 // hears the reports up to the time that `heard_by` gives for the times of that frame and the
 // earlier.
-fn play(reports: [Report], frames: [F64], heard_by: fn([F64]) -> F64) -> Session {
-  var session = Session {}, heard = 0, times: List<F64> = [0.0]
+fn play(reports: [Report], frames: [F64], heard_by: fn([F64]) -> F64) -> Notes {
+  var session = Rehearsal(usual_ways, start), heard = 0, times: List<F64> = [0.0]
   while heard < reports.size {
     length = frames[times.size % frames.size]
     times.push(session.now + length)
     while heard < reports.size and reports[heard].time <= heard_by(times) {
-      session.hear(reports, heard)
+      hear(edit session, reports, heard)
       heard += 1
     }
 
@@ -65,8 +34,8 @@ fn play(reports: [Report], frames: [F64], heard_by: fn([F64]) -> F64) -> Session
 
   for _ in 0..46 { session.frame(milliseconds_per_pulse) }
 
-  expect not session.pen.is_busy()
-  session
+  expect not session.duet.pen.is_busy()
+  session.notes
 }
 
 // Where a hand is at each sixtieth of a second. It stops now and then.
@@ -112,7 +81,7 @@ fn draw_on_busy_page(seed: u32) {
 
   // After a long frame, the browser may run a few more before it hands over the reports.
   frames_first = each(0, 1, 3)
-  session = play(reports_of(path, 200.0 * dice.float()), frames, times => {
+  notes = play(reports_of(path, 200.0 * dice.float()), frames, times => {
     for i in max(times.size - frames_first, 1)..times.size {
       if times[i] - times[i - 1] > 200.0 { return times[i - 1] }
     }
@@ -120,11 +89,11 @@ fn draw_on_busy_page(seed: u32) {
     times[times.size - 1]
   })
 
-  for i, step in eased(path) { expect (session.trail[i] - step).length() < 0.1 }
+  for i, step in eased(path) { expect (notes.drawn[i] - step).length() < 0.1 }
 
-  expect session.trail[path.size..].all(step => {
+  expect notes.drawn[path.size..].all(step => {
     (step - path[path.size - 1]).length()
-      <= (session.trail[path.size - 1] - path[path.size - 1]).length()
+      <= (notes.drawn[path.size - 1] - path[path.size - 1]).length()
   })
 }
 
@@ -139,12 +108,12 @@ test "a hand that's between two reports as a long frame begins isn't taken to be
 test "reports that come late while frames go on cost a pause, and none of the line" {
   path = List.filled_by(91, i => start + Vector { x: 15.0 * F64(i) })
   (delay, delayed_from) = (each(50.0, 200.0, 1500.0), each(0.0, 500.0))
-  session = play(reports_of(path, 100.0), [milliseconds_per_pulse], times => {
+  notes = play(reports_of(path, 100.0), [milliseconds_per_pulse], times => {
     now = times[times.size - 1]
     if now < delayed_from { now } else { max(now - delay, delayed_from) }
   })
 
-  trail = session.trail
+  trail = notes.drawn
   for i in 1..trail.size { expect 0.0 <= trail[i].x - trail[i - 1].x < 15.1 }
 
   expect 97 <= trail.size <= 98 + (delay / milliseconds_per_pulse).to_int_clamped(0, 100)
@@ -158,11 +127,11 @@ test "on a free page, a hand that stops and starts never hurries the music" (see
 }
 
 test "a line that's in hand while the device sleeps doesn't make up for the time" {
-  var session = Session {}
-  session.hand.press(edit session.pen, start, 0.0)
+  var session = Rehearsal(usual_ways, start)
+  session.duet.press(start, 0.0)
   for length in [16.0, 8.0 * 3600.0 * 1000.0] + List.filled(10, 16.0) { session.frame(length) }
 
-  expect session.pen.is_down and 1 < session.trail.size < 20
+  expect session.duet.pen.is_down and 1 < session.notes.drawn.size < 20
 }
 
 // A page with one frame a second stands in for a busy one. A test's page also has a frame after

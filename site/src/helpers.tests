@@ -4,6 +4,9 @@ import ./pictures { Paths, spots_of }
 import ./room { Piece, Place, Room }
 import ./vector { Vector }
 
+// Both trails of the opening dance give this, whether they're read from a page or not.
+pub const opening_checksum: u32 = 2426726183
+
 // A test is quicker with fewer frames. Below ten a second, the dance would slow down.
 pub fn open_page(frame_rate: Int = 10) -> BrowserTab {
   tab = open_tab("/")

@@ -40,7 +40,7 @@ pub type Leader {
   // What the person has drawn and the pen hasn't yet, as when it's still walking to a touch.
   backlog: List<Cue> = [],
   // The page's time, in pulses. A pulse is as long as a tick that isn't hurried.
-  clock: F64 = 0.0,
+  pub readonly clock: F64 = 0.0,
   is_hurrying: Bool = false,
   is_trailing: Bool = false,
   is_fetching: Bool = false,
