@@ -1,6 +1,9 @@
 import crc
 import test_tabs { css, open_tab, wait }
-import ./helpers { figures_counted, floor, is_near, lines_of, opening_checksum, ribbon_count, spot_of, swatches_of, trail_of }
+import ./helpers {
+  figures_counted, floor, is_near, lines_of, opening_checksum, ribbon_count, spot_of, swatches_of,
+  trail_of,
+}
 import ./vector { Vector }
 
 with test_tabs

@@ -8,6 +8,7 @@ import ./leader { Leader }
 import ./room
 import ./score { Metronome }
 import ./showpiece
+import ./tempo { Tempo }
 import ./vector { Vector }
 import ./wayfinding { Ways }
 
@@ -22,6 +23,7 @@ pub type Duet {
   pub pen: Leader,
   pub readonly couple: Dance,
   pub readonly metronome: Metronome = Metronome(),
+  pub readonly tempo: Tempo = Tempo(),
   hand: Hand,
   lead: Lead = :person,
   pulses_owed: F64 = 0.0,
@@ -56,14 +58,19 @@ pub fn Duet.pulse(edit self, after_tick: fn(Duet)) {
   if @pen.is_waiting() { return }  // A step that the hand didn't lead would change the line's pace.
   @tick(after_tick)
   for ticks_so_far in 1..=@pen.most_ticks_to_finish() {
-    if not @pen.needs_tick(ticks_so_far) { return }
+    if not @tempo.needs_tick(ticks_so_far, @pen.lag()) { return }
     @tick(after_tick)
   }
 }
 
 pub fn Duet.tick(edit self, after_tick: fn(Duet)) {
   @pen.leap_if_lost(edit @couple)
-  if not @is_off_floor() { @pen.tick(@couple) }
+  if not @is_off_floor() {
+    had_walked = @pen.has_walked()
+    @pen.tick(@couple)
+    @tempo.follow(@pen.lag(), @pen.is_partway(), had_walked)
+  }
+
   @couple.tick(@pen.at.point(), @pen.is_down)
   @metronome.follow(@couple.count)
   after_tick(self)
@@ -82,6 +89,7 @@ pub fn Duet.begin_new_dance(edit self, ways: Frozen<Ways>, spot: Vector) {
   @pen = Leader(ways.nearest_open(spot))
   @couple = Dance(ways, @pen.at.point())
   @metronome = Metronome()
+  @tempo = Tempo()
 }
 
 pub fn Duet.leave_floor(edit self) { @lead = :nobody }
@@ -96,6 +104,7 @@ pub fn Duet.begin_showpiece(edit self) {
 pub fn Duet.end_showpiece(edit self) {
   @lead = :person
   @pen.stop()
+  @tempo = Tempo()
 }
 
 fn Duet.follow_showpiece(edit self) {

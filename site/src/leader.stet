@@ -1,7 +1,6 @@
 // The person's own pen. While it's down it goes wherever they draw, even across the furniture.
 // While it's up it walks the partner over to the pointer, so that a line can start anywhere.
 import ./dance { Dance }
-import ./figures { ticks_per_beat }
 import ./room
 import ./vector { Vector }
 
@@ -13,21 +12,6 @@ const eagerness = 0.3
 
 // This is in ticks, and is about three times the longest that it takes to walk to a line.
 const longest_walk = 240
-
-// These say how far the pen is behind the hand, in pulses. Walking to a touch and easing into a
-// line's end take a while even at leisure, so a hurry only begins after a whole beat.
-const lag_when_caught_up = 2.0
-const lag_when_behind = F64(ticks_per_beat)
-
-// Once the pen is down, a much smaller lag shows. A hand's reports wobble by a little less.
-const lag_when_at_hand = 1.0
-const lag_when_trailing = 3.0
-
-// This leaves a quarter of a second in which to show a stroke and keep it.
-const longest_lag = 45.0
-
-// A hurry has this many ticks in a pulse, unless it needs more to keep within the longest lag.
-const hurried_tempo = 4
 
 type Move = draw(Vector) | lift
 data Cue { move: Move, given_at: F64 }
@@ -41,12 +25,10 @@ pub type Leader {
   backlog: List<Cue> = [],
   // The page's time, in pulses. A pulse is as long as a tick that isn't hurried.
   pub readonly clock: F64 = 0.0,
-  is_hurrying: Bool = false,
-  is_trailing: Bool = false,
   is_fetching: Bool = false,
   is_rescuing: Bool = false,
-  // How much longer the pen may spend walking to its next line.
-  ticks_to_arrive: Int = longest_walk,
+  // How long the pen has been walking to its next line.
+  ticks_walked: Int = 0,
   // The arrow keys set a course, and the pointer's glide eases toward it, which rounds the corners.
   pub course: Vector = Vector {},
   glide: Vector = Vector {},
@@ -103,14 +85,21 @@ pub fn Leader.follow_hand(edit self, after: F64 = 0.0) {
 
 pub fn Leader.pass_time(edit self, pulses: F64) { @clock += pulses }
 
-fn Leader.lag(self) -> F64 { @clock - (@backlog.first()?.given_at else @clock) }
+// How many pulses the pen is behind the hand.
+pub fn Leader.lag(self) -> F64 {
+  claim never panics
+  claim terminates
 
-// Whether this pulse needs another tick, after those that it has had.
-pub fn Leader.needs_tick(self, ticks_so_far: Int) -> Bool {
-  tempo = (if @is_hurrying { hurried_tempo } else { 1 }) * (if @is_trailing { 2 } else { 1 })
-  ticks_so_far < tempo or @lag() >= longest_lag
+  @clock - (@backlog.first()?.given_at else @clock)
 }
 
+// Whether it's drawing, and isn't yet easing into the line's end.
+pub fn Leader.is_partway(self) -> Bool { @is_down and not @is_ending_line() }
+
+// Whether it has had to walk to its next line. Even a pen that was hovering there takes one step.
+pub fn Leader.has_walked(self) -> Bool { @ticks_walked > 1 }
+
+// Takes one step toward the hand's next move, or toward the pointer if there's none.
 pub fn Leader.tick(edit self, couple: Dance) {
   claim never panics
   claim terminates
@@ -121,30 +110,29 @@ pub fn Leader.tick(edit self, couple: Dance) {
   match @backlog.first()?.move {
     none => @walk(@pointer, eagerness, couple)
     some(:draw(spot)) if @is_down => @draw(spot)
-    some(:draw(spot)) => {
-      start = couple.ways().nearest_open(spot)
-      if (start - @at).length() < 1.0 and couple.partner.is_holding {
-        @at = start
-        _ = @backlog.remove(0)
-        @is_down = true
-        @is_trailing = @ticks_to_arrive < longest_walk - 1  // Even a hovering pen takes one step.
-        @is_rescuing = false
-        @ticks_to_arrive = longest_walk
-      } else {
-        @walk(spot, 1.0, couple)
-        if @ticks_to_arrive > 0 { @ticks_to_arrive -= 1 }
-      }
-    }
+    some(:draw(spot)) => @approach_line(spot, couple)
     some(:lift) => {
       @is_down = false
       _ = @backlog.remove(0)
     }
   }
+}
 
-  @is_hurrying = @lag() > if @is_hurrying { lag_when_caught_up } else { lag_when_behind }
-  @is_trailing = @is_down
-    and not @is_ending_line()
-    and @lag() > if @is_trailing { lag_when_at_hand } else { lag_when_trailing }
+// Walks toward the start of a line, or begins the line if the pens are there and hand in hand.
+fn Leader.approach_line(edit self, spot: Vector, couple: Dance) {
+  proved require not @backlog.is_empty()
+
+  start = couple.ways().nearest_open(spot)
+  if (start - @at).length() < 1.0 and couple.partner.is_holding {
+    @at = start
+    _ = @backlog.remove(0)
+    @is_down = true
+    @is_rescuing = false
+    @ticks_walked = 0
+  } else {
+    @walk(spot, 1.0, couple)
+    if @ticks_walked < longest_walk { @ticks_walked += 1 }
+  }
 }
 
 fn Leader.is_ending_line(self) -> Bool {
@@ -157,10 +145,10 @@ pub fn Leader.leap_if_lost(edit self, edit couple: Dance) {
   claim never panics
   claim terminates
 
-  if @ticks_to_arrive > 0 { return }
+  if @ticks_walked < longest_walk { return }
   some(:draw(spot)) = @backlog.first()?.move else return
   @at = couple.ways().nearest_open(spot)
-  @ticks_to_arrive = longest_walk
+  @ticks_walked = 0
   couple = Dance(couple.ways(), @at.point())
 }
 

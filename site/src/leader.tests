@@ -1,4 +1,5 @@
 import random
+import ./figures { ticks_per_beat }
 import ./rehearsal { Rehearsal, Start }
 import ./rooms { awkward_room, by_furniture, place, random_room, usual_ways }
 import ./wayfinding
@@ -88,7 +89,7 @@ test "however wild the strokes, each is inked to its end, in order, within a sec
     expect run.notes.line_ends.size >= lifts.count(((lifted_at, _)) => lifted_at <= pulse - 45)
   }
 
-  expect run.notes.line_ends.size == lifts.size and not run.duet.pen.is_hurrying
+  expect run.notes.line_ends.size == lifts.size and not run.duet.tempo.is_hurrying
   for i, (_, spot) in lifts { expect (run.notes.line_ends[i] - spot).length() <= 5.0 }
 }
 
