@@ -130,6 +130,6 @@ pub fn Duet.release(edit self, time: F64) {
 }
 
 pub fn Duet.steer(edit self, course: Vector, time: F64) {
-  if course != @pen.course and not @is_showing() { @hand.catch_up(edit @pen, time) }
+  if course != @pen.course and not @is_showing() { @hand.stay_until(edit @pen, time) }
   @pen.course = course
 }
