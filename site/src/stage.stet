@@ -29,7 +29,7 @@ pub view Stage() {
       <scenery.Furnishings plan={studio.plan}/>
     </svg>
     if studio.is_arranging { <arranging.Handles/> } else { <DanceFloor/> }
-    <keeper.Notice/>
+    <keeper.Notices/>
   </div>
 }
 
