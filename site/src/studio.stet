@@ -1,6 +1,7 @@
 // The page's state: the two pens, and the picture that they've drawn.
 import browser
 import extra/undo
+import ./backdating
 import ./duet { Duet }
 import ./easel { Picture }
 import ./figures { ticks_per_beat }
@@ -180,40 +181,10 @@ pub fn mop() {
   @history.change(edit @picture, it => it.mop())
 }
 
-// Puts the kept lines first, as if they'd been drawn before all that was done while they opened.
-// The kept room takes the place of any that was arranged meanwhile.
+// Opens the kept picture under all that was done meanwhile. Its room takes the place of this one,
+// so the lines that were begun here are finished first.
 pub fn lay_beneath(kept: Picture) {
   if @is_drawing and kept.plan != @picture.plan { put_pen_aside() }
-  var later = List<List<Frozen<Ribbon>>>(), earlier = List<List<Frozen<Ribbon>>>()
-  while @history.redo(edit @picture) { later.push(kept.lines + @picture.lines) }
-
-  for _ in later { @history.undo(edit @picture) }
-
-  merged = kept.making_way_for(kept.lines + @picture.lines)
-  while @history.undo(edit @picture) { earlier.push(kept.lines + @picture.lines) }
-
-  size = kept.lines.size
-  for undone in 1..=min(size, @history.max_steps) { earlier.push(kept.lines[..size - undone]) }
-
-  @history.clear()
-  for version in reverse versions(merged, earlier) { @history.record(version) }
-
-  to_redo = versions(merged, later)
-  @picture = merged
-  for version in to_redo { @history.record(replace(edit @picture, version)) }
-
-  for _ in to_redo { @history.undo(edit @picture) }
-
+  backdating.lay_beneath(kept, edit @picture, edit @history)
   follow_room()
-}
-
-// What a picture becomes as it's given each set of lines in turn.
-fn versions(start: Picture, steps: [List<Frozen<Ribbon>>]) -> List<Picture> {
-  var found = List<Picture>()
-  for lines in steps {
-    latest = found.last() else start
-    if lines != latest.lines { found.push(latest.making_way_for(lines)) }
-  }
-
-  found
 }
