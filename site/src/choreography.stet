@@ -33,7 +33,7 @@ pub fn offset(figure: Figure, progress: F64, opening: Stance, now: Stance) -> Ve
     :side_step => Vector.polar(560.0 + 290.0 * (2.5 * (2.0 * whole_turn).sin()).tanh(), beside)
     :orbit => Vector.polar(640.0, opening.offset.angle() - sign * 2.0 * whole_turn)
     :twirl => rosette(opening.offset.angle(), sign * whole_turn)
-    :mirror => reflection(opening, now.leader)
+    :mirror => mirrored_offset(opening, now.leader)
     :under_arm => Vector.polar(560.0 * half_turn.cos(), beside)
       + Vector.polar(90.0 * half_turn.sin(), now.heading)
     :swing_out =>
@@ -49,14 +49,14 @@ pub fn offset(figure: Figure, progress: F64, opening: Stance, now: Stance) -> Ve
 fn eased(share: F64) -> F64 { (1.0 - (pi * min(share, 1.0)).cos()) / 2.0 }
 
 // Spinning one way while circling the other draws five petals. The flower also turns by half a
-// petal, so that a second twirl fills the gaps in the first.
+// petal as it's drawn. That doesn't carry over to the next twirl, which mostly retraces this one.
 fn rosette(start: F64, turned: F64) -> Vector {
   facing = start + turned / 10.0
   Vector.polar(430.0, facing + turned) + Vector.polar(330.0, facing - 4.0 * turned)
 }
 
 // The mirror stands beside the line along which the leader was traveling when the figure began.
-fn reflection(opening: Stance, leader: Vector) -> Vector {
+fn mirrored_offset(opening: Stance, leader: Vector) -> Vector {
   across = Vector.polar(1.0, opening.heading + opening.side().sign * pi / 2.0)
   to_mirror = gap_to_mirror - (leader - opening.leader).dot(across)
   across * (2.0 * to_mirror.clamp(-furthest_from_mirror, furthest_from_mirror))

@@ -1,6 +1,6 @@
 // The figures of the dance, and the count that times them.
 
-// The dance moves on in ticks, at about one for each frame.
+// The dance moves on in ticks. There are 60 a second on any screen, and more while it catches up.
 pub const ticks_per_beat = 32
 
 // A figure's cue tells the person how to lead it.

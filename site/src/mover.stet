@@ -115,8 +115,9 @@ pub fn key_down(event: KeyEvent, piece: Piece) {
 
 fn in_window(event: PointerEvent) -> Vector { Vector { x: event.client_x, y: event.client_y } }
 
-// A drag may start in the storeroom, so this can't go by the handler's own element.
-fn on_floor(event: PointerEvent) -> Vector {
+// Where the pointer is, in the floor's millimeters. A drag may start in the storeroom, so this
+// can't go by the handler's own element.
+fn dragged_spot(event: PointerEvent) -> Vector {
   box = page.rect(".stage") else panic("there's no stage")
   (in_window(event) - Vector { x: box.x, y: box.y }) * (F64(room.width) / box.width)
 }
@@ -136,7 +137,7 @@ fn distance_to(piece: Piece, spot: Vector) -> F64 {
 }
 
 pub fn grab_nearest(event: PointerEvent) {
-  spot = on_floor(event)
+  spot = dragged_spot(event)
   piece = Piece.all.min_by(it => distance_to(it, spot)) else never
   if distance_to(piece, spot) <= grabbing_distance { grab(event, piece) }
 }
@@ -145,7 +146,7 @@ pub fn grab(event: PointerEvent, piece: Piece) {
   is_intruder = @carried?.grip is some(grip) and grip.pointer != event.id
   if is_intruder or not steering.is_plain_press(event) { return }
   to_middle = match studio.plan.place_of(piece) {
-    some(place) => Vector.at(place.corner) + half_of(piece.area_at(place)) - on_floor(event)
+    some(place) => Vector.at(place.corner) + half_of(piece.area_at(place)) - dragged_spot(event)
     none => Vector {}
   }
 
@@ -160,7 +161,7 @@ pub fn drag(event: PointerEvent) {
   edit load = @carried else return
   grip = load.grip else return
   if not grip.has_moved and (in_window(event) - grip.pressed_at).length() < shortest_drag { return }
-  load.move_to(on_floor(event) + grip.to_middle - half_of(load.piece.area_at(load.place)))
+  load.move_to(dragged_spot(event) + grip.to_middle - half_of(load.piece.area_at(load.place)))
   load.is_over_storeroom = is_in_storeroom(event)
   load.grip = Grip { ..grip, has_moved: true }
 }

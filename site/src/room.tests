@@ -14,13 +14,13 @@ test "a step can go along a bench, but not over it or across its corner" {
   expect not usual.is_clear(Point { x: 1950, y: 3600 }, Point { x: 2100, y: 3450 })
 }
 
-test "no two pieces of furniture overlap" {
+test "no two pieces of the usual room's furniture overlap" {
   for i, piece in usual.furniture {
     expect usual.furniture[..i].all(other => not other.touches(piece))
   }
 }
 
-test "there's no crack that the partner could squeeze into and not find its way out of" {
+test "the usual room has no crack that the partner could squeeze into and not find its way out of" {
   for area in usual.furniture {
     var gaps: List<Int> = [
       area.left - floor.left,

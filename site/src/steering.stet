@@ -20,7 +20,8 @@ fn is_intruder(event: PointerEvent) -> Bool {
   @drawing_pointer is not none and not is_drawing(event)
 }
 
-fn on_floor(event: PointerEvent) -> Vector {
+// Where the pointer is, in the floor's millimeters. The event has to be the floor's own.
+fn floor_spot(event: PointerEvent) -> Vector {
   Vector { x: event.x, y: event.y } * (F64(room.width) / event.width)
 }
 
@@ -37,14 +38,14 @@ pub fn pointer_down(event: PointerEvent) {
   takes_lead = device == :stylus and @drawing_pointer?.device == :finger
   if not is_plain_press(event) or (is_intruder(event) and not takes_lead) { return }
   @drawing_pointer = Pointer { id: event.id, device }
-  studio.press(on_floor(event), event.time_stamp)
+  studio.press(floor_spot(event), event.time_stamp)
 }
 
 pub fn pointer_move(event: PointerEvent) {
   are_keys_drawing = studio.pen.is_pressed and @drawing_pointer is none
   is_resting = event.touch and not is_drawing(event)  // A finger can't hover.
   if is_intruder(event) or are_keys_drawing or is_resting { return }
-  for move in moves_in(event) { studio.aim(on_floor(move), move.time_stamp) }
+  for move in moves_in(event) { studio.aim(floor_spot(move), move.time_stamp) }
 }
 
 // A busy page gets one event for all the moves that it missed.
