@@ -1,8 +1,8 @@
 import crc
 import test_tabs { css, open_tab, wait }
 import ./helpers {
-  figures_counted, floor, is_near, lines_of, opening_checksum, ribbon_count, spot_of, swatches_of,
-  trail_of,
+  end_line, figures_counted, floor, glide, is_near, lines_of, open_empty_floor, opening_checksum,
+  reload_asks, ribbon_count, spot_of, start_line, swatches_of, times_danced, trail_of,
 }
 import ./vector { Vector }
 
@@ -25,6 +25,19 @@ test "the page opens on a dance, which a hover leaves alone and a press takes ov
   expect tab.count(css(".swatch")) == 0
   wait(1s)
   expect is_near(spot_of(tab, "leader"), 1000.0, 5000.0) and ribbon_count(tab) == 1
+}
+
+test "README.md's first picture has a flower, and is saved and kept" {
+  set_time_limit(120s)
+  tab = open_empty_floor()
+  (left, middle) = (Vector { x: 1500.0, y: 2400.0 }, Vector { x: 4800.0, y: 2400.0 })
+  start_line(tab, left.x, left.y)
+  glide(tab, left, middle, 1s, 15)
+  wait(4s)
+  end_line(tab)
+  tab.click("Save")
+  expect tab.downloads() is [file] and file.name == "ribbon.svg" and file.text().contains("Twirl")
+  expect not reload_asks(tab) and ribbon_count(tab) == 1 and times_danced(tab, "Twirl") > 0
 }
 
 test "someone who wants less motion gets the opening dance already finished" {
