@@ -74,7 +74,7 @@ fn caption() -> Text {
     return "Your partner is waiting. Come back within reach, or lift your pen."
   }
 
-  if not studio.pen.is_down { return "Press and draw to lead. Hold still for a twirl." }
+  if not studio.is_inking { return "Press and draw to lead. Hold still for a twirl." }
   figure = studio.couple.count.figure() else return "Your partner is listening for the beat."
   if figure == :twirl and studio.couple.partner.twirl.is_empty() {
     return "You pulled out of the twirl."

@@ -12,19 +12,17 @@ pub var is_on = false
 // A browser only allows sound after a press, so this is made when the radio is first turned on.
 var audio: AudioContext? = none
 
-live beat = studio.metronome.beat
-
 pub fn toggle() {
   @is_on = not @is_on
   if @audio is none and window.supports("AudioContext") { @audio = AudioContext() }
 }
 
 task play_beat {
-  restart on @beat
+  restart on studio.beat
 
   if not @is_on { return }
   context = @audio else return
-  for note in score.notes(@beat, studio.couple.count.figure()) { play(context, note) }
+  for note in score.notes(studio.beat, studio.couple.count.figure()) { play(context, note) }
 }
 
 fn play(context: AudioContext, note: Note) {

@@ -49,7 +49,7 @@ view DanceFloor() {
     on.pointerup={steering.pointer_up(event)}
     on.pointercancel={steering.end_line(event)}
   >
-    <dancers.Couple couple={studio.couple} is_down={studio.pen.is_down}/>
+    <dancers.Couple couple={studio.couple} is_down={studio.is_inking}/>
   </svg>
   <p id="key-help">"Arrow keys lead. Space lowers and lifts your pen. Shift hurries."</p>
 }

@@ -42,7 +42,7 @@ pub fn pointer_down(event: PointerEvent) {
 }
 
 pub fn pointer_move(event: PointerEvent) {
-  are_keys_drawing = studio.pen.is_pressed and @drawing_pointer is none
+  are_keys_drawing = studio.is_pressed and @drawing_pointer is none
   is_resting = event.touch and not is_drawing(event)  // A finger can't hover.
   if is_intruder(event) or are_keys_drawing or is_resting { return }
   for move in moves_in(event) { studio.aim(floor_spot(move), move.time_stamp) }

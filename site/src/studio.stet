@@ -24,13 +24,15 @@ pub var unfinished: Ribbon? = none
 // While the showpiece is on the floor, its ink is shown in place of the person's own picture.
 var show_ribbons = List<Frozen<Ribbon>>()
 
-pub live pen = @duet.pen
+// Views read these and not the duet, so that each is drawn again only when its own part changes.
 pub live couple = @duet.couple
-pub live metronome = @duet.metronome
+pub live beat = @duet.metronome.beat
+pub live is_inking = @duet.pen.is_down
 pub live is_arranging = @duet.is_off_floor()
 pub live is_showing = @duet.is_showing()
-pub live is_drawing = not @is_showing and @pen.is_busy()
-pub live is_mid_line = not @is_showing and @pen.is_pressed
+pub live is_pressed = @duet.pen.is_pressed
+pub live is_drawing = not @is_showing and @duet.pen.is_busy()
+pub live is_mid_line = not @is_showing and @is_pressed
 pub live ribbons = if @is_showing { @show_ribbons } else { @picture.lines }
 pub live plan = if @is_showing { Frozen.of(room.usual) } else { @picture.plan }
 pub live figures_danced = @ribbons.flat_map(drawn => drawn.figures) + (@unfinished?.figures else [])
@@ -102,7 +104,7 @@ fn begin_dance_at(spot: Vector) { @duet.begin_new_dance(wayfinding.through(@plan
 
 // A dance belongs to one room.
 fn follow_room() {
-  if @couple.partner.plan != @plan and not @is_arranging { begin_dance_at(@pen.at) }
+  if @couple.partner.plan != @plan and not @is_arranging { begin_dance_at(@duet.pen.at) }
 }
 
 pub fn start_show() {
@@ -126,7 +128,7 @@ pub fn start_arranging() {
 
 pub fn end_arranging() {
   @duet.return_to_floor()
-  begin_dance_at(@pen.at)
+  begin_dance_at(@duet.pen.at)
 }
 
 pub fn arrange(changed: Room) {
@@ -153,7 +155,7 @@ pub fn release(time: F64) {
 // While the pen has a line still to ink, it isn't yet where the keys have led.
 pub fn toggle_pen(time: F64) {
   if @is_mid_line { return release(time) }
-  press(if @is_drawing { @pen.pointer } else { @pen.at }, time)
+  press(if @is_drawing { @duet.pen.pointer } else { @duet.pen.at }, time)
 }
 
 pub fn steer(course: Vector, time: F64) { @duet.steer(course, time) }
