@@ -32,7 +32,7 @@ The dance moves in *ticks*, 32 to a beat, on a floor that's measured in whole mi
 
 These rules are about the two nibs, so a pen's body and the joined hands may pass over furniture. They don't cover the jump to [a new dance](#dancing).
 
-It's also proved that no picture has failed the checks for furniture on your partner's trail or out of place, that arranging never alters a line, that a reflection is exact, and that packing a picture to keep it loses nothing.
+It's also proved that arranging never alters a line, that a reflection has every step of its line, mirrored, and that packing a picture to keep it loses nothing. Every picture has to pass two checks as well: that no furniture is on your partner's trail, and that no piece is off the floor or overlaps another.
 
 The rest is **only tested**. That includes those two checks themselves, which figure you get and its shape, that the pens follow your hand and find their way, what the page and the saved file show, Undo, and that your picture comes back. [The proofs and tests in full](#the-proofs-and-tests-in-full) says just where each proof stops.
 
