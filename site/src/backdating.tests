@@ -1,8 +1,5 @@
-import ./lockers { dot }
+import ./lockers { dot, dots }
 import ./room
-import ./rooms { picture_of }
-
-fn dots(numbers: [Int]) -> Picture { picture_of(numbers.map(dot)) }
 
 test "Undo and Redo go through the same lines as before, with the kept ones beneath" {
   var picture = Picture(), history = History<Picture>.new()

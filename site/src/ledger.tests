@@ -1,7 +1,4 @@
-import ./lockers { dot }
-import ./rooms { picture_of }
-
-fn dots(numbers: [Int]) -> Picture { picture_of(numbers.map(dot)) }
+import ./lockers { dots }
 
 fn keepsake_of(picture: Picture, edition: Str) -> Keepsake {
   var packed = Bundle()

@@ -1,6 +1,7 @@
 // What the tests of keeping share: a fake device, pictures to put on it, and the page's notices.
 import test_tabs { BrowserTab, css }
 import ./dance { Dance }
+import ./easel { Picture }
 import ./geometry { Point }
 import ./keepsake { Bundle, Keepsake }
 import ./locker { Locker }
@@ -47,6 +48,8 @@ pub fn dot(number: Int) -> Frozen<Ribbon> {
   drawn.let_dry()
   Frozen.of(drawn)
 }
+
+pub fn dots(numbers: [Int]) -> Picture { picture_of(numbers.map(dot)) }
 
 pub fn trails_of_dot(number: Int) -> Text {
   x = 1000 + number
